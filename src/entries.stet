@@ -1,0 +1,62 @@
+// The format of a case file, which has one JSON entry on each line.
+import json { Json }
+import ./orders { Order, Service, ServiceName, SessionId }
+import ./privacy { Masked }
+import ./records { Level }
+
+// The order comes first. Each record lies between its session's `listening` and `not_listening`.
+pub type Entry =
+  | order(Order)
+  | listening(Listening)
+  | record(Captured)
+  | not_listening(NotListening)
+  | closed(Closed)
+
+pub Entry is Json {
+  tag = :member("type")
+  is_saved = true
+}
+
+pub data Listening { at: Moment, session: SessionId, service: ServiceName, process: Int, user: Int }
+
+pub type Captured {
+  pub readonly at: Moment,
+  pub readonly session: SessionId,
+  service: ServiceName,
+  pub readonly level: Level,
+  record: json.RawJson,
+}
+
+pub Captured is Json
+
+pub fn Captured.new(at: Moment, service: Service, level: Level, record: Masked) -> Captured {
+  Captured { at, session: service.session, service: service.name, level, record: record.json() }
+}
+
+// `at` is when the daemon noticed. The service is only known to have listened until `last_heard`.
+pub data NotListening {
+  at: Moment,
+  session: SessionId,
+  service: ServiceName,
+  last_heard: Moment,
+  why: Interruption,
+}
+
+pub type Interruption =
+  | order_ended
+  | disconnected
+  | unresponsive
+  | bad_message
+  | daemon_stopped
+  | not_recorded  // The daemon or its disk failed, so later records may have been lost.
+
+pub data Closed { at: Moment, why: Outcome }
+
+pub type Outcome = expired | size_limit | error_seen | canceled | write_failed
+
+// The longest that the line of a `not_listening` or a `closed` can be.
+pub const max_ending_bytes = 256
+
+pub fn Entry.line(self) -> Text { json.encode(self) + "\n" }
+
+pub fn parse(line: [u8]) -> Entry? { json.try_decode<Entry>(try line.utf8()) }

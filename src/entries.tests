@@ -1,0 +1,25 @@
+import ./privacy { PrivateFields }
+import ./samples { second }
+
+test "an ending fits the room that's set aside for it" (at: Moment, last_heard: Moment) {
+  why = each(Interruption.all)
+  session = SessionId(Int.min_value())
+  ending = NotListening { at, session, service: "a".repeat(64), last_heard, why }
+  expect Entry.not_listening(ending).line().size <= max_ending_bytes
+  expect Entry.closed(Closed { at, why: each(Outcome.all) }).line().size <= max_ending_bytes
+}
+
+test "an order reads back from one line" (order: Order) {
+  line = Entry.order(order).line()
+  expect line.count("\n") == 1
+  expect parse(line) is some(:order(found)) and found == order
+}
+
+test "a record's line says when it came, and from where" {
+  masked = PrivateFields(["phone"]).mask(samples.record())
+  expect Entry.record(Captured(second(5), samples.service(), :debug, masked)).line()
+    == `{"type":"record","at":"2027-01-15T08:00:05.000Z","session":1,"service":"labels",`
+      + `"level":"debug","record":`
+      + `{"customer":"acme","level":"debug","message":"hello","phone":"[masked]"}}`
+      + "\n"
+}

@@ -1,0 +1,70 @@
+// What an engineer asked for, and which services that reaches.
+import json { Json }
+import ./privacy { FieldName, PrivateFields }
+import ./rules { Rule }
+
+pub type OrderId = distinct Int
+
+// Numbers the connections in one run of the daemon.
+pub type SessionId = distinct Int
+
+pub OrderId is Json
+pub SessionId is Json
+
+// A name is short and needs no escapes, so a case file can set aside room for a line that has one.
+pub type ServiceName = Text
+  where is_service_name(it), "must be 1 to 64 letters, digits, dots, dashes or underscores"
+
+fn is_service_name(name: Str) -> Bool {
+  1 <= name.size <= 64
+    and name.bytes.all(byte => byte.is_letter() or byte.is_digit() or byte is '.' | '-' | '_')
+}
+
+pub type SizeLimit = Int where 4096 <= it <= 1 << 30, "must be from 4K to 1G"
+
+pub data Order {
+  id: OrderId,
+  placed: Moment,
+  placed_by: Int,  // a user's id, from the kernel
+  reason: Text,
+  rule: Rule,
+  services: List<ServiceName>,  // empty for all of them
+  private: List<FieldName>,
+  expires: Moment,
+  max_bytes: SizeLimit,
+  stop_after_error: Bool,
+}
+
+pub Order is Json
+
+// One connection of a service. `private` has the daemon's names as well as the service's own.
+pub data Service {
+  session: SessionId,
+  name: ServiceName,
+  process: Int,
+  user: Int,
+  private: List<FieldName>,
+}
+
+pub fn Order.has_expired(self, now: Moment) -> Bool { now >= @expires }
+
+pub fn Order.names(self, service: Service) -> Bool {
+  @services.is_empty() or @services.has(service.name)
+}
+
+// The fields to mask, given those that others have declared.
+pub fn Order.private_fields(self, declared: [FieldName]) -> PrivateFields {
+  PrivateFields(@private + declared)
+}
+
+// Returns a private field that the rule tests. The case file would give its value away, since it
+// shows the rule, and every record in it matched.
+pub fn Order.exposed_field(self, declared: [FieldName]) -> Text? {
+  private = @private_fields(declared)
+  tested = @rule.conditions.keys() + ["customer", "level"]
+  tested.first_where(path => private.covers(path))
+}
+
+pub fn Order.reaches(self, service: Service) -> Bool {
+  @names(service) and @exposed_field(service.private) is none
+}

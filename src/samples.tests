@@ -1,0 +1,31 @@
+// Values that several modules' tests start from.
+import json
+import ./orders { Order, OrderId, Service, SessionId }
+import ./records { Level, Record }
+import ./rules { Rule }
+
+pub fn second(count: u16) -> Moment { Moment.from_seconds(1_800_000_000 + Int(count)) }
+
+pub fn order() -> Order {
+  Order {
+    id: OrderId(1),
+    placed: second(0),
+    placed_by: 1000,
+    reason: "",
+    rule: Rule { customer: "acme" },
+    services: [],
+    private: [],
+    expires: second(60),
+    max_bytes: 4096,
+    stop_after_error: false,
+  }
+}
+
+pub fn service(session: Int = 1) -> Service {
+  Service { session: SessionId(session), name: "labels", process: 70, user: 33, private: ["phone"] }
+}
+
+pub fn record(customer: Str = "acme", level: Level = :debug, message: Str = "hello") -> Record {
+  fields = json.object().put("customer", customer).put("level", level).put("message", message)
+  records.parse(fields.put("phone", "555-0100").finish())
+}
