@@ -1,0 +1,115 @@
+// Decides what goes in one order's case file. Room is always set aside for the lines that end it,
+// so even a full file says when each service stopped listening, and why it was closed.
+import ./entries { Captured, Closed, Entry, Listening, NotListening, max_ending_bytes }
+import ./orders { Order, OrderId, Service, SessionId }
+import ./records { Record }
+
+// `handed_over` counts the bytes of earlier batches, and `lines` are those of the next one.
+pub type Case {
+  pub readonly order: Order,
+  pub readonly listeners: Set<SessionId>,
+  handed_over: Size,
+  lines: Text,
+}
+  claim @handed_over + @lines.size + (@listeners.size + 1) * max_ending_bytes <= @order.max_bytes
+
+// Lines to be written at `offset`. The last batch of a case has its closing line too.
+pub type Batch {
+  pub readonly id: OrderId,
+  pub readonly offset: Size,
+  pub readonly lines: Text,
+  pub readonly closing: Text?,
+}
+
+// Returns none if the order's own description would fill its file.
+pub fn Case.open(take order: Order) -> Case? {
+  lines = Entry.order(order).line()
+  if lines.size + max_ending_bytes > order.max_bytes { return none }
+  Case { order, listeners: Set(), handed_over: 0, lines }
+}
+
+// Carries on with a file of `size` bytes. Returns none if that leaves no room to end it.
+pub fn Case.resume(take order: Order, size: Size, take listeners: Set<SessionId>) -> Case? {
+  if size + (listeners.size + 1) * max_ending_bytes > order.max_bytes { return none }
+  Case { order, listeners, handed_over: size, lines: "" }
+}
+
+fn Case.room(self) -> Int {
+  @order.max_bytes - @handed_over - @lines.size - (@listeners.size + 1) * max_ending_bytes
+}
+
+// Returns false if there's no room to say so.
+pub fn Case.start_listening(edit self, service: Service, now: Moment) -> Bool {
+  Service { session, name, process, user, .. } = service
+  line = Entry.listening(Listening { at: now, session, service: name, process, user }).line()
+  if line.size + max_ending_bytes > @room() { return false }
+  @lines.add(line)
+  @listeners.add(session)
+  true
+}
+
+// Does nothing if that session wasn't listening.
+pub fn Case.stop_listening(edit self, ending: NotListening) {
+  if not @listeners.swap_remove(ending.session) { return }
+  @lines.add(ending_line(:not_listening(ending)))
+}
+
+fn ending_line(entry: Entry) -> Text {
+  line = entry.line()
+  if line.size > max_ending_bytes { panic("an ending has only short fields") }
+  line
+}
+
+pub type Offer = unwanted | added | no_room
+
+pub fn Case.offer(edit self, service: Service, record: Record, now: Moment) -> Offer {
+  claim (result is not :unwanted)
+    == (@listeners.has(service.session) and @order.rule.matches(record))
+  claim if result is :added {
+    @lines == old @lines + masked_line(@order, service, record, now)
+  } else {
+    @lines == old @lines
+  }
+
+  // One customer's records never go in another's file.
+  claim if record.customer != @order.rule.customer { @lines == old @lines }
+
+  if not @order.rule.matches(record) or not @listeners.has(service.session) { return :unwanted }
+  line = masked_line(@order, service, record, now)
+  if line.size > @room() { return :no_room }
+  @lines.add(line)
+  :added
+}
+
+fn masked_line(order: Order, service: Service, record: Record, now: Moment) -> Text {
+  masked = order.private_fields(service.private).mask(record)
+  Entry.record(Captured(now, service, record.level, masked)).line()
+}
+
+// Returns the lines that have been added since the last batch, if there are any.
+pub fn Case.next_batch(edit self) -> Batch? {
+  claim if result is some(batch) {
+    batch.offset == old @handed_over
+      and batch.offset + batch.lines.size == @handed_over
+      and @handed_over <= @order.max_bytes
+  }
+
+  if @lines.is_empty() { return none }
+  offset = @handed_over
+  @handed_over += @lines.size
+  Batch { id: @order.id, offset, lines: replace(edit @lines, ""), closing: none }
+}
+
+pub fn Case.close(take self, closed: Closed) -> Batch {
+  require @listeners.is_empty()
+  claim result.closing is some(line)
+    and result.offset == old @handed_over
+    and result.offset + result.lines.size + line.size <= old @order.max_bytes
+
+  Batch {
+    id: @order.id,
+    offset: @handed_over,
+    lines: @lines,
+    closing: ending_line(:closed(closed)),
+  }
+}
