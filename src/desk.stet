@@ -1,0 +1,166 @@
+// The open orders and the connected services. This uses no port: the daemon says what has happened,
+// and then asks what to send and what to write.
+import ./cases { Batch, Case }
+import ./entries { Closed, Interruption, NotListening, Outcome }
+import ./orders { OrderId, Service, ServiceName, SessionId }
+import ./records { Record }
+import ./rules { Rule }
+
+// `revision` goes up whenever an order begins or ends.
+pub type Desk {
+  pub readonly open: List<OpenCase> = [],
+  sessions: Map<SessionId, Session> = Map(),
+  revision: Int = 0,
+  last_batches: List<Batch> = [],
+}
+
+// `since` is the first revision whose instructions include this order.
+pub data OpenCase { case: Case, since: Int }
+
+type Session { service: Service, last_heard: Moment, sent_revision: Int? = none }
+
+fn Session.ending(self, why: Interruption, now: Moment) -> NotListening {
+  Service { session, name, .. } = @service
+  NotListening { at: now, session, service: name, last_heard: @last_heard, why }
+}
+
+// These replace all that the service was told before.
+pub data Instructions { revision: Int, rules: List<Rule> }
+
+pub fn Desk.new() -> Desk { Desk {} }
+
+pub fn Desk.add(edit self, take case: Case) {
+  claim @revision > old @revision
+
+  @revision += 1
+  @open.push(OpenCase { case, since: @revision })
+}
+
+// Every order ends through this function. By itself it writes nothing to the order's file.
+pub fn Desk.remove(edit self, id: OrderId) -> Case? {
+  claim every other in old @open {
+    if other.case.order.id != id {
+      any kept in @open { identical(kept, other) }
+    }
+  }
+
+  claim if result is not none { @revision > old @revision }
+
+  at = try @open.find_where(open => open.case.order.id == id)
+  @revision += 1
+  @open.remove(at).case
+}
+
+// Returns false if that order isn't open.
+pub fn Desk.end(edit self, id: OrderId, why: Outcome, now: Moment) -> Bool {
+  var case = @remove(id) else return false
+  for listener in case.listeners.keys() {
+    case.stop_listening(@session(listener).ending(:order_ended, now))
+  }
+
+  @last_batches.push(case.close(Closed { at: now, why }))
+  true
+}
+
+pub fn Desk.expire(edit self, now: Moment) {
+  expired = @open.filter_map(open => {
+    if open.case.order.has_expired(now) { open.case.order.id } else { none }
+  })
+
+  for id in expired { _ = @end(id, :expired, now) }
+}
+
+pub fn Desk.connect(edit self, take service: Service, now: Moment) {
+  claim @sessions.get(old service.session) is some(session) and session.sent_revision is none
+
+  @sessions[service.session] = Session { service, last_heard: now }
+}
+
+// Does nothing if that session isn't a connected service's.
+pub fn Desk.disconnect(edit self, id: SessionId, why: Interruption, now: Moment) {
+  session = @sessions.swap_remove(id) else return
+  ending = session.ending(why, now)
+  for edit open in @open { open.case.stop_listening(ending) }
+}
+
+pub fn Desk.is_connected(self, id: SessionId) -> Bool { @sessions.has(id) }
+
+pub fn Desk.connected(self) -> List<SessionId> { @sessions.keys() }
+
+pub fn Desk.service(self, id: SessionId) -> read Service { @session(id).service }
+
+fn Desk.session(self, id: SessionId) -> edit Session {
+  @sessions.get(id) else panic("the session is connected")
+}
+
+pub fn Desk.hear_from(edit self, id: SessionId, now: Moment) { @session(id).last_heard = now }
+
+// Returns what to tell a service, or none if it has been told already.
+pub fn Desk.next_instructions(edit self, id: SessionId) -> Instructions? {
+  claim (result is none) == old (@session(id).sent_revision == @revision)
+  claim if result is some(sent) { asks_for_what_is_needed(sent.rules, @open, old @service(id)) }
+
+  if @session(id).sent_revision == @revision { return none }
+  instructions = Instructions { revision: @revision, rules: rules_for(@service(id), @open) }
+  @session(id).sent_revision = @revision
+  instructions
+}
+
+spec fn asks_for_what_is_needed(sent: [Rule], all: [OpenCase], service: Service) -> Bool {
+  every record: Record {
+    (any rule in sent { rule.matches(record) }) == any open in all {
+      open.case.order.reaches(service) and open.case.order.rule.matches(record)
+    }
+  }
+}
+
+fn rules_for(service: Service, all: [OpenCase]) -> List<Rule> {
+  claim asks_for_what_is_needed(result, all, service)
+
+  rules.combine(all.filter_map(open => {
+    if open.case.order.reaches(service) { open.case.order.rule } else { none }
+  }))
+}
+
+pub data UnsentRevision {}
+
+// A service counts as listening only once it says that it has applied the instructions.
+pub fn Desk.confirm(edit self, id: SessionId, revision: Int, now: Moment) {
+  Session { service, sent_revision, .. } = @session(id)
+  if not (sent_revision is some(sent) and 0 <= revision <= sent) { fail UnsentRevision {} }
+
+  var full = List<OrderId>()
+  for edit open in @open {
+    if open.since > revision or open.case.listeners.has(id) { continue }
+    if not open.case.order.reaches(service) { continue }
+    if not open.case.start_listening(service, now) { full.push(open.case.order.id) }
+  }
+
+  for order in full { _ = @end(order, :size_limit, now) }
+}
+
+pub fn Desk.route(edit self, id: SessionId, record: Record, now: Moment) {
+  session = @sessions.get(id) else panic("the session is connected")
+  var finished = List<(OrderId, Outcome)>()
+  for edit open in @open {
+    match open.case.offer(session.service, record, now) {
+      :unwanted => {}
+      :no_room => finished.push((open.case.order.id, :size_limit))
+      :added => if open.case.order.stop_after_error and record.level.is_error() {
+        finished.push((open.case.order.id, :error_seen))
+      }
+    }
+  }
+
+  for (order, why) in finished { _ = @end(order, why, now) }
+}
+
+// Returns all that's waiting to be written.
+pub fn Desk.next_batches(edit self) -> List<Batch> {
+  var batches = replace(edit @last_batches, [])
+  for edit open in @open {
+    if open.case.next_batch() is some(batch) { batches.push(batch) }
+  }
+
+  batches
+}
