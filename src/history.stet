@@ -1,0 +1,103 @@
+// Reads a case file back, to report on it or to carry on with it. The files are all the state that
+// the daemon has for its orders.
+import io
+import streams
+import system
+import ./cases { Case }
+import ./entries { Closed, Entry, Interruption, Listening, NotListening }
+import ./orders { Order, SessionId }
+
+// A time during which a service is known to have been listening.
+pub data Span { start: Listening, until: Moment, records: Int = 0, ended_by: Interruption? = none }
+
+// `size` is where the sound lines end. A crash may have left anything after that.
+pub type History {
+  pub readonly order: Order,
+  pub readonly size: Size,
+  pub readonly spans: List<Span> = [],
+  pub readonly closed: Closed? = none,
+  pub readonly is_damaged: Bool = false,
+  unended: Map<SessionId, Int> = Map(),  // positions in `spans`
+  has_error: Bool = false,
+}
+
+// Returns none if the file doesn't begin with an order.
+pub fn read(file: io.File) -> History? {
+  var at: Size = 0
+  read_chunks(() => file.next_at(edit at))
+}
+
+fn read_chunks(source: fn() -> List<u8>? fails io.Error) -> History? {
+  var lines = streams.LineReader.new(system.no_limit)
+  if not next_line(edit lines, source) { return none }
+  some(:order(order)) = whole_entry(lines) else return none
+  var history = History { order, size: lines.at }
+  while history.closed is none and next_line(edit lines, source) {
+    entry = whole_entry(lines)
+    if not history.is_damaged and entry is some(next) and history.follow(next) {
+      history.size = lines.at
+    } else {
+      history.is_damaged = true
+    }
+
+    // This counts even after damage, so that editing a finished file can't revive its order.
+    if entry is some(:closed(closed)) { history.closed = closed }
+  }
+
+  history
+}
+
+fn next_line(edit lines: streams.LineReader, source: fn() -> List<u8>? fails io.Error) -> Bool {
+  lines.next(() => source()) catch streams.LineTooLong(_) { panic("the lines have no limit") }
+}
+
+fn whole_entry(lines: streams.LineReader) -> Entry? {
+  if lines.line_with_ending().ends_with("\n") { entries.parse(lines.line()) } else { none }
+}
+
+// Returns false if the entry can't come next.
+fn History.follow(edit self, entry: Entry) -> Bool {
+  match entry {
+    :order(_) => return false
+    :listening(start) => {
+      if @unended.has(start.session) { return false }
+      @unended[start.session] = @spans.size
+      @spans.push(Span { start, until: start.at })
+    }
+    :record(record) => {
+      edit span = @spans[@unended.get(record.session) else return false]
+      span.until = record.at
+      span.records += 1
+      if record.level.is_error() { @has_error = true }
+    }
+    :not_listening(ending) => {
+      at = @unended.swap_remove(ending.session) else return false
+      @spans[at].until = ending.last_heard
+      @spans[at].ended_by = ending.why
+    }
+    :closed(_) => {}
+  }
+
+  true
+}
+
+// Whether the file has the error that its order was to stop at.
+pub fn History.has_met_its_error(self) -> Bool { @order.stop_after_error and @has_error }
+
+// Returns the case that carries on from the sound lines. Each span that was left open is ended at
+// its last line, since nothing shows that the service listened any longer.
+pub fn History.resume(self, now: Moment) -> Case? {
+  var case = try Case.resume(@order, @size, Set.of(@unended.keys()))
+  for session, at in @unended {
+    Span { start, until, .. } = @spans[at]
+    case.stop_listening(NotListening {
+      at: now,
+      session,
+      service: start.service,
+      last_heard: until,
+      why: :not_recorded,
+    })
+  }
+
+  case
+}

@@ -1,0 +1,44 @@
+import ./samples { record, second, service }
+
+// An order, a service that listens from second 1, and its records at seconds 2 and 3.
+fn open_file() -> Text {
+  var case = Case.open(Order { ..samples.order(), stop_after_error: true }) else panic("it fits")
+  expect case.start_listening(service(), second(1))
+  expect case.offer(service(), record(), second(2)) == :added
+  expect case.offer(service(), record(level: :error), second(3)) == :added
+  case.next_batch()?.lines else panic("there are lines")
+}
+
+fn read_text(text: Str) -> History? {
+  var chunk: List<u8>? = copy text.bytes
+  read_chunks(() => chunk.take())
+}
+
+test "a file that's cut anywhere is read up to its last whole line" {
+  whole = open_file()
+  for size in 0..=whole.size {
+    cut = whole[..size]
+    found = read_text(cut)
+    expect found?.size == cut.find_last('\n').map(at => at + 1)
+    expect (found is some(history) and history.has_met_its_error()) == (size == whole.size)
+  }
+}
+
+test "resuming ends an open span at its last record" {
+  var case = read_text(open_file() + `{"type":"rec`)?.resume(second(50)) else panic("it resumes")
+  batch = case.next_batch() else panic("there's an ending")
+  expect batch.offset == open_file().size
+
+  history = read_text(open_file() + batch.lines) else panic("it's a case file")
+  expect history.spans.map(span => (span.start.at, span.until, span.records))
+    == [(second(1), second(3), 2)]
+  expect history.spans[0].ended_by == :not_recorded
+}
+
+test "nothing after damage is trusted, except that the case was closed" {
+  damaged = open_file().replace(`"listening"`, "\0\0")
+  expect read_text(damaged) is some(open) and open.is_damaged and open.spans.is_empty()
+
+  closed = Closed { at: second(4), why: :canceled }
+  expect read_text(damaged + Entry.closed(closed).line() + "my notes\n")?.closed == closed
+}
