@@ -1,0 +1,182 @@
+// Keeps the case files on the disk, and brings their orders back after a restart.
+import error
+import file_details
+import io
+import ./cases { Batch }
+import ./desk { Desk }
+import ./entries { Closed, max_ending_bytes }
+import ./history
+import ./orders { OrderId }
+
+// Holds the latest id, so that none is used again once its file has been moved away.
+const counter_name = ".last-order"
+
+// `broken` has the orders that were ended by a failed write, and whose files don't say so yet.
+pub type Archive {
+  folder: io.Folder,
+  readers: Int?,
+  last_id: Int,
+  files: Map<OrderId, io.Appender> = Map(),
+  broken: Set<OrderId> = Set(),
+}
+
+pub fn file_name(id: OrderId) -> Text { "{Int(id)}.jsonl" }
+
+fn ids_in(folder: io.Folder) -> List<Int> {
+  folder.list_names("")
+    .filter_map(name => {
+      id = try (try name.strip_suffix(".jsonl")).to_int()
+      if name == file_name(OrderId(id)) { id } else { none }
+    })
+    .sorted()
+}
+
+// Only this user may read the files, and the group `readers` if there is one.
+pub fn Archive.open(path: Path, readers: Int?) -> Archive {
+  folder = io.Folder.open_or_create(path)
+  file_details.set_metadata(
+    folder,
+    mode: if readers is none { 0o700 } else { 0o750 },
+    group: readers,
+  )
+  counter = folder.read_text(counter_name) catch io.Error { reason: :missing, .. } { "0" }
+  counted = counter.trim().to_int() else fail error.other("cases/.last-order isn't a number")
+  last_id = max(counted, ids_in(folder).last() else 0)
+  Archive { folder, readers, last_id }
+}
+
+pub fn Archive.next_id(self) -> OrderId { OrderId(@last_id + 1) }
+
+// Makes the file for `next_id`. Once this returns, the order outlasts a power failure.
+pub fn Archive.create(edit self, first: Batch) {
+  require first.id == @next_id()
+
+  @last_id += 1
+  @folder.save(counter_name, "{@last_id}\n")
+  name = file_name(first.id)
+  file = @folder.create_new(name, replacing: none, mode: 0o600)
+  {
+    if @readers is some(group) { file_details.set_metadata(file, mode: 0o640, group: group) }
+    var log = @folder.open_appender(name, wait: 0s)
+    append(edit log, first)
+    log.sync()
+    @files[first.id] = log
+  } catch e {
+    @folder.remove(name) catch _ { @broken.add(first.id) }
+    fail e
+  }
+}
+
+fn append(edit log: io.Appender, batch: Batch) {
+  require log.size == batch.offset
+  claim log.size <= batch.offset + batch.lines.size + (batch.closing?.size else 0)
+
+  log.add(batch.lines)
+  if batch.closing is some(line) {
+    // A restart takes a closing line to mean that all before it is sound.
+    log.sync()
+    log.add(line)
+    log.sync()
+  }
+}
+
+// Writes what the desk has gathered. That outlasts a kill, but not a power failure until `sync`.
+pub fn Archive.write(edit self, edit state: Desk) {
+  for batch in state.next_batches() {
+    edit log = @files.get(batch.id) else panic("each open order has a file")
+    append(edit log, batch) catch e { @abandon(edit state, batch.id, e) }
+    if batch.closing is not none { _ = @files.swap_remove(batch.id) }
+  }
+}
+
+pub fn Archive.sync(edit self, edit state: Desk) {
+  var failures = List<(OrderId, io.Error)>()
+  for id, edit log in @files {
+    if log.synced_size < log.size {
+      log.sync() catch e { failures.push((id, e)) }
+    }
+  }
+
+  for (id, e) in failures { @abandon(edit state, id, e) }
+}
+
+// Detail that can't be kept is switched off.
+fn Archive.abandon(edit self, edit state: Desk, id: OrderId, cause: io.Error) {
+  Log.line("order {Int(id)} is ended, since its file can't be written: {cause}")
+  _ = state.remove(id)
+  _ = @files.swap_remove(id)
+  @broken.add(id)
+}
+
+pub fn Archive.is_broken(self, id: OrderId) -> Bool { @broken.has(id) }
+
+// Tries to close the files whose writes failed.
+pub fn Archive.repair(edit self, now: Moment) {
+  for id in @broken.keys() {
+    {
+      if take @reopen(id, now) is some(found) {
+        found.close(Closed { at: now, why: :write_failed })
+      }
+
+      @broken.swap_remove(id)
+    } catch e {
+      Log.line("the file of order {Int(id)} can't be closed yet: {e}")
+    }
+  }
+}
+
+// Adds the orders that an earlier run left open.
+pub fn Archive.restore(edit self, edit state: Desk, now: Moment) {
+  for number in ids_in(@folder) {
+    @restore_order(edit state, OrderId(number), now) catch e {
+      Log.line("order {number} can't be restored: {e}")
+    }
+  }
+
+  state.expire(now)
+}
+
+fn Archive.restore_order(edit self, edit state: Desk, id: OrderId, now: Moment) {
+  found = @reopen(id, now) else return
+  if found.has_met_its_error { return found.close(Closed { at: now, why: :error_seen }) }
+  Reopened { log, case, .. } = take found
+  @files[id] = log
+  state.add(case)
+}
+
+type Reopened { log: io.Appender, case: cases.Case, has_met_its_error: Bool }
+
+fn Reopened.close(take self, closed: Closed) { append(edit @log, @case.close(closed)) }
+
+// Cuts off what a crash has left at the end of a file. Returns none if the file is gone, is closed,
+// or isn't one that the daemon could have written.
+fn Archive.reopen(self, id: OrderId, now: Moment) -> Reopened? {
+  name = file_name(id)
+  file = @folder.open(name) catch io.Error { reason: :missing, .. } { return none }
+  if ends_closed(file) { return none }
+
+  var log = @folder.open_appender(name, wait: 0s)
+  past = history.read(log.file) else return leave_alone(name)
+  if past.closed is not none { return none }
+  if past.order.id != id { return leave_alone(name) }
+  case = past.resume(now) else return leave_alone(name)
+  if past.is_damaged {
+    Log.line("{name}: cutting off a damaged end of {log.size - past.size} bytes")
+    log.cut_to(past.size)
+  }
+
+  Reopened { log, case, has_met_its_error: past.has_met_its_error() }
+}
+
+fn leave_alone(name: Str) -> Reopened? {
+  Log.line("{name} isn't that order's case file, so it's left alone")
+  none
+}
+
+// This saves reading every finished file at each start.
+fn ends_closed(file: io.File) -> Bool {
+  size = file.size()
+  start = max(size - max_ending_bytes, 0)
+  tail = file.read_exact(start, size - start) else fail file.error(:changed)
+  tail.trim_end().split('\n').last() is some(line) and entries.parse(line) is some(:closed(_))
+}

@@ -1,0 +1,63 @@
+import system { FakeDisk, FakeLog }
+import ./orders { Order, SessionId }
+import ./samples { record, second, service }
+
+with Fs, Disk, FileInfo, FileControl = FakeDisk.new(), Log = FakeLog.new()
+
+const session = SessionId(1)
+
+// Leaves the file of an order that a service is listening to, with one error in it.
+fn first_run(order: Order) {
+  var files = Archive.open("cases", none), state = Desk.new()
+  var case = cases.Case.open(order) else panic("the order is small")
+  files.create(case.next_batch() else panic("a new case has its order"))
+  state.add(case)
+  state.connect(service(), second(1))
+  state.confirm(session, state.next_instructions(session)?.revision else 0, second(1))
+  state.route(session, record(level: :error), second(2))
+  files.write(edit state)
+}
+
+// Returns how many orders are open.
+fn restart(now: Moment) -> Int {
+  var files = Archive.open("cases", none), state = Desk.new()
+  files.restore(edit state, now)
+  files.write(edit state)
+  state.open.size
+}
+
+fn saved() -> history.History {
+  history.read(io.open("cases/1.jsonl")) else panic("it's there")
+}
+
+test "an order is restored until it expires, without its torn end" {
+  first_run(samples.order())
+  io.save("cases/1.jsonl", io.read_text("cases/1.jsonl") + `{"type":"re`)
+  expect restart(second(59)) == 1
+  expect not saved().is_damaged and saved().spans[0].ended_by == :not_recorded
+  expect restart(second(60)) == 0
+  expect saved().closed?.why == :expired
+}
+
+test "an order that met its error stays ended, though its closing line was lost" {
+  first_run(Order { ..samples.order(), stop_after_error: true })
+  whole = io.read_text("cases/1.jsonl")
+  io.save("cases/1.jsonl", whole[..whole.size - 5])
+  expect restart(second(3)) == 0
+  expect saved().closed?.why == :error_seen
+}
+
+test "a file that isn't the daemon's is left alone" {
+  first_run(samples.order())
+  other = each("my notes", io.read_text("cases/1.jsonl"))
+  io.save("cases/7.jsonl", other)
+  expect restart(second(3)) == 1
+  expect io.read_text("cases/7.jsonl") == other
+  expect Archive.open("cases", none).next_id() == OrderId(8)
+}
+
+test "an id isn't used again after its file is removed" {
+  first_run(samples.order())
+  io.remove("cases/1.jsonl")
+  expect Archive.open("cases", none).next_id() == OrderId(2)
+}
