@@ -34,8 +34,10 @@ pub fn Case.resume(take order: Order, size: Size, take listeners: Set<SessionId>
   Case { order, listeners, handed_over: size, lines: "" }
 }
 
+pub fn Case.size(self) -> Int { @handed_over + @lines.size }
+
 fn Case.room(self) -> Int {
-  @order.max_bytes - @handed_over - @lines.size - (@listeners.size + 1) * max_ending_bytes
+  @order.max_bytes - @size() - (@listeners.size + 1) * max_ending_bytes
 }
 
 // Returns false if there's no room to say so.

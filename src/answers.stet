@@ -1,0 +1,79 @@
+// Answers the engineers' requests.
+import json
+import ./archive { Archive }
+import ./cases { Case }
+import ./desk { Desk }
+import ./orders { Order, OrderId }
+import ./privacy { FieldName }
+import ./requests { OpenOrders, Refused, Reply, Request, Status }
+
+pub const max_open_orders = 256
+
+// `private` has the names that the daemon's operator declared.
+pub data Context { user: Int, now: Moment, private: [FieldName] }
+
+pub fn answer(line: [u8], context: Context, edit state: Desk, edit files: Archive) -> Reply {
+  request = json.decode_strict<Request>(line) catch e {
+    return :refused(Refused { reason: e.public_message() })
+  }
+
+  carry_out(request, context, edit state, edit files) catch refusal { :refused(refusal) }
+}
+
+fn carry_out(request: Request, context: Context, edit state: Desk, edit files: Archive) -> Reply {
+  match request {
+    :place(wish) => {
+      order = wish.order(files.next_id(), context.user, context.now)
+      check_privacy(order, context.private, state)
+      place(order, edit state, edit files)
+      :placed(order)
+    }
+    :cancel(which) => {
+      cancel(which.id, context.now, edit state, edit files)
+      Log.line("user {context.user} canceled order {Int(which.id)}")
+      :canceled
+    }
+    :list => :orders(OpenOrders { orders: state.open.map(open => status(open.case, state)) })
+  }
+}
+
+fn check_privacy(order: Order, private: [FieldName], state: Desk) {
+  var declared = copy private
+  for session in state.connected() {
+    service = state.service(session)
+    if order.names(service) { declared.extend(service.private) }
+  }
+
+  if order.exposed_field(declared) is some(path) {
+    fail Refused { reason: "{path} is private, so an order can't test it" }
+  }
+}
+
+fn place(order: Order, edit state: Desk, edit files: Archive) {
+  if state.open.size >= max_open_orders {
+    fail Refused { reason: "{max_open_orders} orders are open already" }
+  }
+
+  var case = Case.open(order) else fail Refused { reason: "the order alone would fill its file" }
+  files.create(case.next_batch() else panic("a new case has its order")) catch e {
+    fail Refused { reason: "the case file can't be made: {e}" }
+  }
+
+  state.add(case)
+  Log.line("user {order.placed_by} placed order {Int(order.id)}")
+}
+
+fn cancel(id: OrderId, now: Moment, edit state: Desk, edit files: Archive) {
+  if not state.end(id, :canceled, now) { fail Refused { reason: "order {Int(id)} isn't open" } }
+  files.write(edit state)
+  if files.is_broken(id) {
+    fail Refused {
+      reason: "the order is off, but that couldn't be saved, so a restart may undo it",
+    }
+  }
+}
+
+fn status(case: Case, state: Desk) -> Status {
+  listening = case.listeners.map(session => state.service(session).name)
+  Status { order: case.order, bytes: case.size(), listening: listening.sorted() }
+}

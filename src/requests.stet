@@ -1,0 +1,50 @@
+// The protocol of orders.sock. A client sends one request on a line, and gets one reply.
+import json { Json }
+import ./orders { Order, OrderId, ServiceName, SizeLimit }
+import ./privacy { FieldName }
+import ./rules { Rule }
+
+pub const max_line_bytes = 16 << 10
+
+pub type Request = place(Place) | cancel(Cancel) | list
+
+pub Request is Json { tag = :member("type") }
+
+pub type Seconds = Int where 1 <= it <= 30 * 24 * 3600, "must be from 1 second to 30 days"
+
+pub data Place {
+  rule: Rule,
+  seconds: Seconds,
+  max_bytes: SizeLimit,
+  stop_after_error: Bool = false,
+  services: List<ServiceName> = [],
+  private: List<FieldName> = [],
+  reason: Text = "",
+}
+
+pub fn Place.order(self, id: OrderId, user: Int, now: Moment) -> Order {
+  Order {
+    id,
+    placed: now,
+    placed_by: user,
+    reason: @reason,
+    rule: @rule,
+    services: @services,
+    private: @private,
+    expires: now + Duration.from_seconds(@seconds),
+    max_bytes: @max_bytes,
+    stop_after_error: @stop_after_error,
+  }
+}
+
+pub data Cancel { id: OrderId }
+
+pub type Reply = placed(Order) | canceled | orders(OpenOrders) | refused(Refused)
+
+pub Reply is Json { tag = :member("type") }
+
+pub data OpenOrders { orders: List<Status> }
+pub data Status { order: Order, bytes: Int, listening: List<ServiceName> }
+pub data Refused { reason: Text }
+
+pub Refused is Json
