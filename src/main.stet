@@ -1,36 +1,23 @@
-// The command line: the daemon, and the clients that talk to it.
+// One program is both the daemon and the clients that talk to it.
 import cli
 import io
+import ./arguments { Command }
+import ./client
 import ./daemon
 import ./home { Home }
-import ./privacy { FieldName }
+import ./orders { OrderId }
 
-// Switches on detailed logging for one customer, and collects it in a case file.
-type Command =
-  | serve(Serve)  // run the daemon
-
-Command is cli.Cli
-
-type GroupId = Int where 0 <= it < 0xffff_ffff
-
-data Serve {
-  dir: cli.File,                  // the folder for the sockets and the case files
-  private: List<FieldName> = [],  // mask this field in every case file
-  support_group: GroupId?,        // let this group place orders and read case files
-}
-
-Serve is cli.Cli {
-  dir as "-d --dir FOLDER"
-  private as "--private FIELD"
-  support_group as "--support-group GID"
-}
+fn home_at(dir: cli.File) -> Home { Home { path: dir.path() } }
 
 fn run(command: Command) {
   match command {
-    :serve(serve) => {
-      Serve { dir, private, support_group } = serve
-      daemon.run(Home { path: dir.path() }, daemon.Options { private, support_group })
+    :serve(options) => {
+      arguments.Serve { dir, private, support_group } = options
+      daemon.run(home_at(dir), daemon.Options { private, support_group })
     }
+    :place(options) => client.place(home_at(options.dir), options.request())
+    :list(options) => client.list(home_at(options.dir))
+    :cancel(order, options) => client.cancel(home_at(options.dir), OrderId(order))
   }
 }
 

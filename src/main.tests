@@ -80,3 +80,40 @@ test "a caller that says nothing, or too much, holds nobody up and is dropped" {
     expect silent.hear() is none
   })
 }
+
+fn try_place(options: Str) -> scenarios.CommandResult {
+  run_command("place -d run --customer acme {options}")
+}
+
+test "the commands place, list and cancel an order" {
+  with_daemon(_ => {
+    placed = try_place("--for 1h --max-size 1M --where query=a=b --service labels --level trace")
+    expect placed.stdout.starts_with("order 1 is open until 2027-03-01T10:00")
+    expect case_file(1)
+      .contains(`"level":"trace","conditions":{"query":"a=b"}},"services":["labels"]`)
+    expect run_command("list -d run").stdout.ends_with("{case_file(1).size}/1048576  (nobody)\n")
+
+    expect run_command("cancel 1 -d run").stdout == "order 1 is canceled\n"
+    expect run_command("cancel 1 -d run")
+      == scenarios.CommandResult { exit_code: 1, stderr: "debug-orders: order 1 isn't open\n" }
+    expect run_command("list -d run").stdout == "no orders are open\n"
+  })
+}
+
+test "a mistake on the command line places nothing" {
+  with_daemon(_ => {
+    for options in [
+      "--for 1h",
+      "--max-size 1M",
+      "--for 0s --max-size 1M",
+      "--for 721h --max-size 1M",
+      "--for 1h --max-size 2G",
+      "--for 1h --max-size 1M --where route",
+      "--for 1h --max-size 1M --where to=DE --where to=FR",
+    ] {
+      expect try_place(options).exit_code == 2
+    }
+
+    expect read_file("run/cases/1.jsonl") is none
+  })
+}

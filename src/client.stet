@@ -1,0 +1,62 @@
+// The engineer's commands, each of which sends the daemon one request.
+import error
+import json
+import net
+import streams
+import system
+import tasks
+import unicode
+import ./archive
+import ./home { Home }
+import ./orders { OrderId }
+import ./requests { Cancel, Place, Reply, Request }
+
+pub fn place(folder: Home, wish: Place) {
+  :placed(order) = ask(folder, :place(wish)) else fail wrong_reply()
+  file = "{folder.cases().display()}/{archive.file_name(order.id)}"
+  Console.print("order {Int(order.id)} is open until {order.expires}, in {file}")
+}
+
+pub fn cancel(folder: Home, id: OrderId) {
+  :canceled = ask(folder, :cancel(Cancel { id })) else fail wrong_reply()
+  Console.print("order {Int(id)} is canceled")
+}
+
+pub fn list(folder: Home) {
+  :orders(open) = ask(folder, :list) else fail wrong_reply()
+  if open.orders.is_empty() { return Console.print("no orders are open") }
+
+  var rows: List<List<Text>> = [["ORDER", "CUSTOMER", "EXPIRES", "BYTES", "LISTENING"]]
+  for status in open.orders {
+    rows.push([
+      "{Int(status.order.id)}",
+      status.order.rule.customer,
+      "{status.order.expires}",
+      "{status.bytes}/{status.order.max_bytes}",
+      if status.listening.is_empty() { "(nobody)" } else { status.listening.join(" ") },
+    ])
+  }
+
+  Console.print(unicode.format_table(rows, []).trim_end())
+}
+
+fn ask(folder: Home, request: Request) -> Reply {
+  connection = net.connect_at(folder.orders_socket())
+  connection.add(json.encode(request) + "\n")
+
+  var lines = streams.LineReader.new(system.no_limit)
+  has_reply = tasks.limit_waits(30s, () => connection.next_line(edit lines)) catch e {
+    fail no_reply("{e}")
+  }
+
+  if not has_reply { fail no_reply("it hung up") }
+  reply = json.decode<Reply>(lines.line())
+  if reply is :refused(refused) { fail error.other("{system.unquoted_line(refused.reason)}") }
+  reply
+}
+
+fn no_reply(cause: LogLine) -> error.Error {
+  error.other("the daemon didn't reply, so it may or may not have done that: {cause}")
+}
+
+fn wrong_reply() -> error.Error { error.other("the daemon's reply doesn't fit the request") }
