@@ -26,12 +26,14 @@ pub data Serve {
   dir: cli.File,                  // the folder for the sockets and the case files
   private: List<FieldName> = [],  // mask this field in every case file
   support_group: GroupId?,        // let this group place orders and read case files
+  service_group: GroupId?,        // let this group connect as services
 }
 
 pub Serve is cli.Cli {
   dir as "-d --dir FOLDER"
   private as "--private FIELD"
   support_group as "--support-group GID"
+  service_group as "--service-group GID"
 }
 
 pub type GroupId = Int where 0 <= it < 0xffff_ffff

@@ -8,32 +8,51 @@ import tasks
 import ./answers
 import ./archive { Archive }
 import ./desk { Desk }
+import ./entries { Interruption }
 import ./home { Home }
-import ./orders { SessionId }
+import ./messages { FromService, ToService, max_silence }
+import ./orders { Service, SessionId }
 import ./privacy { FieldName }
+import ./records
 import ./requests { Refused, Reply }
 
 const tick_interval = 1s
 const repair_interval = 1m
-const max_silence = 15s
-const max_engineers = 64
+const max_services = 512
+
+// However many services try to connect, an engineer can still cancel an order.
+const max_connections = max_services + 64
 
 // This is room for a few rounds of the largest instructions.
 const max_unsent_bytes = 4 * answers.max_open_orders * requests.max_line_bytes
 
-pub data Options { private: List<FieldName>, support_group: Int? }
+pub data Options { private: List<FieldName>, support_group: Int?, service_group: Int? }
+
+// A caller's role is set by the socket that it came to.
+table Role | max_line_bytes: Size {
+  engineer | requests.max_line_bytes
+  service  | messages.max_line_bytes
+}
 
 // `last_line` is by the steady clock, so that setting the date disconnects nobody.
-type Peer { who: sockets.Credentials, lines: streams.LineReader, last_line: MonotonicTime }
+type Peer {
+  role: Role,
+  who: sockets.Credentials,
+  lines: streams.LineReader,
+  last_line: MonotonicTime,
+}
 
-// `peers` has the connections that aren't closing yet. `now` is when this round began.
+// A connection leaves `peers` when it starts to close, and `service_slots` when it has closed.
+// `now` is when this round began.
 type Daemon {
   private: List<FieldName>,
   state: Desk,
   files: Archive,
   orders_socket: net.Conn,
+  services_socket: net.Conn,
   connections: Conns<SessionId>,
   peers: Map<SessionId, Peer> = Map(),
+  service_slots: Set<SessionId> = Set(),
   last_session: Int = 0,
   now: Moment,
   next_tick: MonotonicTime,
@@ -64,9 +83,10 @@ fn Daemon.start(folder: Home, options: Options) -> Daemon {
     state,
     files,
     orders_socket: home.listen(folder.orders_socket(), options.support_group),
+    services_socket: home.listen(folder.services_socket(), options.service_group),
     connections: Conns<SessionId>.new(conns.Limits {
       max_unsent_bytes,
-      max_connections: max_engineers,
+      max_connections,
       idle_timeout: forever,
       write_timeout: max_silence,
     }),
@@ -77,7 +97,7 @@ fn Daemon.start(folder: Home, options: Options) -> Daemon {
 }
 
 fn Daemon.wait(edit self) {
-  listeners = [@orders_socket.id()]
+  listeners = [@orders_socket.id(), @services_socket.id()]
   tasks.limit_waits(@next_tick - Clock.monotonic(), () => @connections.wait_and_accept(listeners))
 }
 
@@ -89,15 +109,26 @@ fn Daemon.run_round(edit self) {
 
   while @connections.next() is some(event) {
     match take event {
-      :accepted(connection, _) => @accept(connection)
+      :accepted(connection, listener) => {
+        @accept(connection, if listener == @orders_socket.id() { :engineer } else { :service })
+      }
       :data(id, bytes) => @receive(id, bytes)
-      :read_closed(id) | :closed(id, _) => @hang_up(id)
+      :read_closed(id) => @hang_up(id, :disconnected)
+      :closed(id, _) => {
+        @hang_up(id, :disconnected)
+        @service_slots.swap_remove(id)
+      }
       :writable(_) => {}
     }
   }
 
   @files.write(edit @state)
   if Clock.monotonic() >= @next_tick { @tick() }
+
+  // This comes last, since any of the steps above may have ended an order.
+  for id in @state.connected() {
+    if @state.next_instructions(id) is some(current) { @send(id, ToService.instructions(current)) }
+  }
 }
 
 fn Daemon.tick(edit self) {
@@ -107,10 +138,13 @@ fn Daemon.tick(edit self) {
     @next_repair = Clock.monotonic() + repair_interval
   }
 
+  for id in @state.connected() { @send(id, ToService.ping) }
   @next_tick = Clock.monotonic() + tick_interval
 }
 
 fn Daemon.stop(edit self) {
+  for id in @state.connected() { @state.disconnect(id, :daemon_stopped, @now) }
+  @files.write(edit @state)
   @files.sync(edit @state)
   @files.repair(@now)
 }
@@ -118,31 +152,74 @@ fn Daemon.stop(edit self) {
 fn Daemon.dismiss_silent_peers(edit self) {
   cutoff = Clock.monotonic() - max_silence
   silent = @peers.filter_map((id, peer) => if peer.last_line < cutoff { id } else { none })
-  for id in silent { @refuse(id, "nothing came for {max_silence}") }
+  for id in silent { @refuse(id, "nothing came for {max_silence}", :unresponsive) }
 }
 
-fn Daemon.accept(edit self, take connection: net.Conn) {
+fn Daemon.accept(edit self, take connection: net.Conn, role: Role) {
   :known(who) = Sockets.peer_credentials(connection)
     else return Log.line("a caller was turned away, since the system can't say who it is")
+
+  if role is :service and @service_slots.size >= max_services {
+    return Log.line("process {who.process} was turned away: {max_services} services are connected")
+  }
 
   @last_session += 1
   id = SessionId(@last_session)
   if not @connections.add(id, connection) { panic("a connection is accepted only if there's room") }
-  lines = streams.LineReader.new_fail_fast(requests.max_line_bytes)
-  @peers[id] = Peer { who, lines, last_line: Clock.monotonic() }
+  if role is :service { @service_slots.add(id) }
+  lines = streams.LineReader.new_fail_fast(role.max_line_bytes)
+  @peers[id] = Peer { role, who, lines, last_line: Clock.monotonic() }
 }
 
 fn Daemon.receive(edit self, id: SessionId, take bytes: List<u8>) {
   loop {
     edit peer = @peers.get(id) else return
     has_line = peer.lines.next_from_buffer(edit bytes, false) catch _ {
-      return @refuse(id, "the line is too long")
+      return @refuse(id, "the line is too long", :bad_message)
     }
 
     if not has_line { return }
-    context = answers.Context { user: peer.who.user, now: @now, private: @private }
-    @send(id, answers.answer(peer.lines.line(), context, edit @state, edit @files))
-    @hang_up(id)
+    peer.last_line = Clock.monotonic()
+    (who, line) = (peer.who, copy peer.lines.line())
+    match peer.role {
+      :engineer => @answer_engineer(id, who, line)
+      :service => @hear_service(id, who, line) catch e {
+        reason = match e {
+          json.Error(mistake) => "{mistake}"
+          Refused(refused) => refused.reason
+          desk.UnsentRevision(_) => "that revision hasn't been sent"
+        }
+
+        @refuse(id, reason, :bad_message)
+      }
+    }
+  }
+}
+
+fn Daemon.answer_engineer(edit self, id: SessionId, who: sockets.Credentials, line: [u8]) {
+  context = answers.Context { user: who.user, now: @now, private: @private }
+  @send(id, answers.answer(line, context, edit @state, edit @files))
+  @hang_up(id, :disconnected)
+}
+
+fn Daemon.hear_service(edit self, id: SessionId, who: sockets.Credentials, line: [u8]) {
+  // Reading is strict, so that a misspelled "private" can't leave a field unmasked.
+  message = json.decode_strict<FromService>(line)
+  if (message is :hello(_)) == @state.is_connected(id) {
+    fail Refused { reason: "hello must come first, and only once" }
+  }
+
+  if message is not :hello(_) { @state.hear_from(id, @now) }
+  match message {
+    :hello(hello) => {
+      sockets.Credentials { process, user, .. } = who
+      private = @private + hello.private
+      @state.connect(Service { session: id, name: hello.service, process, user, private }, @now)
+      Log.line("service {hello.service} has connected, from process {process}")
+    }
+    :applied(applied) => @state.confirm(id, applied.revision, @now)
+    :record(logged) => @state.route(id, records.parse(logged.record.text()), @now)
+    :pong => {}
   }
 }
 
@@ -151,11 +228,15 @@ fn Daemon.send<T: Json>(edit self, id: SessionId, message: T) {
   if @connections.send(id, json.encode(message) + "\n") is :full { @connections.abort(id) }
 }
 
-fn Daemon.refuse(edit self, id: SessionId, reason: Str) {
+// A refusal is written the same way in both protocols.
+fn Daemon.refuse(edit self, id: SessionId, reason: Str, why: Interruption) {
   @send(id, Reply.refused(Refused { reason }))
-  @hang_up(id)
+  @hang_up(id, why)
 }
 
-fn Daemon.hang_up(edit self, id: SessionId) {
-  if @peers.swap_remove(id) is not none { @connections.close(id) }
+fn Daemon.hang_up(edit self, id: SessionId, why: Interruption) {
+  if @peers.swap_remove(id) is none { return }
+  if @state.is_connected(id) { Log.line("service {@state.service(id).name} is gone: {why}") }
+  @state.disconnect(id, why, @now)
+  @connections.close(id)
 }

@@ -1,5 +1,6 @@
 // The open orders and the connected services. This uses no port: the daemon says what has happened,
 // and then asks what to send and what to write.
+import json { Json }
 import ./cases { Batch, Case }
 import ./entries { Closed, Interruption, NotListening, Outcome }
 import ./orders { OrderId, Service, ServiceName, SessionId }
@@ -26,6 +27,8 @@ fn Session.ending(self, why: Interruption, now: Moment) -> NotListening {
 
 // These replace all that the service was told before.
 pub data Instructions { revision: Int, rules: List<Rule> }
+
+pub Instructions is Json
 
 pub fn Desk.new() -> Desk { Desk {} }
 

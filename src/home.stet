@@ -9,6 +9,7 @@ import unix
 pub data Home { path: Path }
 
 pub fn Home.orders_socket(self) -> Path { "{@path}/orders.sock" }
+pub fn Home.services_socket(self) -> Path { "{@path}/services.sock" }
 pub fn Home.cases(self) -> Path { "{@path}/cases" }
 
 // Makes the folder, and keeps other daemons out of it until the lock is dropped.

@@ -12,8 +12,8 @@ fn home_at(dir: cli.File) -> Home { Home { path: dir.path() } }
 fn run(command: Command) {
   match command {
     :serve(options) => {
-      arguments.Serve { dir, private, support_group } = options
-      daemon.run(home_at(dir), daemon.Options { private, support_group })
+      arguments.Serve { dir, private, support_group, service_group } = options
+      daemon.run(home_at(dir), daemon.Options { private, support_group, service_group })
     }
     :place(options) => client.place(home_at(options.dir), options.request())
     :list(options) => client.list(home_at(options.dir))

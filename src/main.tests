@@ -1,10 +1,12 @@
 // These run the real main on a simulated machine, and talk to it over its sockets.
+import json
 import net
 import streams
 import tasks
 import server/scenarios {
   HostProcess, becomes_true, main_host, read_file, run_command, start_command, wait,
 }
+import ./messages
 
 with scenarios
 
@@ -115,5 +117,111 @@ test "a mistake on the command line places nothing" {
     }
 
     expect read_file("run/cases/1.jsonl") is none
+  })
+}
+
+// Answers pings until instructions come, confirms those, and returns their customers.
+fn Caller.apply(edit self) -> List<Text> {
+  loop {
+    match json.try_decode<messages.ToService>(@hear() else panic("the daemon hung up")) {
+      some(:ping) => @say(`{"type":"pong"}`)
+      some(:instructions(told)) => {
+        @say(json.object().put("type", "applied").put("revision", told.revision).finish())
+        return told.rules.map(rule => rule.customer)
+      }
+      else => panic("the daemon refused the service")
+    }
+  }
+}
+
+fn Caller.log(self, customer: Str, message: Str, level: Str = "debug") {
+  record = json.object().put("customer", customer).put("level", level).put("message", message)
+  secrets = record.put("phone", "555-0100").put("card", "4111-1111")
+  @say(json.object().put("type", "record").object("record", secrets).finish())
+}
+
+fn connect_service(name: Str) -> Caller {
+  caller = Caller("run/services.sock")
+  caller.say(`{"type":"hello","private":["phone"],"service":` + json.quote(name) + "}")
+  caller
+}
+
+fn place(customer: Str, options: Str = "--max-size 1M") {
+  expect run_command("place -d run --customer {customer} --for 1h {options}").exit_code == 0
+}
+
+test "services that log at once fill each customer's file, and no secret is written" {
+  with_daemon(_ => {
+    since = scenarios.checkpoint()
+    place("acme")
+    place("bolt", "--max-size 4K")
+    simulate(only: [], () => {
+      _ = tasks.map(["labels", "rates", "customs"], name => {
+        var service = connect_service(name)
+        expect service.apply().has("acme")
+        for _ in 0..10 {
+          for customer in ["acme", "bolt", "cobb"] { service.log(customer, "for {customer}") }
+        }
+
+        wait(1s)
+      })
+    })
+
+    wait(1s)
+    expect case_file(1).count("for acme") == 30 and case_file(1).count("for ") == 30
+    expect case_file(2).count("for bolt") == case_file(2).count("for ")
+    expect case_file(2).size <= 4096 and case_file(2).ends_with("\"size_limit\"}\n")
+    expect scenarios.count_writes_containing("for bolt") > 0
+    for secret in ["555-0100", "4111-1111"] {
+      expect scenarios.count_writes_containing(secret) == 0 and not since.was_logged(secret)
+    }
+  })
+}
+
+test "a service is told of each change, and of those that it missed while it was away" {
+  with_daemon(_ => {
+    var service = connect_service("labels")
+    expect service.apply() == []
+    place("acme")
+    expect service.apply() == ["acme"]
+    Net.close(service.connection)
+
+    place("bolt")
+    place("bolt", "--max-size 1M --stop-after-error")
+    expect run_command("cancel 1 -d run").exit_code == 0
+    service = connect_service("labels")
+    expect service.apply() == ["bolt"]
+    service.log("bolt", "no such zone", "error")
+    expect service.apply() == ["bolt"]
+    expect case_file(3).ends_with("\"error_seen\"}\n")
+    expect run_command("cancel 2 -d run").exit_code == 0
+    expect service.apply() == []
+  })
+}
+
+test "a service that hangs or breaks the protocol is dropped, and the file says so" {
+  with_daemon(_ => {
+    place("acme")
+    var service = connect_service("labels")
+    _ = service.apply()
+    mistake: Str? = each(
+      none,
+      `{"type":"hello","service":"rates"}`,
+      `{"type":"applied","revision":99}`,
+      `{"type":"record","record":{"customer":"acme"}}`,
+      "not JSON",
+    )
+    if mistake is some(line) { service.say(line) }
+    while service.hear() is not none {}
+    expect case_file(1).contains(if mistake is none { "unresponsive" } else { "bad_message" })
+  })
+}
+
+test "a service has to begin with a sound hello" {
+  with_daemon(_ => {
+    var service = Caller("run/services.sock")
+    service.say(each(`{"type":"pong"}`, `{"type":"hello","service":"labels","privat":["phone"]}`))
+    expect service.hear() is some(line) and line.starts_with(`{"type":"refused"`)
+    expect service.hear() is none
   })
 }
