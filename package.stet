@@ -5,3 +5,4 @@ limits src/main.stet
   may listen on $--dir
   may edit $--dir
   may connect to $--dir
+  may read $1

@@ -13,6 +13,7 @@ pub type Command =
   | place(Place)                // order detailed logs for a customer
   | list(Daemon)                // list the open orders, and who is listening
   | cancel(order: Int, Daemon)  // end an order now
+  | show(file: cli.File)        // say which services a case file covers, and when
 
 pub Command is cli.Cli
 

@@ -77,7 +77,7 @@ pub fn run(folder: Home, options: Options) {
 
 fn Daemon.start(folder: Home, options: Options) -> Daemon {
   var state = Desk.new(), files = Archive.open(folder.cases(), options.support_group)
-  files.restore(edit state, Clock.now())
+  files.restore(edit state, wall_time())
   Daemon {
     private: options.private,
     state,
@@ -90,11 +90,14 @@ fn Daemon.start(folder: Home, options: Options) -> Daemon {
       idle_timeout: forever,
       write_timeout: max_silence,
     }),
-    now: Clock.now(),
+    now: wall_time(),
     next_tick: Clock.monotonic(),
     next_repair: Clock.monotonic(),
   }
 }
+
+// In whole milliseconds, every time in a case file has the same length, and so sorts as text.
+fn wall_time() -> Moment { Moment.from_ms(Clock.now().ms()) }
 
 fn Daemon.wait(edit self) {
   listeners = [@orders_socket.id(), @services_socket.id()]
@@ -103,7 +106,7 @@ fn Daemon.wait(edit self) {
 
 fn Daemon.run_round(edit self) {
   // These come before the input, so that after a stall nothing late is taken to be on time.
-  @now = Clock.now()
+  @now = wall_time()
   @state.expire(@now)
   @dismiss_silent_peers()
 

@@ -1,13 +1,21 @@
 // One program is both the daemon and the clients that talk to it.
 import cli
+import error
 import io
 import ./arguments { Command }
 import ./client
 import ./daemon
+import ./history
 import ./home { Home }
 import ./orders { OrderId }
+import ./report
 
 fn home_at(dir: cli.File) -> Home { Home { path: dir.path() } }
+
+fn show(path: Path) {
+  past = history.read(io.open(path)) else fail error.other("{path.display()} isn't a case file")
+  Console.print(report.describe(past).trim_end())
+}
 
 fn run(command: Command) {
   match command {
@@ -18,6 +26,7 @@ fn run(command: Command) {
     :place(options) => client.place(home_at(options.dir), options.request())
     :list(options) => client.list(home_at(options.dir))
     :cancel(order, options) => client.cancel(home_at(options.dir), OrderId(order))
+    :show(file) => show(file.path())
   }
 }
 

@@ -225,3 +225,42 @@ test "a service has to begin with a sound hello" {
     expect service.hear() is none
   })
 }
+
+fn without_milliseconds(text: Str) -> Text {
+  parts = text.split('.').list()
+  parts[0] + parts[1..].map(part => part[3..]).join("")
+}
+
+test "show says who listened and when, and who never did" {
+  with_daemon(_ => {
+    place("acme", "--max-size 1M --service labels --service rates --stop-after-error")
+    expect run_command("show run/cases/1.jsonl").stdout.ends_with("No service has listened.\n")
+
+    var hung = connect_service("labels")
+    _ = hung.apply()
+    wait(5s)
+    hung.log("acme", "its last word")
+    wait(1m)
+
+    var service = connect_service("labels")
+    _ = service.apply()
+    wait(2s)
+    service.log("acme", "no such zone", "error")
+    expect service.apply() == []
+    expect without_milliseconds(run_command("show run/cases/1.jsonl").stdout.trim_end()) == """
+      order           1
+      customer        acme
+      level           debug
+      placed          2027-03-01T09:00:00Z, by user 0
+      expires         2027-03-01T10:00:00Z, or after the next error
+      size            {case_file(1).size} of 1048576 bytes
+      closed          2027-03-01T09:01:07Z, error_seen
+      never listened  rates
+
+      SERVICE  PROCESS  FROM                      UNTIL                     RECORDS  ENDED BY
+      labels   2        2027-03-01T09:00:00Z  2027-03-01T09:00:05Z  1        unresponsive
+      labels   2        2027-03-01T09:01:05Z  2027-03-01T09:01:07Z  1        order_ended
+      """
+    expect run_command("show run/cases/.last-order").exit_code == 1
+  })
+}

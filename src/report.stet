@@ -1,0 +1,50 @@
+// Sums up a case file: what was ordered, and which services were listening when.
+import unicode
+import ./history { History, Span }
+import ./orders { Order }
+
+pub fn describe(past: History) -> Text {
+  var facts = order_facts(past.order)
+  facts.push(["size", "{past.size} of {past.order.max_bytes} bytes"])
+  facts.push(["closed", if past.closed is some(end) { "{end.at}, {end.why}" } else { "not yet" }])
+  if past.is_damaged {
+    facts.push(["warning", "what follows byte {past.size} can't be read"])
+  }
+
+  absent = past.order.services.filter(name => past.spans.all(span => span.start.service != name))
+  if not absent.is_empty() { facts.push(["never listened", absent.join(" ")]) }
+
+  unicode.format_table(facts, []) + "\n" + coverage(past.spans)
+}
+
+fn order_facts(order: Order) -> List<List<Text>> {
+  var facts: List<List<Text>> = [
+    ["order", "{Int(order.id)}"],
+    ["customer", order.rule.customer],
+    ["level", order.rule.level.name],
+  ]
+  for path, value in order.rule.conditions { facts.push(["where", "{path}={value}"]) }
+  if not order.reason.is_empty() { facts.push(["reason", order.reason]) }
+  facts.push(["placed", "{order.placed}, by user {order.placed_by}"])
+  stop = if order.stop_after_error { ", or after the next error" } else { "" }
+  facts.push(["expires", "{order.expires}{stop}"])
+  facts
+}
+
+fn coverage(spans: [Span]) -> Text {
+  if spans.is_empty() { return "No service has listened.\n" }
+
+  var rows: List<List<Text>> = [["SERVICE", "PROCESS", "FROM", "UNTIL", "RECORDS", "ENDED BY"]]
+  for span in spans {
+    rows.push([
+      span.start.service,
+      "{span.start.process}",
+      "{span.start.at}",
+      "{span.until}",
+      "{span.records}",
+      span.ended_by?.name else "-",
+    ])
+  }
+
+  unicode.format_table(rows, [])
+}
