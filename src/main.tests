@@ -7,6 +7,7 @@ import server/scenarios {
   HostProcess, becomes_true, main_host, read_file, run_command, start_command, wait,
 }
 import ./messages
+import ./entries
 
 with scenarios
 
@@ -167,7 +168,9 @@ test "services that log at once fill each customer's file, and no secret is writ
       })
     })
 
-    wait(1s)
+    // The simulation may have paused the daemon for a few seconds.
+    expect becomes_true(10s, () => case_file(1).count("disconnected") == 3)
+    expect not is_listed("bolt")
     expect case_file(1).count("for acme") == 30 and case_file(1).count("for ") == 30
     expect case_file(2).count("for bolt") == case_file(2).count("for ")
     expect case_file(2).size <= 4096 and case_file(2).ends_with("\"size_limit\"}\n")
@@ -262,5 +265,85 @@ test "show says who listened and when, and who never did" {
       labels   2        2027-03-01T09:01:05Z  2027-03-01T09:01:07Z  1        order_ended
       """
     expect run_command("show run/cases/.last-order").exit_code == 1
+  })
+}
+
+// Every line is an entry, each span has ended, and the last line closes the case.
+fn expect_finished(file: Str) {
+  found = file.lines().map(line => entries.parse(line) else panic("not an entry: {line}"))
+  expect file.size <= 4096
+  expect found.count(entry => entry is :listening(_))
+    == found.count(entry => entry is :not_listening(_))
+  expect found.count(entry => entry is :closed(_)) == 1 and found.last() is some(:closed(_))
+}
+
+fn is_listed(customer: Str) -> Bool { ask(`{"type":"list"}`).contains(customer) }
+
+const record_line = `{"type":"record","record":{"customer":"acme","level":"debug"}}`
+
+test "whatever fails, a cancel that was confirmed stays, and every file is finished" {
+  with_daemon(_ => {
+    place("acme", "--max-size 4K")
+    place("acme", "--max-size 4K --reason second")
+    var service = connect_service("labels")
+    _ = service.apply()
+    canceled = simulate(() => {
+      _ = Net.write(service.connection, "{record_line}\n")
+      wait(1s)
+      code = run_command("cancel 2 -d run").exit_code
+      _ = Net.write(service.connection, "{record_line}\n".repeat(40))
+      wait(1s)
+      code == 0
+    })
+
+    scenarios.power_loss()
+    _ = start_daemon()
+    if canceled { expect not is_listed("second") }
+    scenarios.move_clock(2h)
+    wait(2s)
+    for id in [1, 2] { expect_finished(case_file(id)) }
+  })
+}
+
+test "whatever fails, an order that was confirmed is restored" {
+  with_daemon(_ => {
+    placed = simulate(() => try_place("--for 1h --max-size 4K"))
+    scenarios.power_loss()
+    _ = start_daemon()
+    if placed.exit_code == 0 { expect is_listed("acme") }
+    place("bolt")
+  })
+}
+
+test "a full disk switches the detail off, and the file says so once there's room" {
+  with_daemon(_ => {
+    place("acme", "--max-size 4K")
+    place("bolt")
+    var service = connect_service("labels")
+    expect service.apply() == ["acme", "bolt"]
+    wait(2s)
+
+    scenarios.set_disk_fault(each(:full, :error))
+    service.log("acme", "lost")
+    expect service.apply() == ["bolt"]
+    expect try_place("--for 1h --max-size 4K").stderr.contains("the case file can't be made")
+
+    scenarios.set_disk_fault(:ok)
+    wait(62s)
+    expect_finished(case_file(1))
+    expect case_file(1).contains("not_recorded") and case_file(1).contains("write_failed")
+  })
+}
+
+test "a daemon that stalled doesn't count that time as listening" {
+  with_daemon(_ => {
+    place("acme")
+    var service = connect_service("labels")
+    _ = service.apply()
+    wait(1s)
+    main_host().pause(5m)
+    service.say(`{"type":"pong"}`)
+    wait(6m)
+    expect case_file(1).contains(`"last_heard":"2027-03-01T09:00:00.`)
   })
 }
