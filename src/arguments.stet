@@ -9,11 +9,12 @@ import ./rules { Rule }
 
 // Switches on detailed logging for one customer, and collects it in a case file.
 pub type Command =
-  | serve(Serve)                // run the daemon
-  | place(Place)                // order detailed logs for a customer
-  | list(Daemon)                // list the open orders, and who is listening
-  | cancel(order: Int, Daemon)  // end an order now
-  | show(file: cli.File)        // say which services a case file covers, and when
+  | serve(Serve)                          // run the daemon
+  | place(Place)                          // order detailed logs for a customer
+  | list(Daemon)                          // list the open orders, and who is listening
+  | cancel(order: Int, Daemon)            // end an order now
+  | show(file: cli.File)                  // say which services a case file covers, and when
+  | attach(service: ServiceName, Attach)  // pass on what's ordered from a log on standard input
 
 pub Command is cli.Cli
 
@@ -35,6 +36,16 @@ pub Serve is cli.Cli {
   private as "--private FIELD"
   support_group as "--support-group GID"
   service_group as "--service-group GID"
+}
+
+pub data Attach {
+  dir: cli.File,                  // the daemon's folder
+  private: List<FieldName> = [],  // mask this field of the service's records
+}
+
+pub Attach is cli.Cli {
+  dir as "-d --dir FOLDER"
+  private as "--private FIELD"
 }
 
 pub type GroupId = Int where 0 <= it < 0xffff_ffff

@@ -3,10 +3,12 @@ import cli
 import error
 import io
 import ./arguments { Command }
+import ./attach
 import ./client
 import ./daemon
 import ./history
 import ./home { Home }
+import ./messages { Hello }
 import ./orders { OrderId }
 import ./report
 
@@ -27,6 +29,9 @@ fn run(command: Command) {
     :list(options) => client.list(home_at(options.dir))
     :cancel(order, options) => client.cancel(home_at(options.dir), OrderId(order))
     :show(file) => show(file.path())
+    :attach(service, options) => {
+      attach.run(home_at(options.dir), Hello { service, private: options.private })
+    }
   }
 }
 

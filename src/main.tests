@@ -3,6 +3,7 @@ import json
 import net
 import streams
 import tasks
+import unix
 import server/scenarios {
   HostProcess, becomes_true, main_host, read_file, run_command, start_command, wait,
 }
@@ -345,5 +346,46 @@ test "a daemon that stalled doesn't count that time as listening" {
     service.say(`{"type":"pong"}`)
     wait(6m)
     expect case_file(1).contains(`"last_heard":"2027-03-01T09:00:00.`)
+  })
+}
+
+fn log_line(customer: Str, message: Str) -> Text {
+  record = json.object().put("customer", customer).put("level", "debug")
+  record.put("message", message).put("phone", "555-0100").finish() + "\n"
+}
+
+test "attach passes on what's ordered, from the first line to the last" {
+  with_daemon(_ => {
+    place("acme")
+    input = log_line("acme", "first")
+      + "starting up\n"
+      + log_line("bolt", "other")
+      + log_line("acme", "last").trim_end()
+    attached = run_command("attach labels -d run --private phone", input: input)
+    expect attached.exit_code == 0 and attached.stderr.contains("aren't records, such as 2")
+    wait(1s)
+    expect case_file(1).count(`"type":"record"`) == 2
+    for word in ["first", "last"] { expect case_file(1).contains(word + `","phone":"[masked]"`) }
+  })
+}
+
+test "attach stays connected while it's idle, and follows a daemon that's restarted" {
+  with_daemon(first => {
+    place("acme")
+    service = start_command("attach labels -d run")
+    wait(40s)
+    expect not case_file(1).contains("not_listening")
+
+    (signal, why) = each((unix.SignalKind.term, "daemon_stopped"), (:kill, "not_recorded"))
+    first.signal(signal)
+    wait(3s)
+    service.type_text(log_line("acme", "in the gap"))
+    _ = start_daemon()
+    place("bolt")
+    wait(2s)
+    service.type_text(log_line("acme", "afterward") + log_line("bolt", "afterward"))
+    wait(1s)
+    expect case_file(1).contains(why) and not case_file(1).contains("in the gap")
+    for id in [1, 2] { expect case_file(id).count("afterward") == 1 }
   })
 }

@@ -58,8 +58,4 @@ fn PrivateFields.mask_value(self, value: Value) -> Value {
   }
 }
 
-pub fn Masked.json(self) -> json.RawJson {
-  var text = ""
-  @body.write_json(edit text)
-  json.RawJson.read_json(text) else panic("a Value is written as JSON")
-}
+pub fn Masked.json(self) -> json.RawJson { @body.json() }

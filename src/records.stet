@@ -76,7 +76,13 @@ fn Value.reads_as(self, expected: Str) -> Bool {
   }
 }
 
-pub fn Value.write_json(self, edit out: Text) {
+pub fn Value.json(self) -> json.RawJson {
+  var text = ""
+  @write_json(edit text)
+  json.RawJson.read_json(text) else panic("a Value is written as JSON")
+}
+
+fn Value.write_json(self, edit out: Text) {
   match self {
     :text(text) => json.quote_into(edit out, text)
     :literal(text) => out.add(text)

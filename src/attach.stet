@@ -1,0 +1,157 @@
+// Speaks for a service that only prints its log. It reads that on standard input, and passes on the
+// records that the daemon's instructions ask for.
+import error
+import json
+import net
+import streams
+import system
+import tasks
+import ./home { Home }
+import ./messages { Applied, FromService, Hello, Logged, ToService }
+import ./records
+import ./rules { Rule }
+
+const retry_interval = 1s
+
+// The service's own output backs up while this waits for the daemon, so it soon gives up.
+const patience = 2s
+
+// The instructions go with the connection, so none outlasts the daemon that gave them.
+type Link {
+  connection: net.Conn,
+  lines: streams.LineReader,
+  last_line: MonotonicTime,
+  wanted: List<Rule>? = none,
+}
+
+fn Link.open(folder: Home, hello: Hello) -> Link {
+  connection = tasks.limit_waits(100ms, () => net.connect_at(folder.services_socket()))
+  lines = streams.LineReader.new(system.no_limit)
+  link = Link { connection, lines, last_line: Clock.monotonic() }
+  link.send(line_of(:hello(hello)))
+  link
+}
+
+fn line_of(message: FromService) -> Text { json.encode(message) + "\n" }
+
+fn Link.send(self, lines: Str) { tasks.limit_waits(patience, () => @connection.add(lines)) }
+
+// Answers whatever the daemon has sent, without waiting for more.
+fn Link.catch_up(edit self) {
+  var bytes = List<u8>()
+  if Net.read_some(@connection, edit bytes, 64 << 10) is not :ok(_) {
+    fail error.other("it hung up")
+  }
+
+  while @lines.next_from_buffer(edit bytes, false) {
+    @last_line = Clock.monotonic()
+    match json.decode<ToService>(@lines.line()) {
+      :ping => @send(line_of(:pong))
+      :instructions(current) => {
+        @wanted = current.rules
+        @send(line_of(:applied(Applied { revision: current.revision })))
+      }
+      :refused(refused) => fail error.other("it refused this service: {refused.reason}")
+    }
+  }
+
+  if Clock.monotonic() - @last_line > messages.max_silence { fail error.other("it's silent") }
+}
+
+type Relay {
+  folder: Home,
+  hello: Hello,
+  input: streams.LineReader,
+  link: Link? = none,
+  next_attempt: MonotonicTime,
+  skipped: Int = 0,
+}
+
+// Returns when the input ends.
+pub fn run(folder: Home, hello: Hello) {
+  input = streams.LineReader.new(messages.max_line_bytes)
+  var relay = Relay { folder, hello, input, next_attempt: Clock.monotonic() }
+  relay.await_instructions()
+  loop {
+    (_, chunk) = tasks.race(() => relay.wait(), () => Stdin.read(64 << 10))
+    relay.keep_in_touch()
+    match take chunk {
+      :ok(bytes) => relay.forward(bytes, is_last: false)
+      :closed => break
+      :timed_out | :canceled => {}
+      :failed(_) | :malformed => fail error.other("standard input can't be read")
+    }
+  }
+
+  relay.forward([], is_last: true)
+  if relay.skipped > 1 { Log.line("{relay.skipped} lines were skipped in all") }
+}
+
+// Without this, a service's first records would always be missed.
+fn Relay.await_instructions(edit self) {
+  deadline = Clock.monotonic() + patience
+  @keep_in_touch()
+  while @link is some(link) and link.wanted is none and Clock.monotonic() < deadline {
+    @wait()
+    @keep_in_touch()
+  }
+
+  if @link is none {
+    Log.line("the daemon can't be reached yet, so this will keep trying")
+  }
+}
+
+fn Relay.wait(self) {
+  if @link is some(link) {
+    _ = tasks.limit_waits(retry_interval, () => Net.wait_for_any([link.connection.id()], []))
+  } else {
+    _ = tasks.sleep(retry_interval)
+  }
+}
+
+fn Relay.keep_in_touch(edit self) {
+  if edit @link is some(link) {
+    link.catch_up() catch e { @lose_link("{e}") }
+  } else if Clock.monotonic() >= @next_attempt {
+    // That there's no daemon has been logged once, and isn't news at each attempt.
+    @link = Link.open(@folder, @hello) catch _ { none }
+    @next_attempt = Clock.monotonic() + retry_interval
+  }
+}
+
+fn Relay.lose_link(edit self, cause: LogLine) {
+  Log.line("lost the daemon, so this will keep trying: {cause}")
+  @link = none
+}
+
+fn Relay.forward(edit self, take bytes: List<u8>, is_last: Bool) {
+  var outgoing = ""
+  loop {
+    {
+      if not @input.next_from_buffer(edit bytes, is_last) { break }
+      if @link?.wanted is some(wanted) and message_for(@input.line(), wanted) is some(message) {
+        outgoing.add(message)
+      }
+    } catch e {
+      if @skipped == 0 {
+        Log.line("skipping lines that aren't records, such as {@input.number}: {e}")
+      }
+
+      @skipped += 1
+    }
+  }
+
+  if @link is some(link) {
+    link.send(outgoing) catch e { @lose_link("{e}") }
+  }
+}
+
+// Returns none if nobody wants the line. Fails if the daemon would refuse it.
+fn message_for(line: [u8], wanted: [Rule]) -> Text? {
+  if wanted.is_empty() { return none }
+  record = records.parse(line)
+  if not wanted.any(rule => rule.matches(record)) { return none }
+  message = line_of(:record(Logged { record: record.body.json() }))
+  if message.size > messages.max_line_bytes { fail error.other("the line is too long") }
+  message
+}
