@@ -14,7 +14,10 @@ pub fn Home.cases(self) -> Path { "{@path}/cases" }
 
 // Makes the folder, and keeps other daemons out of it until the lock is dropped.
 pub fn Home.take_over(self) -> io.Lock {
-  file_details.make_folder(@path, 0o755) catch io.Error { reason: :exists, .. } {}
+  {
+    file_details.make_folder(@path, 0o755)
+    file_details.chmod(@path, 0o755)  // A strict umask would keep the groups from the sockets.
+  } catch io.Error { reason: :exists, .. } {}
 
   // Whoever can write here could put a socket of their own in place of the daemon's.
   details = file_details.metadata_of(io.Folder.open_to_read(@path))

@@ -1,0 +1,81 @@
+"""Starts the built program, $PROGRAM, and plays its engineers and services."""
+import contextlib
+import json
+import os
+import socket
+import subprocess
+import time
+
+PROGRAM = os.environ["PROGRAM"]
+
+
+def eventually(condition, seconds=60):
+    deadline = time.monotonic() + seconds
+    while not condition():
+        assert time.monotonic() < deadline, "gave up waiting"
+        time.sleep(0.02)
+
+
+@contextlib.contextmanager
+def running(*arguments, **options):
+    process = subprocess.Popen([PROGRAM, *arguments, "--dir", "run"], **options)
+    try:
+        yield process
+    finally:
+        process.kill()
+        process.wait()
+
+
+@contextlib.contextmanager
+def daemon(*arguments, **options):
+    with open("daemon.log", "w") as log, running("serve", *arguments, stderr=log, **options) as process:
+        eventually(lambda: "ready," in open("daemon.log").read() or process.poll() is not None)
+        assert process.poll() is None, open("daemon.log").read()
+        yield process
+
+
+class Caller:
+    def __init__(self, path):
+        self.socket = socket.socket(socket.AF_UNIX)
+        self.socket.connect(path)
+        self.socket.settimeout(60)
+        self.lines = self.socket.makefile("rb")
+
+    def say(self, **message):
+        self.socket.sendall(json.dumps(message).encode() + b"\n")
+
+    def hear(self):
+        return json.loads(self.lines.readline())
+
+
+class Service(Caller):
+    def __init__(self, name, private=()):
+        super().__init__("run/services.sock")
+        self.say(type="hello", service=name, private=private)
+
+    def apply(self):
+        """Waits for instructions, confirms them, and returns their rules."""
+        while (message := self.hear())["type"] == "ping":
+            self.say(type="pong")
+        self.say(type="applied", revision=message["revision"])
+        return message["rules"]
+
+
+def ask(**request):
+    caller = Caller("run/orders.sock")
+    caller.say(**request)
+    return caller.hear()
+
+
+def place(customer, max_bytes=1 << 20, seconds=600, conditions=None):
+    rule = {"customer": customer, "conditions": conditions or {}}
+    return ask(type="place", rule=rule, seconds=seconds, max_bytes=max_bytes)["id"]
+
+
+def case_path(order):
+    return f"run/cases/{order}.jsonl"
+
+
+def entries(order, kind):
+    found = [json.loads(line) for line in open(case_path(order)) if line.endswith("\n")]
+    return [entry for entry in found if entry["type"] == kind]
