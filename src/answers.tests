@@ -60,6 +60,18 @@ test "an order can't test a field that anyone has declared private" {
     is :placed(_)
 }
 
+test "an order can have only so many conditions and private names" {
+  var office = Office()
+  extra = each(0, 1)
+  names = List.filled_by(256 + extra, number => "f{number}")
+  conditions = Map.of(names[..32 + extra], name => (name, "x"))
+  line = each(
+    simple.replace("4096", `4096,"private":` + json.encode(names)),
+    simple.replace(`"acme"`, `"acme","conditions":` + json.encode(conditions)),
+  )
+  expect (office.ask(line) is :placed(_)) == (extra == 0)
+}
+
 test "only so many orders may be open" {
   var office = Office()
   for _ in 0..256 { expect office.ask(simple) is :placed(_) }

@@ -2,7 +2,7 @@
 import cli
 import settings
 import ./orders { ServiceName, SizeLimit }
-import ./privacy { FieldName }
+import ./privacy { FieldNames }
 import ./records { Level }
 import ./requests
 import ./rules { Rule }
@@ -25,10 +25,10 @@ pub data Daemon {
 pub Daemon is cli.Cli { dir as "-d --dir FOLDER" }
 
 pub data Serve {
-  dir: cli.File,                  // the folder for the sockets and the case files
-  private: List<FieldName> = [],  // mask this field in every case file
-  support_group: GroupId?,        // let this group place orders and read case files
-  service_group: GroupId?,        // let this group connect as services
+  dir: cli.File,             // the folder for the sockets and the case files
+  private: FieldNames = [],  // mask this field in every case file
+  support_group: GroupId?,   // let this group place orders and read case files
+  service_group: GroupId?,   // let this group connect as services
 }
 
 pub Serve is cli.Cli {
@@ -39,8 +39,8 @@ pub Serve is cli.Cli {
 }
 
 pub data Attach {
-  dir: cli.File,                  // the daemon's folder
-  private: List<FieldName> = [],  // mask this field of the service's records
+  dir: cli.File,             // the daemon's folder
+  private: FieldNames = [],  // mask this field of the service's records
 }
 
 pub Attach is cli.Cli {
@@ -56,9 +56,9 @@ pub data Place {
   duration: Lifetime,                // how long the order lasts, as in 30m
   max_size: ByteCount,               // the case file's limit, as in 10M
   level: Level = :debug,             // the most detailed level to collect
-  conditions: List<Condition> = [],  // only records where this field has this value
+  conditions: Conditions = [],       // only records where this field has this value
   services: List<ServiceName> = [],  // only this service, and not all of them
-  private: List<FieldName> = [],     // mask this field too
+  private: FieldNames = [],          // mask this field too
   stop_after_error: Bool,            // end the order at the first error that matches it
   reason: Text?,                     // a note for the case file, such as a ticket's number
 } where has_no_repeats(conditions), "--where names a field twice"
@@ -78,6 +78,9 @@ pub type Lifetime = Duration
   where 1s <= it <= 720h and it.micros() % 1_000_000 == 0, "must be whole seconds, from 1s to 720h"
 
 pub type Condition = Text where it.find('=') is some(at) and at > 0, "must be FIELD=VALUE"
+
+pub type Conditions = List<Condition>
+  where it.size <= requests.max_conditions, "can be given at most 32 times"
 
 fn condition_map(conditions: [Condition]) -> Map<Text, Text> {
   Map.of(conditions, condition => {

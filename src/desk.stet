@@ -5,13 +5,14 @@ import ./cases { Batch, Case }
 import ./entries { Closed, Interruption, NotListening, Outcome }
 import ./orders { OrderId, Service, ServiceName, SessionId }
 import ./records { Record }
-import ./rules { Rule }
+import ./rules { Rule, Rulebook }
 
-// `revision` goes up whenever an order begins or ends.
+// `revision` goes up whenever an order begins or ends. `book` is brought up to date when it's used.
 pub type Desk {
   pub readonly open: List<OpenCase> = [],
   sessions: Map<SessionId, Session> = Map(),
   revision: Int = 0,
+  book: Rulebook = Rulebook([]),
   last_batches: List<Batch> = [],
 }
 
@@ -104,9 +105,10 @@ pub fn Desk.next_instructions(edit self, id: SessionId) -> Instructions? {
   claim if result is some(sent) { asks_for_what_is_needed(sent.rules, @open, old @service(id)) }
 
   if @session(id).sent_revision == @revision { return none }
-  instructions = Instructions { revision: @revision, rules: rules_for(@service(id), @open) }
+  service = @service(id)
+  combined = rules_for(service, @open, edit @book)
   @session(id).sent_revision = @revision
-  instructions
+  Instructions { revision: @revision, rules: combined }
 }
 
 spec fn asks_for_what_is_needed(sent: [Rule], all: [OpenCase], service: Service) -> Bool {
@@ -117,12 +119,25 @@ spec fn asks_for_what_is_needed(sent: [Rule], all: [OpenCase], service: Service)
   }
 }
 
-fn rules_for(service: Service, all: [OpenCase]) -> List<Rule> {
+fn rules_for(service: Service, all: [OpenCase], edit book: Rulebook) -> List<Rule> {
   claim asks_for_what_is_needed(result, all, service)
 
-  rules.combine(all.filter_map(open => {
-    if open.case.order.reaches(service) { open.case.order.rule } else { none }
-  }))
+  current = all.map(open => open.case.order.rule)
+  if book.rules != current { book = Rulebook(current) }
+  prove every at, open in all {
+    every record: Record {
+      book.rules[at].matches(record) == open.case.order.rule.matches(record)
+    }
+  }
+
+  positions = List.filled_by(all.size, at => at)
+  wanted = positions.filter(at => all[at].case.order.reaches(service))
+  prove every at in wanted { 0 <= at < all.size and all[at].case.order.reaches(service) }
+  prove every at, open in all {
+    if open.case.order.reaches(service) { wanted.has(positions[at]) }
+  }
+
+  book.combine(wanted)
 }
 
 pub data UnsentRevision {}

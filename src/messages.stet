@@ -2,7 +2,7 @@
 import json { Json }
 import ./desk { Instructions }
 import ./orders { ServiceName }
-import ./privacy { FieldName }
+import ./privacy { FieldNames }
 import ./requests { Refused }
 
 pub const max_line_bytes = 1 << 20
@@ -14,7 +14,7 @@ pub type FromService = hello(Hello) | applied(Applied) | record(Logged) | pong
 
 pub FromService is Json { tag = :member("type") }
 
-pub data Hello { service: ServiceName, private: List<FieldName> = [] }
+pub data Hello { service: ServiceName, private: FieldNames = [] }
 pub data Applied { revision: Int }
 pub data Logged { record: json.RawJson }
 

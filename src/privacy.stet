@@ -9,6 +9,9 @@ const mask_text = "[masked]"
 pub type FieldName = Text
   where not it.is_empty() and not it.contains("."), "must be one field's name, with no dot"
 
+// What one order or one service may declare.
+pub type FieldNames = List<FieldName> where it.size <= 256, "can have at most 256 names"
+
 pub type PrivateFields { lower_names: Set<Text> }
 
 pub fn PrivateFields.new(names: [FieldName]) -> PrivateFields {

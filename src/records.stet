@@ -38,7 +38,7 @@ pub fn parse(source: [u8]) -> Record {
   Record { customer, level, body: read_value(doc.root()) }
 }
 
-// The parser stops at 100 levels, which limits every recursion over a Value.
+// allow(may-not-terminate): the parser stops at 100 levels, so no Value is deeper than that.
 fn read_value(node: json.Node) -> Value fails json.Error {
   match node.value() {
     :text(text) => :text(text)

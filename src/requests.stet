@@ -1,10 +1,11 @@
 // The protocol of orders.sock. A client sends one request on a line, and gets one reply.
 import json { Json }
 import ./orders { Order, OrderId, ServiceName, SizeLimit }
-import ./privacy { FieldName }
+import ./privacy { FieldNames }
 import ./rules { Rule }
 
 pub const max_line_bytes = 16 << 10
+pub const max_conditions = 32
 
 pub type Request = place(Place) | cancel(Cancel) | list
 
@@ -18,9 +19,9 @@ pub data Place {
   max_bytes: SizeLimit,
   stop_after_error: Bool = false,
   services: List<ServiceName> = [],
-  private: List<FieldName> = [],
+  private: FieldNames = [],
   reason: Text = "",
-}
+} where rule.conditions.size <= max_conditions, "an order can have at most 32 conditions"
 
 pub fn Place.order(self, id: OrderId, user: Int, now: Moment) -> Order {
   Order {

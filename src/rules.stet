@@ -14,30 +14,49 @@ pub fn Rule.matches(self, record: Record) -> Bool {
     and @conditions.all((path, value) => record.body.has(path, value))
 }
 
+spec fn includes(broad: Rule, narrow: Rule) -> Bool {
+  every record: Record {
+    if narrow.matches(record) { broad.matches(record) }
+  }
+}
+
 // Whether this rule makes `other` unnecessary.
 fn Rule.covers(self, other: Rule) -> Bool {
-  claim every record: Record {
-    if result and other.matches(record) { @matches(record) }
-  }
+  claim if result { includes(self, other) }
 
   other.customer == @customer
     and other.level.is_at_least(@level)
     and @conditions.all((path, value) => other.conditions.get(path) == value)
 }
 
-// Leaves out each rule that another covers.
-pub fn combine(wanted: [Rule]) -> List<Rule> {
+// Compares each pair of rules once, since every service needs its own selection of them combined.
+pub type Rulebook { pub readonly rules: List<Rule>, covers: List<List<Bool>> }
+  claim @covers.size == @rules.size
+  claim every broad, row in @covers {
+    row.size == @rules.size and every narrow, is_covered in row {
+      if is_covered { includes(@rules[broad], @rules[narrow]) }
+    }
+  }
+
+pub fn Rulebook.new(rules: [Rule]) -> Rulebook {
+  Rulebook { rules, covers: rules.map(broad => rules.map(narrow => broad.covers(narrow))) }
+}
+
+// Returns the rules at the positions in `wanted`, without those that another of them covers.
+pub fn Rulebook.combine(self, wanted: [Int]) -> List<Rule> {
+  require every at in wanted { 0 <= at < @rules.size }
+
   // Nothing that's wanted is left off, and nothing else is switched on.
   claim every record: Record {
-    result.any(rule => rule.matches(record)) == wanted.any(rule => rule.matches(record))
+    result.any(rule => rule.matches(record)) == wanted.any(at => @rules[at].matches(record))
   }
 
-  var combined = List<Rule>()
-  for rule in wanted {
-    if combined.any(kept => kept.covers(rule)) { continue }
-    combined.retain(kept => not rule.covers(kept))
-    combined.push(rule)
+  var combined = List<Int>()
+  for at in wanted {
+    if combined.any(kept => @covers[kept][at]) { continue }
+    combined.retain(kept => not @covers[at][kept])
+    combined.push(at)
   }
 
-  combined
+  combined.map(at => @rules[at])
 }

@@ -10,6 +10,8 @@ fn Choice.rule(self) -> Rule {
   rule
 }
 
+fn combine(all: [Rule]) -> List<Rule> { Rulebook(all).combine(List.filled_by(all.size, at => at)) }
+
 fn labels(level: Level) -> Rule {
   Rule { customer: "acme", level, conditions: Map.of_pairs([("route", "/labels"), ("to", "DE")]) }
 }
