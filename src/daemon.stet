@@ -115,7 +115,12 @@ fn Daemon.run_round(edit self) {
       :accepted(connection, listener) => {
         @accept(connection, if listener == @orders_socket.id() { :engineer } else { :service })
       }
-      :data(id, bytes) => @receive(id, bytes)
+      :data(id, bytes) => {
+        @receive(id, bytes)
+
+        // Otherwise a round would hold all its input once for each order.
+        @files.write(edit @state)
+      }
       :read_closed(id) => @hang_up(id, :disconnected)
       :closed(id, _) => {
         @hang_up(id, :disconnected)

@@ -1,0 +1,72 @@
+#!/usr/bin/env python3
+"""Runs the daemon at each of its limits, and prints how long that takes.
+
+An argument gives the size of the case file to fill, in MiB. The largest allowed is 1024.
+"""
+import json
+import os
+import resource
+import subprocess
+import sys
+import time
+
+from harness import PROGRAM, Caller, Service, ask, case_path, daemon, entries, eventually, place, running
+
+CASE_BYTES = int(sys.argv[1] if len(sys.argv) > 1 else 32) << 20
+
+
+def the_most_orders_and_services():
+    # Rules that differ only in their last condition are the slowest to combine.
+    shared = {f"field{number}": "x" for number in range(31)}
+    with daemon():
+        for number in range(256):
+            place("acme", conditions={**shared, "last": str(number)})
+        services = [Service(f"service-{number}") for number in range(512)]
+        for service in services:
+            assert len(service.apply()) == 256
+        assert Caller("run/services.sock").lines.readline() == b""
+
+        assert ask(type="cancel", id=1) == {"type": "canceled"}
+        for service in services:
+            assert len(service.apply()) == 255
+        assert len(ask(type="list")["orders"][0]["listening"]) == 512
+
+
+def the_longest_record():
+    def line(size):
+        start = '{"type":"record","record":{"customer":"acme","level":"info","to":['
+        return (start + '{"phone":1},' * 87_000 + "0]}}").ljust(size - 1).encode() + b"\n"
+
+    with daemon("--private", "phone"):
+        order = place("acme", max_bytes=8 << 20)
+        service = Service("labels")
+        service.apply()
+        service.socket.sendall(line(1 << 20) + line((1 << 20) + 1))
+        eventually(lambda: entries(order, "not_listening"))
+    [kept] = entries(order, "record")
+    assert kept["record"]["to"] == [{"phone": "[masked]"}] * 87_000 + [0]
+    assert entries(order, "not_listening")[0]["why"] == "bad_message"
+
+
+def a_flood_that_fills_a_case():
+    record = json.dumps({"customer": "acme", "level": "debug", "message": "x" * 100, "to": {"phone": 1}})
+    with daemon(), running("attach", "labels", "--private", "phone", stdin=subprocess.PIPE) as service:
+        order = place("acme", max_bytes=CASE_BYTES)
+        while ask(type="list")["orders"]:
+            service.stdin.write((record + "\n").encode() * 10_000)
+            service.stdin.flush()
+    assert CASE_BYTES - 1024 < os.path.getsize(case_path(order)) <= CASE_BYTES
+    shown = subprocess.check_output([PROGRAM, "show", case_path(order)], text=True)
+    assert "size_limit" in shown, shown
+
+
+_, most_files = resource.getrlimit(resource.RLIMIT_NOFILE)
+resource.setrlimit(resource.RLIMIT_NOFILE, (1024, most_files))  # The usual default has to be enough.
+for test in [the_most_orders_and_services, the_longest_record, a_flood_that_fills_a_case]:
+    os.mkdir(test.__name__)
+    os.chdir(test.__name__)
+    start = time.monotonic()
+    test()
+    peak = resource.getrusage(resource.RUSAGE_CHILDREN).ru_maxrss >> 10
+    print(f"{test.__name__}: {time.monotonic() - start:.1f} s, and at most {peak} MiB so far")
+    os.chdir("..")
