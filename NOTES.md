@@ -16,3 +16,32 @@
 5. A service that connects, or connects again, gets the current instructions.
 6. No case file is ever larger than its order's size limit.
 7. A case file never says that a service was listening when it wasn't, even after a crash.
+
+## Other rules
+- An order that names no service reaches all of them, including those that connect later.
+- A private name matches at any depth, in any ASCII case, and as any part of a dotted name. A
+  service's names cover only its own records.
+- An order can't test a private field, since its file would give the value away. It's refused, or if
+  a service declares the field later, the order doesn't reach that service.
+- Customers and conditions are compared exactly, as text, so `502` matches `"502"` but not `502.0`.
+- A level may be in any case. `warning` is warn, `critical` is fatal, and fatal counts as an error.
+- The first line that doesn't fit ends the order, and no record is shortened. 256 bytes are kept for
+  the closing line, and as many for each listening service's ending.
+- Expiry goes by the system's date, and runs on while the daemon is down. A record that's read after
+  it isn't filed, and services are told within about a second.
+- A file's times are when the daemon read each line. If the daemon is held up they're that much late,
+  and after 15 seconds it drops the services, with what they had sent meanwhile.
+- A service that's silent for 15 seconds is dropped. Its span ends when it was last heard, or after a
+  crash, at its last line in the file.
+- Placing and canceling are on the disk before they're confirmed. Records are synced every second.
+- A restart cuts an open file at its first damaged line, so don't edit one. Closed files are never
+  changed or removed.
+- A failed write, or a file that's moved or removed, ends that order. Closing the file is tried every
+  minute and at shutdown. If that never works, the next start resumes the order.
+- A case file keeps the group that it was made with. Anyone who may place orders may cancel any.
+- `attach` skips a line that the daemon would refuse, and says so on standard error but not in the
+  case file. It gives up on a daemon that takes no input for 2 seconds, and connects again.
+- A record can't repeat a name or nest over 100 deep, and its line is at most 1 MiB.
+- There can be 256 open orders and 512 connected services. An order lasts up to 30 days, has a size
+  limit of 4 KiB to 1 GiB and up to 32 conditions, and its request is at most 16 KiB. An order, a
+  service and the operator may each declare 256 private names.
