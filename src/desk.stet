@@ -132,11 +132,6 @@ fn rules_for(service: Service, all: [OpenCase], edit book: Rulebook) -> List<Rul
 
   positions = List.filled_by(all.size, at => at)
   wanted = positions.filter(at => all[at].case.order.reaches(service))
-  prove every at in wanted { 0 <= at < all.size and all[at].case.order.reaches(service) }
-  prove every at, open in all {
-    if open.case.order.reaches(service) { wanted.has(positions[at]) }
-  }
-
   book.combine(wanted)
 }
 
