@@ -73,6 +73,8 @@ pub fn Case.offer(edit self, service: Service, record: Record, now: Moment) -> O
     @lines == old @lines
   }
 
+  claim if result is :no_room { masked_line(@order, service, record, now).size > @room() }
+
   // One customer's records never go in another's file.
   claim if record.customer != @order.rule.customer { @lines == old @lines }
 
