@@ -29,10 +29,12 @@
   the closing line, and as many for each listening service's ending.
 - Expiry goes by the system's date, and runs on while the daemon is down. A record that's read after
   it isn't filed, and services are told within about a second.
-- A file's times are when the daemon read each line. If the daemon is held up they're that much late,
-  and after 15 seconds it drops the services, with what they had sent meanwhile.
-- A service that's silent for 15 seconds is dropped. Its span ends when it was last heard, or after a
-  crash, at its last line in the file.
+- An entry's `at` is when the daemon read the line, so it's late if the daemon was held up. After 15
+  seconds it drops the services, with what they had sent meanwhile.
+- A span ends when the daemon sent a ping that the service is known to have answered, so it's usually
+  up to a second short, and a record's `at` may lie after it. If it has no such ping, `show` gives
+  its end as `unknown`. After a crash, it ends at its last line in the file.
+- A service that's silent for 15 seconds is dropped.
 - Placing and canceling are on the disk before they're confirmed. Records are synced every second.
 - A restart cuts an open file at its first damaged line, so don't edit one. Closed files are never
   changed or removed.

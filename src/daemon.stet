@@ -146,7 +146,11 @@ fn Daemon.tick(edit self) {
     @next_repair = Clock.monotonic() + repair_interval
   }
 
-  for id in @state.connected() { @send(id, ToService.ping) }
+  for id in @state.connected() {
+    @state.ping(id, @now)
+    @send(id, ToService.ping)
+  }
+
   @next_tick = Clock.monotonic() + tick_interval
 }
 
@@ -217,7 +221,6 @@ fn Daemon.hear_service(edit self, id: SessionId, who: sockets.Credentials, line:
     fail Refused { reason: "hello must come first, and only once" }
   }
 
-  if message is not :hello(_) { @state.hear_from(id, @now) }
   match message {
     :hello(hello) => {
       sockets.Credentials { process, user, .. } = who
@@ -227,7 +230,7 @@ fn Daemon.hear_service(edit self, id: SessionId, who: sockets.Credentials, line:
     }
     :applied(applied) => @state.confirm(id, applied.revision, @now)
     :record(logged) => @state.route(id, records.parse(logged.record.text()), @now)
-    :pong => {}
+    :pong => @state.pong(id)
   }
 }
 

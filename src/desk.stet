@@ -4,6 +4,7 @@ import json { Json }
 import ./cases { Batch, Case }
 import ./entries { Closed, Interruption, NotListening, Outcome }
 import ./orders { OrderId, Service, ServiceName, SessionId }
+import ./presence { Presence }
 import ./records { Record }
 import ./rules { Rule, Rulebook }
 
@@ -19,11 +20,11 @@ pub type Desk {
 // `since` is the first revision whose instructions include this order.
 pub data OpenCase { case: Case, since: Int }
 
-type Session { service: Service, last_heard: Moment, sent_revision: Int? = none }
+type Session { service: Service, presence: Presence, sent_revision: Int? = none }
 
 fn Session.ending(self, why: Interruption, now: Moment) -> NotListening {
   Service { session, name, .. } = @service
-  NotListening { at: now, session, service: name, last_heard: @last_heard, why }
+  NotListening { at: now, session, service: name, last_heard: @presence.last_heard, why }
 }
 
 // These replace all that the service was told before.
@@ -77,7 +78,7 @@ pub fn Desk.expire(edit self, now: Moment) {
 pub fn Desk.connect(edit self, take service: Service, now: Moment) {
   claim @sessions.get(old service.session) is some(session) and session.sent_revision is none
 
-  @sessions[service.session] = Session { service, last_heard: now }
+  @sessions[service.session] = Session { service, presence: Presence(now) }
 }
 
 // Does nothing if that session isn't a connected service's.
@@ -97,7 +98,10 @@ fn Desk.session(self, id: SessionId) -> edit Session {
   @sessions.get(id) else panic("the session is connected")
 }
 
-pub fn Desk.hear_from(edit self, id: SessionId, now: Moment) { @session(id).last_heard = now }
+// Call this just before each ping is sent.
+pub fn Desk.ping(edit self, id: SessionId, now: Moment) { @session(id).presence.ping(now) }
+
+pub fn Desk.pong(edit self, id: SessionId) { @session(id).presence.pong() }
 
 // Returns what to tell a service, or none if it has been told already.
 pub fn Desk.next_instructions(edit self, id: SessionId) -> Instructions? {

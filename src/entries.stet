@@ -34,6 +34,7 @@ pub fn Captured.new(at: Moment, service: Service, level: Level, record: Masked) 
 }
 
 // `at` is when the daemon noticed. The service is only known to have listened until `last_heard`.
+// If that isn't after its `listening`, it isn't known to have listened for any length of time.
 pub data NotListening {
   at: Moment,
   session: SessionId,

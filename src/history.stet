@@ -7,7 +7,8 @@ import ./cases { Case }
 import ./entries { Closed, Entry, Interruption, Listening, NotListening }
 import ./orders { Order, SessionId }
 
-// A time during which a service is known to have been listening.
+// A time during which a service is known to have been listening. It's empty unless `until` is after
+// its start.
 pub data Span { start: Listening, until: Moment, records: Int = 0, ended_by: Interruption? = none }
 
 // `size` is where the sound lines end. A crash may have left anything after that.

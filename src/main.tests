@@ -142,6 +142,14 @@ fn Caller.log(self, customer: Str, message: Str, level: Str = "debug") {
   @say(json.object().put("type", "record").object("record", secrets).finish())
 }
 
+// Answers that many pings, which come a second apart.
+fn Caller.answer_pings(edit self, count: Int) {
+  for _ in 0..count {
+    expect @hear() == `{"type":"ping"}`
+    @say(`{"type":"pong"}`)
+  }
+}
+
 fn connect_service(name: Str) -> Caller {
   caller = Caller("run/services.sock")
   caller.say(`{"type":"hello","private":["phone"],"service":` + json.quote(name) + "}")
@@ -242,13 +250,13 @@ test "show says who listened and when, and who never did" {
 
     var hung = connect_service("labels")
     _ = hung.apply()
-    wait(5s)
+    hung.answer_pings(5)
     hung.log("acme", "its last word")
     wait(1m)
 
     var service = connect_service("labels")
     _ = service.apply()
-    wait(2s)
+    service.answer_pings(3)
     service.log("acme", "no such zone", "error")
     expect service.apply() == []
     expect without_milliseconds(run_command("show run/cases/1.jsonl").stdout.trim_end()) == """
@@ -346,6 +354,41 @@ test "a daemon that stalled doesn't count that time as listening" {
     service.say(`{"type":"pong"}`)
     wait(6m)
     expect case_file(1).contains(`"last_heard":"2027-03-01T09:00:00.`)
+  })
+}
+
+fn shown_span() -> List<Text> {
+  row = run_command("show run/cases/1.jsonl").stdout.trim_end().lines().last() else ""
+  without_milliseconds(row).words().map(word => word.trim_prefix("2027-03-01T"))
+}
+
+test "lines that waited out a stall don't show that their service did" {
+  with_daemon(_ => {
+    place("acme")
+    var service = connect_service("labels")
+    _ = service.apply()
+    service.answer_pings(2)
+    expect service.hear() == `{"type":"ping"}`
+    stall = each(1s, 4s, 13s)
+    main_host().pause(stall)
+    service.say(`{"type":"pong"}`)
+    service.log("acme", "before it gave up")
+    Net.close(service.connection)
+    wait(stall + 1s)
+    expect shown_span()[2..] == ["09:00:00Z", "09:00:03Z", "1", "disconnected"]
+  })
+}
+
+test "a confirmation that waited out a stall begins no time of listening" {
+  with_daemon(_ => {
+    place("acme")
+    var service = connect_service("labels")
+    expect service.hear() is some(line) and line.contains(`"revision":1`)
+    main_host().pause(4s)
+    service.say(`{"type":"applied","revision":1}`)
+    Net.close(service.connection)
+    wait(5s)
+    expect shown_span()[3..] == ["unknown", "0", "disconnected"]
   })
 }
 

@@ -40,7 +40,7 @@ fn coverage(spans: [Span]) -> Text {
       span.start.service,
       "{span.start.process}",
       "{span.start.at}",
-      "{span.until}",
+      if span.until > span.start.at { "{span.until}" } else { "unknown" },
       "{span.records}",
       span.ended_by?.name else "-",
     ])
