@@ -33,7 +33,7 @@
   seconds it drops the services, with what they had sent meanwhile.
 - A span ends when the daemon sent a ping that the service is known to have answered, so it's usually
   up to a second short, and a record's `at` may lie after it. If it has no such ping, `show` gives
-  its end as `unknown`. After a crash, it ends at its last line in the file.
+  its end as `unknown`. After a crash, it ends at the last such time that one of its records gives.
 - A service that's silent for 15 seconds is dropped.
 - Placing and canceling are on the disk before they're confirmed. Records are synced every second.
 - A restart cuts an open file at its first damaged line, so don't edit one. Closed files are never

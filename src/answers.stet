@@ -74,6 +74,6 @@ fn cancel(id: OrderId, now: Moment, edit state: Desk, edit files: Archive) {
 }
 
 fn status(case: Case, state: Desk) -> Status {
-  listening = case.listeners.map(session => state.service(session).name)
+  listening = case.listeners.map((session, _) => state.service(session).name)
   Status { order: case.order, bytes: case.size(), listening: listening.sorted() }
 }

@@ -4,10 +4,11 @@ import ./entries { Captured, Closed, Entry, Listening, NotListening, max_ending_
 import ./orders { Order, OrderId, Service, SessionId }
 import ./records { Record }
 
+// `listeners` gives the time until which the file says that each has listened.
 // `handed_over` counts the bytes of earlier batches, and `lines` are those of the next one.
 pub type Case {
   pub readonly order: Order,
-  pub readonly listeners: Set<SessionId>,
+  pub readonly listeners: Map<SessionId, Moment>,
   handed_over: Size,
   lines: Text,
 }
@@ -25,11 +26,11 @@ pub type Batch {
 pub fn Case.open(take order: Order) -> Case? {
   lines = Entry.order(order).line()
   if lines.size + max_ending_bytes > order.max_bytes { return none }
-  Case { order, listeners: Set(), handed_over: 0, lines }
+  Case { order, listeners: Map(), handed_over: 0, lines }
 }
 
 // Carries on with a file of `size` bytes. Returns none if that leaves no room to end it.
-pub fn Case.resume(take order: Order, size: Size, take listeners: Set<SessionId>) -> Case? {
+pub fn Case.resume(take order: Order, size: Size, take listeners: Map<SessionId, Moment>) -> Case? {
   if size + (listeners.size + 1) * max_ending_bytes > order.max_bytes { return none }
   Case { order, listeners, handed_over: size, lines: "" }
 }
@@ -46,13 +47,13 @@ pub fn Case.start_listening(edit self, service: Service, now: Moment) -> Bool {
   line = Entry.listening(Listening { at: now, session, service: name, process, user }).line()
   if line.size + max_ending_bytes > @room() { return false }
   @lines.add(line)
-  @listeners.add(session)
+  @listeners[session] = now
   true
 }
 
 // Does nothing if that session wasn't listening.
 pub fn Case.stop_listening(edit self, ending: NotListening) {
-  if not @listeners.swap_remove(ending.session) { return }
+  if @listeners.swap_remove(ending.session) is none { return }
   @lines.add(ending_line(:not_listening(ending)))
 }
 
@@ -64,30 +65,38 @@ fn ending_line(entry: Entry) -> Text {
 
 pub type Offer = unwanted | added | no_room
 
-pub fn Case.offer(edit self, service: Service, record: Record, now: Moment) -> Offer {
+// A record as it came in. Its service is known to have listened until `last_heard`.
+pub data Arrival { at: Moment, service: read Service, last_heard: Moment, record: read Record }
+
+pub fn Case.offer(edit self, arrival: Arrival) -> Offer {
   claim (result is not :unwanted)
-    == (@listeners.has(service.session) and @order.rule.matches(record))
+    == (@listeners.has(arrival.service.session) and @order.rule.matches(arrival.record))
   claim if result is :added {
-    @lines == old @lines + masked_line(@order, service, record, now)
+    @lines == old @lines + (old self).line_for(arrival)
   } else {
     @lines == old @lines
   }
 
-  claim if result is :no_room { masked_line(@order, service, record, now).size > @room() }
+  claim if result is :no_room { @line_for(arrival).size > @room() }
 
   // One customer's records never go in another's file.
-  claim if record.customer != @order.rule.customer { @lines == old @lines }
+  claim if arrival.record.customer != @order.rule.customer { @lines == old @lines }
 
-  if not @order.rule.matches(record) or not @listeners.has(service.session) { return :unwanted }
-  line = masked_line(@order, service, record, now)
+  if not @order.rule.matches(arrival.record) { return :unwanted }
+  noted = @listeners.get(arrival.service.session) else return :unwanted
+  line = @line_for(arrival)
   if line.size > @room() { return :no_room }
   @lines.add(line)
+  if arrival.last_heard > noted { @listeners[arrival.service.session] = arrival.last_heard }
   :added
 }
 
-fn masked_line(order: Order, service: Service, record: Record, now: Moment) -> Text {
-  masked = order.private_fields(service.private).mask(record)
-  Entry.record(Captured(now, service, record.level, masked)).line()
+fn Case.line_for(self, arrival: Arrival) -> Text {
+  Arrival { at, service, last_heard, record } = arrival
+  is_news = @listeners.get(service.session) is some(noted) and last_heard > noted
+  masked = @order.private_fields(service.private).mask(record)
+  captured = Captured(at, service, if is_news { last_heard } else { none }, record.level, masked)
+  Entry.record(captured).line()
 }
 
 // Returns the lines that have been added since the last batch, if there are any.

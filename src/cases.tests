@@ -2,6 +2,10 @@ import ./samples { record, second, service }
 
 fn opened(order: Order) -> Case { Case.open(order) else panic("the order is small") }
 
+fn Case.offer_at(edit self, at: Moment, from: Service, offered: Record) -> Offer {
+  @offer(Arrival { at, service: from, last_heard: second(0), record: offered })
+}
+
 fn ending(session: Int) -> NotListening {
   at = second(9)
   NotListening {
@@ -15,11 +19,11 @@ fn ending(session: Int) -> NotListening {
 
 test "only a listening service's matching records are taken" {
   var case = opened(samples.order())
-  expect case.offer(service(), record(), second(1)) == :unwanted
+  expect case.offer_at(second(1), service(), record()) == :unwanted
   expect case.start_listening(service(), second(2))
-  expect case.offer(service(2), record(), second(3)) == :unwanted
-  expect case.offer(service(), record("bolt"), second(3)) == :unwanted
-  expect case.offer(service(), record(), second(3)) == :added
+  expect case.offer_at(second(3), service(2), record()) == :unwanted
+  expect case.offer_at(second(3), service(), record("bolt")) == :unwanted
+  expect case.offer_at(second(3), service(), record()) == :added
   expect case.next_batch()?.lines.count("\n") == 3
   expect case.next_batch() is none
 }
@@ -27,7 +31,7 @@ test "only a listening service's matching records are taken" {
 test "both the order's private fields and the service's are masked" {
   var case = opened(Order { ..samples.order(), private: ["message"] })
   expect case.start_listening(service(), second(1))
-  expect case.offer(service(), record(), second(2)) == :added
+  expect case.offer_at(second(2), service(), record()) == :added
   expect case.lines.contains(`"message":"[masked]","phone":"[masked]"`)
 }
 
@@ -35,7 +39,7 @@ test "a full file still has room to end" (message_size: u8, services: u8) {
   var case = opened(samples.order())
   for session in 0..=Int(services) { _ = case.start_listening(service(session), second(1)) }
   filler = record(message: "x".repeat(message_size))
-  while case.offer(service(0), filler, second(2)) is :added {}
+  while case.offer_at(second(2), service(0), filler) is :added {}
   for session in 0..=Int(services) { case.stop_listening(ending(session)) }
 
   batch = case.close(Closed { at: second(9), why: :size_limit })
@@ -45,6 +49,17 @@ test "a full file still has room to end" (message_size: u8, services: u8) {
 
 test "a case needs room for its order and its endings" {
   expect Case.open(Order { ..samples.order(), reason: "x".repeat(4000) }) is none
-  expect Case.resume(samples.order(), 3584, Set.of([SessionId(1)])) is not none
-  expect Case.resume(samples.order(), 3585, Set.of([SessionId(1)])) is none
+  listeners = Map.of_pairs([(SessionId(1), second(1))])
+  expect Case.resume(samples.order(), 3584, listeners) is not none
+  expect Case.resume(samples.order(), 3585, listeners) is none
+}
+
+test "a record says how long its service has listened only if that's news" {
+  var case = opened(samples.order())
+  expect case.start_listening(service(), second(1))
+  for (last_heard, notes) in [(second(0), 0), (second(2), 1), (second(2), 1), (second(3), 2)] {
+    expect case.offer(Arrival { at: second(9), service: service(), last_heard, record: record() })
+      == :added
+    expect case.lines.count("last_heard") == notes
+  }
 }

@@ -1,7 +1,7 @@
 // The open orders and the connected services. This uses no port: the daemon says what has happened,
 // and then asks what to send and what to write.
 import json { Json }
-import ./cases { Batch, Case }
+import ./cases { Arrival, Batch, Case }
 import ./entries { Closed, Interruption, NotListening, Outcome }
 import ./orders { OrderId, Service, ServiceName, SessionId }
 import ./presence { Presence }
@@ -158,9 +158,16 @@ pub fn Desk.confirm(edit self, id: SessionId, revision: Int, now: Moment) {
 
 pub fn Desk.route(edit self, id: SessionId, record: Record, now: Moment) {
   session = @sessions.get(id) else panic("the session is connected")
+  arrival = Arrival {
+    at: now,
+    service: session.service,
+    last_heard: session.presence.last_heard,
+    record,
+  }
+
   var finished = List<(OrderId, Outcome)>()
   for edit open in @open {
-    match open.case.offer(session.service, record, now) {
+    match open.case.offer(arrival) {
       :unwanted => {}
       :no_room => finished.push((open.case.order.id, :size_limit))
       :added => if open.case.order.stop_after_error and record.level.is_error() {

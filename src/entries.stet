@@ -19,18 +19,28 @@ pub Entry is Json {
 
 pub data Listening { at: Moment, session: SessionId, service: ServiceName, process: Int, user: Int }
 
+// `last_heard` is as in a NotListening, which a crash may keep from being written. To save room,
+// it's only given if it's later than the file says already.
 pub type Captured {
   pub readonly at: Moment,
   pub readonly session: SessionId,
   service: ServiceName,
+  pub readonly last_heard: Moment?,
   pub readonly level: Level,
   record: json.RawJson,
 }
 
 pub Captured is Json
 
-pub fn Captured.new(at: Moment, service: Service, level: Level, record: Masked) -> Captured {
-  Captured { at, session: service.session, service: service.name, level, record: record.json() }
+pub fn Captured.new(
+  at: Moment,
+  service: Service,
+  last_heard: Moment?,
+  level: Level,
+  record: Masked,
+) -> Captured {
+  Service { session, name, .. } = service
+  Captured { at, session, service: name, last_heard, level, record: record.json() }
 }
 
 // `at` is when the daemon noticed. The service is only known to have listened until `last_heard`.

@@ -17,7 +17,7 @@ test "an order reads back from one line" (order: Order) {
 
 test "a record's line says when it came, and from where" {
   masked = PrivateFields(["phone"]).mask(samples.record())
-  expect Entry.record(Captured(second(5), samples.service(), :debug, masked)).line()
+  expect Entry.record(Captured(second(5), samples.service(), none, :debug, masked)).line()
     == `{"type":"record","at":"2027-01-15T08:00:05.000Z","session":1,"service":"labels",`
       + `"level":"debug","record":`
       + `{"customer":"acme","level":"debug","message":"hello","phone":"[masked]"}}`

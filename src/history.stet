@@ -67,7 +67,7 @@ fn History.follow(edit self, entry: Entry) -> Bool {
     }
     :record(record) => {
       edit span = @spans[@unended.get(record.session) else return false]
-      span.until = record.at
+      if record.last_heard is some(heard) { span.until = heard }
       span.records += 1
       if record.level.is_error() { @has_error = true }
     }
@@ -86,9 +86,10 @@ fn History.follow(edit self, entry: Entry) -> Bool {
 pub fn History.has_met_its_error(self) -> Bool { @order.stop_after_error and @has_error }
 
 // Returns the case that carries on from the sound lines. Each span that was left open is ended at
-// its last line, since nothing shows that the service listened any longer.
+// its last `last_heard`, since nothing shows that the service listened any longer.
 pub fn History.resume(self, now: Moment) -> Case? {
-  var case = try Case.resume(@order, @size, Set.of(@unended.keys()))
+  listeners = Map.of_pairs(@unended.map((session, at) => (session, @spans[at].until)))
+  var case = try Case.resume(@order, @size, listeners)
   for session, at in @unended {
     Span { start, until, .. } = @spans[at]
     case.stop_listening(NotListening {

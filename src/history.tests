@@ -1,11 +1,15 @@
+import ./cases { Arrival }
 import ./samples { record, second, service }
 
-// An order, a service that listens from second 1, and its records at seconds 2 and 3.
+// An order, a service that listens from second 1 until 3, and two records that were read late.
 fn open_file() -> Text {
   var case = Case.open(Order { ..samples.order(), stop_after_error: true }) else panic("it fits")
   expect case.start_listening(service(), second(1))
-  expect case.offer(service(), record(), second(2)) == :added
-  expect case.offer(service(), record(level: :error), second(3)) == :added
+  for logged in [record(), record(level: :error)] {
+    arrival = Arrival { at: second(8), service: service(), last_heard: second(3), record: logged }
+    expect case.offer(arrival) == :added
+  }
+
   case.next_batch()?.lines else panic("there are lines")
 }
 
@@ -24,7 +28,7 @@ test "a file that's cut anywhere is read up to its last whole line" {
   }
 }
 
-test "resuming ends an open span at its last record" {
+test "resuming ends an open span when its service was last heard" {
   var case = read_text(open_file() + `{"type":"rec`)?.resume(second(50)) else panic("it resumes")
   batch = case.next_batch() else panic("there's an ending")
   expect batch.offset == open_file().size

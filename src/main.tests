@@ -379,6 +379,24 @@ test "lines that waited out a stall don't show that their service did" {
   })
 }
 
+test "nor do they if the daemon is killed before it has ended the span" {
+  with_daemon(first => {
+    place("acme")
+    var service = connect_service("labels")
+    _ = service.apply()
+    service.answer_pings(3)
+    main_host().pause(4s)
+    service.log("acme", "read late")
+    wait(5s)
+    expect shown_span()[2..] == ["09:00:00Z", "09:00:03Z", "1", "-"]
+
+    first.signal(:kill)
+    _ = start_daemon()
+    wait(1s)
+    expect shown_span()[2..] == ["09:00:00Z", "09:00:03Z", "1", "not_recorded"]
+  })
+}
+
 test "a confirmation that waited out a stall begins no time of listening" {
   with_daemon(_ => {
     place("acme")
