@@ -16,12 +16,16 @@ const retry_interval = 1s
 // The service's own output backs up while this waits for the daemon, so it soon gives up.
 const patience = 2s
 
+// Before it answers a ping, this waits a moment for input.
+const pong_delay = 10ms
+
 // The instructions go with the connection, so none outlasts the daemon that gave them.
 type Link {
   connection: net.Conn,
   lines: streams.LineReader,
   last_line: MonotonicTime,
   wanted: List<Rule>? = none,
+  unanswered_pings: Size = 0,
 }
 
 fn Link.open(folder: Home, hello: Hello) -> Link {
@@ -36,7 +40,7 @@ fn line_of(message: FromService) -> Text { json.encode(message) + "\n" }
 
 fn Link.send(self, lines: Str) { tasks.limit_waits(patience, () => @connection.add(lines)) }
 
-// Answers whatever the daemon has sent, without waiting for more.
+// Takes in whatever the daemon has sent, without waiting for more.
 fn Link.catch_up(edit self) {
   var bytes = List<u8>()
   if Net.read_some(@connection, edit bytes, 64 << 10) is not :ok(_) {
@@ -46,7 +50,7 @@ fn Link.catch_up(edit self) {
   while @lines.next_from_buffer(edit bytes, false) {
     @last_line = Clock.monotonic()
     match json.decode<ToService>(@lines.line()) {
-      :ping => @send(line_of(:pong))
+      :ping => @unanswered_pings += 1
       :instructions(current) => {
         @wanted = current.rules
         @send(line_of(:applied(Applied { revision: current.revision })))
@@ -73,6 +77,9 @@ pub fn run(folder: Home, hello: Hello) {
   var relay = Relay { folder, hello, input, next_attempt: Clock.monotonic() }
   relay.await_instructions()
   loop {
+    // A pong tells the daemon that it has all that was logged before the ping. So a ping is only
+    // answered after a read that began later, and what that found has been sent.
+    earlier_pings = relay.link?.unanswered_pings else 0
     (_, chunk) = tasks.race(() => relay.wait(), () => Stdin.read(64 << 10))
     relay.keep_in_touch()
     match take chunk {
@@ -81,6 +88,8 @@ pub fn run(folder: Home, hello: Hello) {
       :timed_out | :canceled => {}
       :failed(_) | :malformed => fail error.other("standard input can't be read")
     }
+
+    relay.answer_pings(earlier_pings)
   }
 
   relay.forward([], is_last: true)
@@ -103,7 +112,8 @@ fn Relay.await_instructions(edit self) {
 
 fn Relay.wait(self) {
   if @link is some(link) {
-    _ = tasks.limit_waits(retry_interval, () => Net.wait_for_any([link.connection.id()], []))
+    limit = if link.unanswered_pings > 0 { pong_delay } else { retry_interval }
+    _ = tasks.limit_waits(limit, () => Net.wait_for_any([link.connection.id()], []))
   } else {
     _ = tasks.sleep(retry_interval)
   }
@@ -117,6 +127,12 @@ fn Relay.keep_in_touch(edit self) {
     @link = Link.open(@folder, @hello) catch _ { none }
     @next_attempt = Clock.monotonic() + retry_interval
   }
+}
+
+fn Relay.answer_pings(edit self, count: Size) {
+  edit link = @link else return
+  link.unanswered_pings -= count
+  link.send(line_of(:pong).repeat(count)) catch e { @lose_link("{e}") }
 }
 
 fn Relay.lose_link(edit self, cause: LogLine) {

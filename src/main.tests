@@ -430,6 +430,27 @@ test "attach passes on what's ordered, from the first line to the last" {
   })
 }
 
+// The daemon takes a pong to mean that it has all that was logged before the ping.
+test "attach answers a ping only after the input that was waiting" {
+  scenarios.run(main, autostart: false, () => {
+    listener = main_host().run_function(() => {
+      home.listen("services.sock", none) catch e { panic("{e}") }
+    })
+
+    service = start_command("attach labels -d .")
+    :ok(connection) = Net.accept(listener) else panic("attach connects")
+    var link = Caller { connection, lines: streams.LineReader.new(1 << 20) }
+    link.say(`{"type":"instructions","revision":1,"rules":[{"customer":"acme"}]}`)
+    for word in ["hello", "applied"] { expect link.hear() is some(line) and line.contains(word) }
+
+    if each(true, false) { main_host().pause(1s) }
+    service.type_text(log_line("acme", "waiting"))
+    for _ in 0..2 { link.say(`{"type":"ping"}`) }
+    expect link.hear() is some(line) and line.contains("waiting")
+    for _ in 0..2 { expect link.hear() == `{"type":"pong"}` }
+  })
+}
+
 test "attach stays connected while it's idle, and follows a daemon that's restarted" {
   with_daemon(first => {
     place("acme")
