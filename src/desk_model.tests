@@ -1,154 +1,304 @@
-// Plays random orders and services against the desk, and against a model that's written from the
-// spec. The model has no size limit, so the orders here are given plenty of room.
+// Plays random orders, services and restarts against the desk and its files, and against a model
+// that's written from the spec. The model says what each file holds, byte for byte.
+import io
 import json
-import ./cases { Case }
+import system { FakeDisk, FakeLog }
+import time
+import ./answers
+import ./archive { Archive }
 import ./desk { Desk, Instructions }
-import ./orders { Order, OrderId, Service, SessionId }
-import ./records { Level, Record }
-import ./rules { Rule }
+import ./orders { Service, SessionId }
+import ./privacy
+import ./records
+import ./requests
 import ./samples
+
+with Fs, Disk, FileInfo, FileControl = FakeDisk.new(), Log = FakeLog.new()
 
 type Name = labels | rates
 type Detail = trace | debug | error
 
-data Wish { is_acme: Bool, detail: Detail, route: Bool?, only: Name?, stops: Bool, is_long: Bool }
-data Event { is_acme: Bool, detail: Detail, route: Bool }
+// What an order or a service may declare private. The operator declares "card".
+type Secret = phone | route
+
+data Wish {
+  is_acme: Bool,
+  detail: Detail,
+  route: Bool?,
+  only: Name?,
+  hides: Secret?,
+  stops: Bool,
+  is_long: Bool,
+  is_small: Bool,
+}
+
+data Event { is_acme: Bool, detail: Detail, route: Bool, padding: u8 }
 
 type Step =
   | place(Wish)
   | cancel(u8)
-  | pass_time
-  | reconnect(Name)
+  | pass_time(answers_ping: Name?)
+  | reconnect(Name, hides: Secret?)
   | confirm(Name)
+  | confirm_late(Name, u8)
   | log(Name, List<Event>)
+  | restart
 
 fn customer(is_acme: Bool) -> Str {
   if is_acme { "acme" } else { "bolt" }
 }
 
-table level(detail: Detail) -> Level {
-  :trace => :trace
-  :debug => :debug
-  :error => :error
+fn names(secret: Secret?) -> List<privacy.FieldName> {
+  match secret {
+    none => []
+    some(:phone) => ["phone"]
+    some(:route) => ["route"]
+  }
 }
 
+fn Wish.max_bytes(self) -> Int {
+  if @is_small { 4096 } else { 1 << 30 }
+}
+
+fn Wish.request(self) -> Text {
+  var conditions = json.object()
+  if @route is some(route) { conditions = conditions.put("route", "{route}") }
+  rule = json.object().put("customer", customer(@is_acme)).put("level", @detail.name)
+  json.object()
+    .put("type", "place")
+    .object("rule", rule.object("conditions", conditions))
+    .put("seconds", if @is_long { 3600 } else { 60 })
+    .put("max_bytes", @max_bytes())
+    .put("stop_after_error", @stops)
+    .put("services", Name.all.filter(name => @only == name).map(name => name.name))
+    .put("private", names(@hides))
+    .finish()
+}
+
+fn Event.json(self, hidden: [Text]) -> Text {
+  var fields = json.object().put("customer", customer(@is_acme)).put("level", @detail.name)
+  for (name, value) in [("route", "{@route}"[..]), ("phone", "555-0100"), ("card", "4111")] {
+    fields = fields.put(name, if hidden.has(name) { "[masked]" } else { value })
+  }
+
+  fields.put("message", "x".repeat(4 * Int(@padding))).finish()
+}
+
+// Instructions, and how many orders had been placed when they were sent.
+data Told { instructions: Instructions, placed: Int }
+
+data Link { name: Name, session: Int, hides: Secret?, last_heard: Moment, told: List<Told> = [] }
+
+fn Link.entry(self, kind: Str, now: Moment) -> json.Writer {
+  start = json.object().put("type", kind).put("at", time.format(now))
+  start.put("session", @session).put("service", @name.name)
+}
+
+// `listening` has the time until which the file says that each service has listened.
 data ModelOrder {
   wish: Wish,
   expires: Moment,
+  file: Text,
   is_open: Bool = true,
-  listening: Set<Name> = Set(),
-  events: List<Int> = [],
+  listening: Map<Name, Moment> = Map(),
 }
 
-fn ModelOrder.wants(self, name: Name, event: Event) -> Bool {
-  @is_open
-    and (@wish.only is none or @wish.only == name)
+fn Wish.names(self, link: Link) -> Bool { @only is none or @only == link.name }
+
+fn Wish.tests(self, secret: Secret?) -> Bool { @route is not none and secret == :route }
+
+fn ModelOrder.reaches(self, link: Link) -> Bool {
+  @is_open and @wish.names(link) and not @wish.tests(link.hides)
+}
+
+fn ModelOrder.wants(self, link: Link, event: Event) -> Bool {
+  @reaches(link)
     and @wish.is_acme == event.is_acme
     and Int(event.detail) >= Int(@wish.detail)
     and (@wish.route is none or @wish.route == event.route)
 }
 
-// An order's id is its position in `model`.
-data World {
-  real: Desk = Desk.new(),
-  model: List<ModelOrder> = [],
-  told: Map<Name, Instructions> = Map(),
-  now: Moment = samples.second(0),
-  event_count: Int = 0,
+// Returns false if the line would leave no room for `endings` more.
+fn ModelOrder.add(edit self, entry: json.Writer, endings: Int) -> Bool {
+  line = entry.finish() + "\n"
+  if @file.size + line.size + 256 * endings > @wish.max_bytes() { return false }
+  @file.add(line)
+  true
 }
 
-fn session(name: Name) -> SessionId { SessionId(Int(name)) }
+fn ModelOrder.lose(edit self, link: Link, why: Str, now: Moment) {
+  noted = @listening.swap_remove(link.name) else return
+  until = if why == "not_recorded" { noted } else { link.last_heard }
+  ending = link.entry("not_listening", now).put("last_heard", time.format(until))
+  expect @add(ending.put("why", why), 0)
+}
 
-fn World.last_told(self, name: Name) -> Instructions {
-  @told.get(name) else panic("every service is connected")
+fn ModelOrder.close(edit self, why: Str, links: [Link], now: Moment) {
+  for name in @listening.keys() { @lose(links[Int(name)], "order_ended", now) }
+  expect @add(json.object().put("type", "closed").put("at", time.format(now)).put("why", why), 0)
+  @is_open = false
+}
+
+// An order's id is one more than its position in `model`, and `links` is in the order of Name.
+data World {
+  real: Desk = Desk.new(),
+  files: Archive,
+  model: List<ModelOrder> = [],
+  links: List<Link> = [],
+  now: Moment = samples.second(0),
+  last_session: Int = 0,
+}
+
+fn World.ask(edit self, line: Str) -> requests.Reply {
+  context = answers.Context { user: 1000, now: @now, private: ["card"] }
+  answers.answer(line, context, edit @real, edit @files)
 }
 
 fn World.place(edit self, wish: Wish) {
-  var rule = Rule { customer: customer(wish.is_acme), level: level(wish.detail) }
-  if wish.route is some(route) { rule.conditions["route"] = "{route}" }
-  expires = @now + if wish.is_long { 1h } else { 1m }
-  order = Order {
-    ..samples.order(),
-    id: OrderId(@model.size),
-    rule,
-    services: if wish.only is some(name) { [name.name] } else { [] },
-    expires,
-    max_bytes: 1 << 30,
-    stop_after_error: wish.stops,
-  }
-
-  @real.add(Case.open(order) else panic("the order is small"))
-  @model.push(ModelOrder { wish, expires })
+  exposes =
+    wish.tests(wish.hides) or @links.any(link => wish.names(link) and wish.tests(link.hides))
+  is_refused = exposes or @model.count(order => order.is_open) >= 256
+  expect (@ask(wish.request()) is :refused(_)) == is_refused
+  if is_refused { return }
+  file = io.read_text("cases/{@model.size + 1}.jsonl")
+  @model.push(ModelOrder { wish, expires: @now + if wish.is_long { 1h } else { 1m }, file })
 }
 
-fn World.log(edit self, name: Name, event: Event) {
-  @event_count += 1
-  fields = json.object().put("customer", customer(event.is_acme)).put("level", event.detail.name)
-  record = records.parse(fields.put("route", event.route).put("number", @event_count).finish())
-  expect @last_told(name).rules.any(rule => rule.matches(record))
-    == @model.any(order => order.wants(name, event))
+fn World.connect(edit self, name: Name, hides: Secret?) -> Link {
+  @last_session += 1
+  private = names(hides) + ["card"]
+  @real.connect(Service { ..samples.service(@last_session), name: name.name, private }, @now)
+  Link { name, session: @last_session, hides, last_heard: @now }
+}
 
-  @real.route(session(name), record, @now)  // A service may send what nobody asked for.
-  for edit order in @model {
-    if order.wants(name, event) and order.listening.has(name) {
-      order.events.push(@event_count)
-      if order.wish.stops and event.detail is :error { order.is_open = false }
+fn World.confirm(edit self, link: Link, told: Told) {
+  @real.confirm(SessionId(link.session), told.instructions.revision, @now)
+  for edit order in @model[..told.placed] {
+    if not order.reaches(link) or order.listening.has(link.name) { continue }
+    entry = link.entry("listening", @now).put("process", 70).put("user", 33)
+    if order.add(entry, order.listening.size + 2) {
+      order.listening[link.name] = @now
+    } else {
+      order.close("size_limit", @links, @now)
     }
   }
+}
+
+fn Link.latest(self) -> Told {
+  @told.last() else panic("a service is told once it connects")
+}
+
+fn World.log(edit self, link: Link, event: Event) {
+  record = records.parse(event.json([]))
+  expect link.latest().instructions.rules.any(rule => rule.matches(record))
+    == @model.any(order => order.wants(link, event))
+
+  @real.route(SessionId(link.session), record, @now)  // A service may send what nobody asked for.
+  for edit order in @model {
+    noted = order.listening.get(link.name) else continue
+    if not order.wants(link, event) { continue }
+    var entry = link.entry("record", @now)
+    if link.last_heard > noted {
+      entry = entry.put("last_heard", time.format(link.last_heard))
+    }
+
+    masked = event.json(names(order.wish.hides) + names(link.hides) + ["card"])
+    entry = entry.put("level", event.detail.name).put("record", json.decode<json.RawJson>(masked))
+    if not order.add(entry, order.listening.size + 1) {
+      order.close("size_limit", @links, @now)
+    } else if order.wish.stops and event.detail is :error {
+      order.close("error_seen", @links, @now)
+    } else {
+      order.listening[link.name] = max(noted, link.last_heard)
+    }
+  }
+}
+
+fn World.expire_in_model(edit self) {
+  for edit order in @model {
+    if order.is_open and @now >= order.expires { order.close("expired", @links, @now) }
+  }
+}
+
+// The daemon is killed, and is down for a while.
+fn World.restart(edit self) {
+  @now += 20s
+  @real = Desk.new()
+  @files = Archive.open("cases", none)
+  @files.restore(edit @real, @now)
+  for edit order in @model {
+    for name in order.listening.keys() { order.lose(@links[Int(name)], "not_recorded", @now) }
+  }
+
+  @expire_in_model()
+  @last_session = 0
+  for name in Name.all { @links[Int(name)] = @connect(name, @links[Int(name)].hides) }
 }
 
 fn World.play(edit self, step: Step) {
   match step {
     :place(wish) => @place(wish)
     :cancel(number) => if edit @model.get(number % 4) is some(order) {
-      expect @real.end(OrderId(number % 4), :canceled, @now) == order.is_open
-      order.is_open = false
+      was_open = order.is_open
+      if was_open { order.close("canceled", @links, @now) }
+      request = json.object().put("type", "cancel").put("id", number % 4 + 1).finish()
+      expect (@ask(request) is :canceled) == was_open
     }
-    :pass_time => {
-      @now += 30s
+    :pass_time(answers_ping) => {
+      if answers_ping is some(name) {
+        edit link = @links[Int(name)]
+        @real.ping(SessionId(link.session), @now + 1s)
+        @real.pong(SessionId(link.session))
+        link.last_heard = @now + 1s
+      }
+
+      @now += 20s
       @real.expire(@now)
-      for edit order in @model { order.is_open = order.is_open and @now < order.expires }
+      @expire_in_model()
     }
-    :reconnect(name) => {
-      @real.disconnect(session(name), :disconnected, @now)
-      @real.connect(Service { ..samples.service(Int(name)), name: name.name }, @now)
-      _ = @told.swap_remove(name)
-      for edit order in @model { order.listening.swap_remove(name) }
+    :reconnect(name, hides) => {
+      @real.disconnect(SessionId(@links[Int(name)].session), :disconnected, @now)
+      for edit order in @model { order.lose(@links[Int(name)], "disconnected", @now) }
+      @links[Int(name)] = @connect(name, hides)
     }
-    :confirm(name) => {
-      @real.confirm(session(name), @last_told(name).revision, @now)
-      for edit order in @model { order.listening.add(name) }
+    :confirm(name) => @confirm(@links[Int(name)], @links[Int(name)].latest())
+    :confirm_late(name, which) => {
+      link = @links[Int(name)]
+      @confirm(link, link.told[Int(which) % link.told.size])
     }
     :log(name, events) => for event in events {
-      @log(name, event)
-      @send_instructions()  // An error may have ended an order.
+      @log(@links[Int(name)], event)
+      @finish_round()  // That may have ended an order.
     }
+    :restart => @restart()
   }
 
-  @send_instructions()
+  @finish_round()
 }
 
-fn World.send_instructions(edit self) {
-  for name in Name.all {
-    if @real.is_connected(session(name)) and @real.next_instructions(session(name)) is some(sent) {
-      @told[name] = sent
+fn World.finish_round(edit self) {
+  @files.write(edit @real)
+  for edit link in @links {
+    if @real.next_instructions(SessionId(link.session)) is some(instructions) {
+      link.told.push(Told { instructions, placed: @model.size })
     }
   }
 }
 
-test "services are asked for, and files get, just what the open orders want" (steps: List<Step>) {
-  var world = World {}
-  for name in Name.all { world.play(:reconnect(name)) }
-  for step in steps + steps { world.play(step) }
+// Most steps only matter once there are orders, and services that listen to them.
+type FirstWishes = List<Wish> where 2 <= it.size <= 4
 
-  var filed = List.filled(world.model.size, List<Int>())
-  for batch in world.real.next_batches() {
-    for line in batch.lines.lines() {
-      if json.parse(line).at("record").at("number").as_int() is some(number) {
-        filed[Int(batch.id)].push(number)
-      }
-    }
+test "services are asked for, and files get, just what the open orders want" (
+  wishes: FirstWishes,
+  steps: List<Step>,
+) {
+  var world = World { files: Archive.open("cases", none) }
+  for name in Name.all { world.links.push(world.connect(name, none)) }
+  for wish in wishes { world.play(:place(wish)) }
+  for _ in 0..2 {
+    for name in Name.all { world.play(:confirm(name)) }
+    for step in steps { world.play(step) }
   }
 
-  expect filed == world.model.map(order => order.events)
+  for at, order in world.model { expect io.read_text("cases/{at + 1}.jsonl") == order.file }
 }
