@@ -54,13 +54,7 @@ pub fn Case.start_listening(edit self, service: Service, now: Moment) -> Bool {
 // Does nothing if that session wasn't listening.
 pub fn Case.stop_listening(edit self, ending: NotListening) {
   if @listeners.swap_remove(ending.session) is none { return }
-  @lines.add(ending_line(:not_listening(ending)))
-}
-
-fn ending_line(entry: Entry) -> Text {
-  line = entry.line()
-  if line.size > max_ending_bytes { panic("an ending has only short fields") }
-  line
+  @lines.add(Entry.not_listening(ending).line())
 }
 
 pub type Offer = unwanted | added | no_room
@@ -119,10 +113,5 @@ pub fn Case.close(take self, closed: Closed) -> Batch {
     and result.offset == old @handed_over
     and result.offset + result.lines.size + line.size <= old @order.max_bytes
 
-  Batch {
-    id: @order.id,
-    offset: @handed_over,
-    lines: @lines,
-    closing: ending_line(:closed(closed)),
-  }
+  Batch { id: @order.id, offset: @handed_over, lines: @lines, closing: Entry.closed(closed).line() }
 }

@@ -1,5 +1,6 @@
 // The format of a case file, which has one JSON entry on each line.
 import json { Json }
+import time
 import ./orders { Order, Service, ServiceName, SessionId }
 import ./privacy { Masked }
 import ./records { Level }
@@ -68,6 +69,19 @@ pub type Outcome = expired | size_limit | error_seen | canceled | write_failed
 // The longest that the line of a `not_listening` or a `closed` can be.
 pub const max_ending_bytes = 256
 
-pub fn Entry.line(self) -> Text { json.encode(self) + "\n" }
+// The endings are spelled out, since nothing can be proved of the length of what `encode` writes.
+pub fn Entry.line(self) -> Text {
+  claim if self is :not_listening(_) | :closed(_) { result.size <= max_ending_bytes }
+
+  match self {
+    :not_listening(NotListening { at, session, service, last_heard, why }) =>
+      "\{\"type\":\"not_listening\",\"at\":\"{time.format(at)}\",\"session\":{Int(session)},"
+        + "\"service\":\"{service}\",\"last_heard\":\"{time.format(last_heard)}\","
+        + "\"why\":\"{why.name}\"}\n"
+    :closed(Closed { at, why }) =>
+      "\{\"type\":\"closed\",\"at\":\"{time.format(at)}\",\"why\":\"{why.name}\"}\n"
+    :order(_) | :listening(_) | :record(_) => json.encode(self) + "\n"
+  }
+}
 
 pub fn parse(line: [u8]) -> Entry? { json.try_decode<Entry>(try line.utf8()) }

@@ -9,6 +9,18 @@ test "an ending fits the room that's set aside for it" (at: Moment, last_heard: 
   expect Entry.closed(Closed { at, why: each(Outcome.all) }).line().size <= max_ending_bytes
 }
 
+// The system's clock never leaves the years 0 to 9999. A time outside them is written as the
+// nearest.
+fn is_in_range(at: Moment) -> Bool { time.parse(time.format(at)) == at }
+
+test "an ending is written as the encoder would write it" (ending: NotListening, closed: Closed) {
+  entry = each(Entry.not_listening(ending), :closed(closed))
+  expect parse(entry.line()) is not none
+  if [ending.at, ending.last_heard, closed.at].all(is_in_range) {
+    expect entry.line() == json.encode(entry) + "\n"
+  }
+}
+
 test "an order reads back from one line" (order: Order) {
   line = Entry.order(order).line()
   expect line.count("\n") == 1
