@@ -6,9 +6,28 @@ pub type Level = trace | debug | info | warn | error | fatal
 
 pub Level is Json
 
-pub fn Level.is_at_least(self, other: Level) -> Bool { Int(self) >= Int(other) }
+pub spec fn Level.severity(self) -> Int {
+  match self {
+    :trace => 0
+    :debug => 1
+    :info => 2
+    :warn => 3
+    :error => 4
+    :fatal => 5
+  }
+}
 
-pub fn Level.is_error(self) -> Bool { self is :error | :fatal }
+pub fn Level.is_at_least(self, other: Level) -> Bool {
+  claim result == (@severity() >= other.severity())
+
+  Int(self) >= Int(other)
+}
+
+pub fn Level.is_error(self) -> Bool {
+  claim result == (@severity() >= Level.error.severity())
+
+  self is :error | :fatal
+}
 
 // Logging libraries don't agree on case, or on the names of two levels.
 fn parse_level(word: Str) -> Level? {
@@ -56,7 +75,32 @@ fn read_value(node: json.Node) -> Value fails json.Error {
 
 // Whether `expected` is the value at a path such as "request.route". That finds a field that's
 // nested, and one that has the dot in its name. In a list, any item will do.
+pub spec fn is_at(value: Value, path: [u8], expected: [u8]) -> Bool {
+  match value {
+    :text(_) | :literal(_) => false
+    :list(items) => any item in items { is_at(item, path, expected) }
+    :object(fields) => any field in fields {
+      if path == field.name {
+        is_spelled(field.value, expected)
+      } else {
+        (field.name.bytes + ['.']).is_prefix_of(path)
+          and is_at(field.value, path[field.name.size + 1..], expected)
+      }
+    }
+  }
+}
+
+spec fn is_spelled(value: Value, expected: [u8]) -> Bool {
+  match value {
+    :text(text) | :literal(text) => text == expected
+    :list(items) => any item in items { is_spelled(item, expected) }
+    :object(_) => false
+  }
+}
+
 pub fn Value.has(self, path: Str, expected: Str) -> Bool {
+  claim result == is_at(self, path, expected)
+
   match self {
     :text(_) | :literal(_) => false
     :list(items) => items.any(item => item.has(path, expected))
@@ -69,6 +113,8 @@ pub fn Value.has(self, path: Str, expected: Str) -> Bool {
 }
 
 fn Value.reads_as(self, expected: Str) -> Bool {
+  claim result == is_spelled(self, expected)
+
   match self {
     :text(text) | :literal(text) => text == expected
     :list(items) => items.any(item => item.reads_as(expected))

@@ -9,6 +9,11 @@ pub data Rule { customer: Text, level: Level = :debug, conditions: Map<Text, Tex
 pub Rule is Json
 
 pub fn Rule.matches(self, record: Record) -> Bool {
+  claim result
+    == (record.customer == @customer
+      and record.level.severity() >= @level.severity()
+      and every path, value in @conditions { records.is_at(record.body, path, value) })
+
   record.customer == @customer
     and record.level.is_at_least(@level)
     and @conditions.all((path, value) => record.body.has(path, value))
