@@ -2,6 +2,7 @@
 // so even a full file says when each service stopped listening, and why it was closed.
 import ./entries { Captured, Closed, Entry, Listening, NotListening, max_ending_bytes }
 import ./orders { Order, OrderId, Service, SessionId }
+import ./privacy { is_private }
 import ./records { Record }
 
 // `listeners` gives the time until which the file says that each has listened.
@@ -86,6 +87,20 @@ pub fn Case.offer(edit self, arrival: Arrival) -> Offer {
 }
 
 fn Case.line_for(self, arrival: Arrival) -> Text {
+  claim any Captured.new(_, _, _, _, _) returned captured {
+    result == Entry.record(captured).line()
+  }
+
+  // The record is masked by all that the order and the service declare, and by nothing else.
+  claim before Captured.new(_, _, _, _, masked) {
+    any privacy.PrivateFields.mask(fields, record) returned made {
+      identical(made, masked) and identical(record, arrival.record) and every path: Text {
+        fields.covers(path)
+          == (is_private(path, @order.private) or is_private(path, arrival.service.private))
+      }
+    }
+  }
+
   Arrival { at, service, last_heard, record } = arrival
   is_news = @listeners.get(service.session) is some(noted) and last_heard > noted
   masked = @order.private_fields(service.private).mask(record)

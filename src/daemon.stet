@@ -61,6 +61,9 @@ type Daemon {
 
 // Serves until a signal arrives. The open orders are left for the next run.
 pub fn run(folder: Home, options: Options) {
+  // The operator's private names apply to every service.
+  claim before Desk.connect(_, service, _) { options.private.is_prefix_of(service.private) }
+
   _lock = folder.take_over()
   sockets.receive_signals([:term, :int, :hup], signals => {
     var daemon = Daemon.start(folder, options)
@@ -215,6 +218,12 @@ fn Daemon.answer_engineer(edit self, id: SessionId, who: sockets.Credentials, li
 }
 
 fn Daemon.hear_service(edit self, id: SessionId, who: sockets.Credentials, line: [u8]) {
+  claim before Desk.connect(_, service, _) {
+    any json.decode_strict<FromService>(_) returned said {
+      said is :hello(hello) and service.private == old @private + hello.private
+    }
+  }
+
   // Reading is strict, so that a misspelled "private" can't leave a field unmasked.
   message = json.decode_strict<FromService>(line)
   if (message is :hello(_)) == @state.is_connected(id) {

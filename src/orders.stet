@@ -1,6 +1,6 @@
 // What an engineer asked for, and which services that reaches.
 import json { Json }
-import ./privacy { FieldName, PrivateFields }
+import ./privacy { FieldName, PrivateFields, is_private }
 import ./rules { Rule }
 
 pub type OrderId = distinct Int
@@ -54,17 +54,34 @@ pub fn Order.names(self, service: Service) -> Bool {
 
 // The fields to mask, given those that others have declared.
 pub fn Order.private_fields(self, declared: [FieldName]) -> PrivateFields {
+  claim every path: Text {
+    result.covers(path) == (is_private(path, @private) or is_private(path, declared))
+  }
+
   PrivateFields(@private + declared)
+}
+
+pub spec fn Order.tests_a_private_field(self, declared: [FieldName]) -> Bool {
+  any path: Text {
+    (path == "customer" or path == "level" or @rule.conditions.has(path))
+      and (is_private(path, @private) or is_private(path, declared))
+  }
 }
 
 // Returns a private field that the rule tests. The case file would give its value away, since it
 // shows the rule, and every record in it matched.
 pub fn Order.exposed_field(self, declared: [FieldName]) -> Text? {
+  claim (result is not none) == @tests_a_private_field(declared)
+
   private = @private_fields(declared)
   tested = @rule.conditions.keys() + ["customer", "level"]
   tested.first_where(path => private.covers(path))
 }
 
 pub fn Order.reaches(self, service: Service) -> Bool {
+  claim result
+    == ((@services.size == 0 or any name in @services { name == service.name })
+      and not @tests_a_private_field(service.private))
+
   @names(service) and @exposed_field(service.private) is none
 }

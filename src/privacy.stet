@@ -12,15 +12,28 @@ pub type FieldName = Text
 // What one order or one service may declare.
 pub type FieldNames = List<FieldName> where it.size <= 256, "can have at most 256 names"
 
+// Whether one of the names is a part of the path, in any ASCII case. So declaring "phone" covers
+// "Phone", "recipient.phone" and "phone.mobile" too.
+pub spec fn is_private(path: Str, names: [FieldName]) -> Bool {
+  any name in names { path.lower_ascii().parts('.').has(name.lower_ascii()) }
+}
+
+pub proof fn a_declared_name_is_private(path: Str, names: [FieldName], name: FieldName) {
+  require names.has(name), path.lower_ascii() == name.lower_ascii()
+  claim is_private(path, names)
+
+  parts_one(name.lower_ascii(), '.')
+}
+
 pub type PrivateFields { lower_names: Set<Text> }
 
 pub fn PrivateFields.new(names: [FieldName]) -> PrivateFields {
   claim every name in names { result.lower_names.has(name.lower_ascii()) }
+  claim every path: Text { result.covers(path) == is_private(path, names) }
 
   PrivateFields { lower_names: Set.of(names.map(name => name.lower_ascii())) }
 }
 
-// Declaring "phone" covers "Phone", "recipient.phone" and "phone.mobile" too.
 pub fn PrivateFields.covers(self, path: Str) -> Bool {
   path.lower_ascii().split('.').any(name => @lower_names.has(name))
 }
@@ -40,16 +53,39 @@ spec fn reveals(value: Value, private: PrivateFields) -> Bool {
   }
 }
 
+// Whether `masked` is `original` with the mask in each private field, and no other change.
+spec fn is_masked_copy(masked: Value, original: Value, private: PrivateFields) -> Bool {
+  match original {
+    :text(text) => masked is :text(kept) and kept == text
+    :literal(text) => masked is :literal(kept) and kept == text
+    :list(items) => masked is :list(kept)
+      and kept.size == items.size
+      and every at, item in items { is_masked_copy(kept[at], item, private) }
+    :object(fields) => masked is :object(kept)
+      and kept.size == fields.size
+      and every at, field in fields {
+        kept[at].name == field.name
+          and if private.covers(field.name) {
+            kept[at].value is :text(text) and text == mask_text
+          } else {
+            is_masked_copy(kept[at].value, field.value, private)
+          }
+      }
+  }
+}
+
 pub type Masked { body: Value }
 
 pub fn PrivateFields.mask(self, record: Record) -> Masked {
   claim not reveals(result.body, self)
+  claim is_masked_copy(result.body, record.body, self)
 
   Masked { body: @mask_value(record.body) }
 }
 
 fn PrivateFields.mask_value(self, value: Value) -> Value {
   claim not reveals(result, self)
+  claim is_masked_copy(result, value, self)
 
   match value {
     :text(_) | :literal(_) => value
