@@ -11,7 +11,7 @@ pub type Case {
   pub readonly order: Order,
   pub readonly listeners: Map<SessionId, Moment>,
   handed_over: Size,
-  lines: Text,
+  pub readonly lines: Text,
 }
   claim @handed_over + @lines.size + (@listeners.size + 1) * max_ending_bytes <= @order.max_bytes
 

@@ -16,6 +16,17 @@ pub type Desk {
   book: Rulebook = Rulebook([]),
   last_batches: List<Batch> = [],
 }
+  claim every i, one in @open {
+    every j, other in @open { i == j or one.case.order.id != other.case.order.id }
+  }
+  claim every id, session in @sessions { session.service.session == id }
+
+  // A case only counts a service as listening while it's connected, and if the order reaches it.
+  claim every open in @open {
+    every id, _ in open.case.listeners {
+      @sessions.get(id) is some(session) and open.case.order.applies_to(session.service)
+    }
+  }
 
 // `since` is the first revision whose instructions include this order.
 pub data OpenCase { case: Case, since: Int }
@@ -34,8 +45,36 @@ pub Instructions is Json
 
 pub fn Desk.new() -> Desk { Desk {} }
 
+spec fn Desk.is_open(self, id: OrderId) -> Bool {
+  any open in @open { open.case.order.id == id }
+}
+
+// Whether that case is open, and hasn't changed at all.
+spec fn Desk.holds(self, case: OpenCase) -> Bool {
+  any open in @open { identical(open, case) }
+}
+
+// Whether that order has ended, and the last batch for its file begins with `lines`.
+spec fn Desk.has_closed(self, id: OrderId, lines: [u8]) -> Bool {
+  not @is_open(id) and any batch in @last_batches {
+    batch.id == id and lines.is_prefix_of(batch.lines) and batch.closing is not none
+  }
+}
+
+// Whether no order has begun since `before`, and the services are due instructions if one has
+// ended.
+spec fn Desk.follows(self, before: Desk) -> Bool {
+  identical(@sessions, before.sessions)
+    and before.last_batches.is_prefix_of(@last_batches)
+    and @revision >= before.revision
+    and (every open in @open { before.is_open(open.case.order.id) })
+    and (@revision > before.revision or every open in before.open { @is_open(open.case.order.id) })
+}
+
 pub fn Desk.add(edit self, take case: Case) {
+  require case.listeners.is_empty() and @open.all(open => open.case.order.id != case.order.id)
   claim @revision > old @revision
+  claim identical(@open, old @open + [OpenCase { case: old case, since: @revision }])
 
   @revision += 1
   @open.push(OpenCase { case, since: @revision })
@@ -43,12 +82,9 @@ pub fn Desk.add(edit self, take case: Case) {
 
 // Every order ends through this function. By itself it writes nothing to the order's file.
 pub fn Desk.remove(edit self, id: OrderId) -> Case? {
-  claim every other in old @open {
-    if other.case.order.id != id {
-      any kept in @open { identical(kept, other) }
-    }
-  }
-
+  claim not @is_open(id) and @follows(old self)
+  claim (result is not none) == (old self).is_open(id)
+  claim every other in old @open { other.case.order.id == id or @holds(other) }
   claim if result is not none { @revision > old @revision }
 
   at = try @open.find_where(open => open.case.order.id == id)
@@ -58,6 +94,12 @@ pub fn Desk.remove(edit self, id: OrderId) -> Case? {
 
 // Returns false if that order isn't open.
 pub fn Desk.end(edit self, id: OrderId, why: Outcome, now: Moment) -> Bool {
+  claim not @is_open(id) and @follows(old self)
+  claim result == (old self).is_open(id)
+  claim every was in old @open {
+    if was.case.order.id == id { @has_closed(id, was.case.lines) } else { @holds(was) }
+  }
+
   var case = @remove(id) else return false
   for listener in case.listeners.keys() {
     case.stop_listening(@session(listener).ending(:order_ended, now))
@@ -67,15 +109,33 @@ pub fn Desk.end(edit self, id: OrderId, why: Outcome, now: Moment) -> Bool {
   true
 }
 
+fn Desk.end_each(edit self, finished: [(OrderId, Outcome)], now: Moment) {
+  claim @follows(old self)
+  claim every was in old @open {
+    if finished.any(ending => ending.0 == was.case.order.id) {
+      @has_closed(was.case.order.id, was.case.lines)
+    } else {
+      @holds(was)
+    }
+  }
+
+  for (id, why) in finished { _ = @end(id, why, now) }
+}
+
 pub fn Desk.expire(edit self, now: Moment) {
+  claim every open in @open { now < open.case.order.expires }
+  claim every open in old @open { open.case.order.expires <= now or @holds(open) }
+  claim @follows(old self)
+
   expired = @open.filter_map(open => {
-    if open.case.order.has_expired(now) { open.case.order.id } else { none }
+    if open.case.order.has_expired(now) { (open.case.order.id, Outcome.expired) } else { none }
   })
 
-  for id in expired { _ = @end(id, :expired, now) }
+  @end_each(expired, now)
 }
 
 pub fn Desk.connect(edit self, take service: Service, now: Moment) {
+  proved require not @is_connected(service.session)
   claim @sessions.get(old service.session) is some(session) and session.sent_revision is none
 
   @sessions[service.session] = Session { service, presence: Presence(now) }
@@ -146,14 +206,14 @@ pub fn Desk.confirm(edit self, id: SessionId, revision: Int, now: Moment) {
   Session { service, sent_revision, .. } = @session(id)
   if not (sent_revision is some(sent) and 0 <= revision <= sent) { fail UnsentRevision {} }
 
-  var full = List<OrderId>()
+  var full = List<(OrderId, Outcome)>()
   for edit open in @open {
     if open.since > revision or open.case.listeners.has(id) { continue }
     if not open.case.order.reaches(service) { continue }
-    if not open.case.start_listening(service, now) { full.push(open.case.order.id) }
+    if not open.case.start_listening(service, now) { full.push((open.case.order.id, :size_limit)) }
   }
 
-  for order in full { _ = @end(order, :size_limit, now) }
+  @end_each(full, now)
 }
 
 pub fn Desk.route(edit self, id: SessionId, record: Record, now: Moment) {
@@ -176,7 +236,7 @@ pub fn Desk.route(edit self, id: SessionId, record: Record, now: Moment) {
     }
   }
 
-  for (order, why) in finished { _ = @end(order, why, now) }
+  @end_each(finished, now)
 }
 
 // Returns all that's waiting to be written.

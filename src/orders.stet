@@ -78,10 +78,13 @@ pub fn Order.exposed_field(self, declared: [FieldName]) -> Text? {
   tested.first_where(path => private.covers(path))
 }
 
+pub spec fn Order.applies_to(self, service: Service) -> Bool {
+  (@services.size == 0 or any name in @services { name == service.name })
+    and not @tests_a_private_field(service.private)
+}
+
 pub fn Order.reaches(self, service: Service) -> Bool {
-  claim result
-    == ((@services.size == 0 or any name in @services { name == service.name })
-      and not @tests_a_private_field(service.private))
+  claim result == @applies_to(service)
 
   @names(service) and @exposed_field(service.private) is none
 }
