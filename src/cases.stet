@@ -38,6 +38,11 @@ pub fn Case.resume(take order: Order, size: Size, take listeners: Map<SessionId,
 
 pub fn Case.size(self) -> Int { @handed_over + @lines.size }
 
+// Whether that many more bytes leave room for each listener's ending, and for the closing line.
+pub spec fn Case.has_room_for(self, bytes: Int) -> Bool {
+  @handed_over + @lines.size + bytes + (@listeners.size + 1) * 256 <= @order.max_bytes
+}
+
 fn Case.room(self) -> Int {
   @order.max_bytes - @size() - (@listeners.size + 1) * max_ending_bytes
 }
@@ -63,6 +68,25 @@ pub type Offer = unwanted | added | no_room
 // A record as it came in. Its service is known to have listened until `last_heard`.
 pub data Arrival { at: Moment, service: read Service, last_heard: Moment, record: read Record }
 
+pub spec fn Case.wants(self, arrival: Arrival) -> Bool {
+  @listeners.has(arrival.service.session) and @order.rule.matches(arrival.record)
+}
+
+// Whether this is what `before` becomes when it's offered that record.
+pub spec fn Case.was_offered(self, arrival: Arrival, before: Case) -> Bool {
+  if not before.wants(arrival) { return identical(self, before) }
+  if not (before.line_for(arrival) returns _) { return false }
+  line = before.line_for(arrival)
+  if before.has_room_for(line.size) {
+    identical(@order, before.order)
+      and @listeners.keys() == before.listeners.keys()
+      and @lines == before.lines + line
+      and line.size > 0
+  } else {
+    identical(self, before)
+  }
+}
+
 pub fn Case.offer(edit self, arrival: Arrival) -> Offer {
   claim (result is not :unwanted)
     == (@listeners.has(arrival.service.session) and @order.rule.matches(arrival.record))
@@ -72,7 +96,11 @@ pub fn Case.offer(edit self, arrival: Arrival) -> Offer {
     @lines == old @lines
   }
 
-  claim if result is :no_room { @line_for(arrival).size > @room() }
+  claim if result is not :unwanted {
+    (result is :added) == (old self).has_room_for((old self).line_for(arrival).size)
+  }
+
+  claim @was_offered(arrival, old self)
 
   // One customer's records never go in another's file.
   claim if arrival.record.customer != @order.rule.customer { @lines == old @lines }
@@ -86,7 +114,7 @@ pub fn Case.offer(edit self, arrival: Arrival) -> Offer {
   :added
 }
 
-fn Case.line_for(self, arrival: Arrival) -> Text {
+pub fn Case.line_for(self, arrival: Arrival) -> Text {
   claim any Captured.new(_, _, _, _, _) returned captured {
     result == Entry.record(captured).line()
   }

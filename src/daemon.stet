@@ -64,6 +64,9 @@ pub fn run(folder: Home, options: Options) {
   // The operator's private names apply to every service.
   claim before Desk.connect(_, service, _) { options.private.is_prefix_of(service.private) }
 
+  // A record has no other way into a case file.
+  claim never uses entries.Captured.new except [Desk.route]
+
   _lock = folder.take_over()
   sockets.receive_signals([:term, :int, :hup], signals => {
     var daemon = Daemon.start(folder, options)

@@ -216,27 +216,68 @@ pub fn Desk.confirm(edit self, id: SessionId, revision: Int, now: Moment) {
   @end_each(full, now)
 }
 
+fn Session.arrival(self, record: Record, now: Moment) -> Arrival {
+  Arrival { at: now, service: @service, last_heard: @presence.last_heard, record }
+}
+
 pub fn Desk.route(edit self, id: SessionId, record: Record, now: Moment) {
+  claim @follows(old self)
+
+  // Each case that wants the record gets its line, or else is closed for want of room. An error
+  // closes a case only if its order asked for that. Every other case is left as it was.
+  claim every was in old @open {
+    order = was.case.order
+    if was.case.listeners.has(id) and order.rule.matches(record) {
+      line = was.case.line_for((old self).session(id).arrival(record, now))
+      if not was.case.has_room_for(line.size) {
+        @has_closed(order.id, was.case.lines)
+      } else if order.stop_after_error and record.level is :error | :fatal {
+        @has_closed(order.id, was.case.lines + line)
+      } else {
+        any open in @open {
+          identical(open.case.order, order) and open.case.lines == was.case.lines + line
+        }
+      }
+    } else {
+      @holds(was)
+    }
+  }
+
   session = @sessions.get(id) else panic("the session is connected")
-  arrival = Arrival {
-    at: now,
-    service: session.service,
-    last_heard: session.presence.last_heard,
-    record,
+  finished = offer_to_each(edit @open, session.arrival(record, now))
+  @end_each(finished, now)
+}
+
+// Returns the orders that the record ends.
+fn offer_to_each(edit all: [OpenCase], arrival: Arrival) -> List<(OrderId, Outcome)> {
+  claim every at, was in old all {
+    all[at].since == was.since and all[at].case.was_offered(arrival, was.case)
+  }
+
+  claim every id: OrderId {
+    result.any(ending => ending.0 == id) == any at, was in old all {
+      was.case.order.id == id and is_ended_by(arrival, was.case, all[at].case)
+    }
   }
 
   var finished = List<(OrderId, Outcome)>()
-  for edit open in @open {
+  for edit open in all {
     match open.case.offer(arrival) {
       :unwanted => {}
       :no_room => finished.push((open.case.order.id, :size_limit))
-      :added => if open.case.order.stop_after_error and record.level.is_error() {
+      :added => if open.case.order.stop_after_error and arrival.record.level.is_error() {
         finished.push((open.case.order.id, :error_seen))
       }
     }
   }
 
-  @end_each(finished, now)
+  finished
+}
+
+spec fn is_ended_by(arrival: Arrival, before: Case, after: Case) -> Bool {
+  before.wants(arrival)
+    and (after.lines == before.lines
+      or (before.order.stop_after_error and arrival.record.level is :error | :fatal))
 }
 
 // Returns all that's waiting to be written.
