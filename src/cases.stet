@@ -47,18 +47,44 @@ fn Case.room(self) -> Int {
   @order.max_bytes - @size() - (@listeners.size + 1) * max_ending_bytes
 }
 
+pub fn listening_line(service: Service, now: Moment) -> Text {
+  Service { session, name, process, user, .. } = service
+  Entry.listening(Listening { at: now, session, service: name, process, user }).line()
+}
+
+// Whether this is what `before` becomes when that service starts to listen.
+pub spec fn Case.was_started(self, service: Service, now: Moment, before: Case) -> Bool {
+  if not (listening_line(service, now) returns _) { return false }
+  line = listening_line(service, now)
+  if not before.has_room_for(line.size + 256) { return identical(self, before) }
+  identical(@order, before.order) and @lines == before.lines + line and every id: SessionId {
+    @listeners.has(id) == (id == service.session or before.listeners.has(id))
+  }
+}
+
 // Returns false if there's no room to say so.
 pub fn Case.start_listening(edit self, service: Service, now: Moment) -> Bool {
-  Service { session, name, process, user, .. } = service
-  line = Entry.listening(Listening { at: now, session, service: name, process, user }).line()
+  claim @was_started(service, now, old self)
+  claim result == (old self).has_room_for(listening_line(service, now).size + 256)
+
+  line = listening_line(service, now)
   if line.size + max_ending_bytes > @room() { return false }
   @lines.add(line)
-  @listeners[session] = now
+  @listeners[service.session] = now
   true
 }
 
 // Does nothing if that session wasn't listening.
 pub fn Case.stop_listening(edit self, ending: NotListening) {
+  claim identical(@order, old @order)
+  claim every id: SessionId {
+    @listeners.has(id) == (id != ending.session and (old @listeners).has(id))
+  }
+
+  claim @lines
+    == old @lines
+      + if (old @listeners).has(ending.session) { Entry.not_listening(ending).line() } else { "" }
+
   if @listeners.swap_remove(ending.session) is none { return }
   @lines.add(Entry.not_listening(ending).line())
 }
@@ -118,6 +144,8 @@ pub fn Case.line_for(self, arrival: Arrival) -> Text {
   claim any Captured.new(_, _, _, _, _) returned captured {
     result == Entry.record(captured).line()
   }
+
+  claim before Captured.new(_, _, heard, _, _) { heard is none or heard == arrival.last_heard }
 
   // The record is masked by all that the order and the service declare, and by nothing else.
   claim before Captured.new(_, _, _, _, masked) {

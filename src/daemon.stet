@@ -227,6 +227,17 @@ fn Daemon.hear_service(edit self, id: SessionId, who: sockets.Credentials, line:
     }
   }
 
+  // Only the service's own word shows that it's listening.
+  claim before Desk.confirm(_, session, revision, _) {
+    session == id and any json.decode_strict<FromService>(_) returned said {
+      said is :applied(applied) and applied.revision == revision
+    }
+  }
+
+  claim before Desk.pong(_, session) {
+    session == id and any json.decode_strict<FromService>(_) returned said { said is :pong }
+  }
+
   // Reading is strict, so that a misspelled "private" can't leave a field unmasked.
   message = json.decode_strict<FromService>(line)
   if (message is :hello(_)) == @state.is_connected(id) {

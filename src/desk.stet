@@ -21,6 +21,11 @@ pub type Desk {
   }
   claim every id, session in @sessions { session.service.session == id }
 
+  // So raising the revision makes every service due instructions.
+  claim every _, session in @sessions {
+    if session.sent_revision is some(sent) { sent <= @revision }
+  }
+
   // A case only counts a service as listening while it's connected, and if the order reaches it.
   claim every open in @open {
     every id, _ in open.case.listeners {
@@ -59,6 +64,17 @@ spec fn Desk.has_closed(self, id: OrderId, lines: [u8]) -> Bool {
   not @is_open(id) and any batch in @last_batches {
     batch.id == id and lines.is_prefix_of(batch.lines) and batch.closing is not none
   }
+}
+
+spec fn Desk.is_listening(self, session: SessionId, id: OrderId) -> Bool {
+  any open in @open {
+    open.case.order.id == id and open.case.listeners.has(session)
+  }
+}
+
+spec fn Desk.vouches_for(self, ending: NotListening) -> Bool {
+  @sessions.get(ending.session) is some(session)
+    and ending.last_heard == session.presence.last_heard
 }
 
 // Whether no order has begun since `before`, and the services are due instructions if one has
@@ -100,6 +116,8 @@ pub fn Desk.end(edit self, id: OrderId, why: Outcome, now: Moment) -> Bool {
     if was.case.order.id == id { @has_closed(id, was.case.lines) } else { @holds(was) }
   }
 
+  claim before Case.stop_listening(_, ending) { (old self).vouches_for(ending) }
+
   var case = @remove(id) else return false
   for listener in case.listeners.keys() {
     case.stop_listening(@session(listener).ending(:order_ended, now))
@@ -137,12 +155,21 @@ pub fn Desk.expire(edit self, now: Moment) {
 pub fn Desk.connect(edit self, take service: Service, now: Moment) {
   proved require not @is_connected(service.session)
   claim @sessions.get(old service.session) is some(session) and session.sent_revision is none
+  claim identical(@open, old @open)
+  claim before Presence.new(connected) { connected == now }
 
   @sessions[service.session] = Session { service, presence: Presence(now) }
 }
 
 // Does nothing if that session isn't a connected service's.
 pub fn Desk.disconnect(edit self, id: SessionId, why: Interruption, now: Moment) {
+  claim not @is_connected(id)
+  claim @open.size == old @open.size
+    and every at, was in old @open { identical(@open[at].case.order, was.case.order) }
+  claim before Case.stop_listening(_, ending) {
+    ending.session == id and (old self).vouches_for(ending)
+  }
+
   session = @sessions.swap_remove(id) else return
   ending = session.ending(why, now)
   for edit open in @open { open.case.stop_listening(ending) }
@@ -159,14 +186,24 @@ fn Desk.session(self, id: SessionId) -> edit Session {
 }
 
 // Call this just before each ping is sent.
-pub fn Desk.ping(edit self, id: SessionId, now: Moment) { @session(id).presence.ping(now) }
+pub fn Desk.ping(edit self, id: SessionId, now: Moment) {
+  claim identical(@open, old @open)
 
-pub fn Desk.pong(edit self, id: SessionId) { @session(id).presence.pong() }
+  @session(id).presence.ping(now)
+}
+
+pub fn Desk.pong(edit self, id: SessionId) {
+  claim identical(@open, old @open)
+
+  @session(id).presence.pong()
+}
 
 // Returns what to tell a service, or none if it has been told already.
 pub fn Desk.next_instructions(edit self, id: SessionId) -> Instructions? {
   claim (result is none) == old (@session(id).sent_revision == @revision)
   claim if result is some(sent) { asks_for_what_is_needed(sent.rules, @open, old @service(id)) }
+  claim if result is some(sent) { sent.revision == @revision }
+  claim identical(@open, old @open)
 
   if @session(id).sent_revision == @revision { return none }
   service = @service(id)
@@ -203,17 +240,65 @@ pub data UnsentRevision {}
 
 // A service counts as listening only once it says that it has applied the instructions.
 pub fn Desk.confirm(edit self, id: SessionId, revision: Int, now: Moment) {
+  claim fails == not old (@session(id).sent_revision is some(sent) and 0 <= revision <= sent)
+  claim @follows(old self)
+  claim every was in old @open {
+    if succeeds and is_confirmed(was, (old self).service(id), revision) {
+      if was.case.has_room_for(cases.listening_line((old self).service(id), now).size + 256) {
+        @is_listening(id, was.case.order.id)
+      } else {
+        @has_closed(was.case.order.id, was.case.lines)
+      }
+    } else {
+      @holds(was)
+    }
+  }
+
   Session { service, sent_revision, .. } = @session(id)
   if not (sent_revision is some(sent) and 0 <= revision <= sent) { fail UnsentRevision {} }
+  full = start_each(edit @open, service, revision, now)
+  @end_each(full, now)
+}
+
+// Whether those instructions told the service of that order, which it isn't listening to yet.
+spec fn is_confirmed(open: OpenCase, service: Service, revision: Int) -> Bool {
+  open.since <= revision
+    and open.case.order.applies_to(service)
+    and not open.case.listeners.has(service.session)
+}
+
+// Returns the orders that have no room to say that the service is listening.
+fn start_each(
+  edit all: [OpenCase],
+  service: Service,
+  revision: Int,
+  now: Moment,
+) -> List<(OrderId, Outcome)> {
+  claim every at, was in old all {
+    all[at].since == was.since
+      and if is_confirmed(was, service, revision) {
+        all[at].case.was_started(service, now, was.case)
+      } else {
+        identical(all[at], was)
+      }
+  }
+
+  claim every id: OrderId {
+    result.any(ending => ending.0 == id) == any at, was in old all {
+      was.case.order.id == id
+        and is_confirmed(was, service, revision)
+        and not all[at].case.listeners.has(service.session)
+    }
+  }
 
   var full = List<(OrderId, Outcome)>()
-  for edit open in @open {
-    if open.since > revision or open.case.listeners.has(id) { continue }
+  for edit open in all {
+    if open.since > revision or open.case.listeners.has(service.session) { continue }
     if not open.case.order.reaches(service) { continue }
     if not open.case.start_listening(service, now) { full.push((open.case.order.id, :size_limit)) }
   }
 
-  @end_each(full, now)
+  full
 }
 
 fn Session.arrival(self, record: Record, now: Moment) -> Arrival {

@@ -21,6 +21,9 @@ pub type History {
   unended: Map<SessionId, Int> = Map(),  // positions in `spans`
   has_error: Bool = false,
 }
+  claim every session, at in @unended {
+    0 <= at < @spans.size and @spans[at].start.session == session
+  }
 
 // Returns none if the file doesn't begin with an order.
 pub fn read(file: io.File) -> History? {
@@ -58,6 +61,17 @@ fn whole_entry(lines: streams.LineReader) -> Entry? {
 
 // Returns false if the entry can't come next.
 fn History.follow(edit self, entry: Entry) -> Bool {
+  // A span begins empty, and is only extended to a `last_heard` of its own session.
+  claim every at, span in @spans {
+    span.until == if at < old @spans.size { (old @spans)[at].until } else { span.start.at }
+      or match entry {
+        :record(record) => record.session == span.start.session and record.last_heard == span.until
+        :not_listening(ending) =>
+          ending.session == span.start.session and ending.last_heard == span.until
+        else => false
+      }
+  }
+
   match entry {
     :order(_) => return false
     :listening(start) => {
@@ -88,6 +102,11 @@ pub fn History.has_met_its_error(self) -> Bool { @order.stop_after_error and @ha
 // Returns the case that carries on from the sound lines. Each span that was left open is ended at
 // its last `last_heard`, since nothing shows that the service listened any longer.
 pub fn History.resume(self, now: Moment) -> Case? {
+  claim if result is some(case) { case.listeners.is_empty() }
+  claim before Case.stop_listening(_, ending) {
+    @unended.get(ending.session) is some(at) and ending.last_heard == @spans[at].until
+  }
+
   listeners = Map.of_pairs(@unended.map((session, at) => (session, @spans[at].until)))
   var case = try Case.resume(@order, @size, listeners)
   for session, at in @unended {
