@@ -111,6 +111,12 @@ fn Daemon.wait(edit self) {
 }
 
 fn Daemon.run_round(edit self) {
+  claim before Daemon.receive(daemon, _, _) {
+    any Desk.expire(_, at) returned _ { at == daemon.now }
+  }
+
+  claim every id: SessionId { @state.is_up_to_date(id) }
+
   // These come before the input, so that after a stall nothing late is taken to be on time.
   @now = wall_time()
   @state.expire(@now)

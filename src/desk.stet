@@ -112,6 +112,7 @@ pub fn Desk.remove(edit self, id: OrderId) -> Case? {
 pub fn Desk.end(edit self, id: OrderId, why: Outcome, now: Moment) -> Bool {
   claim not @is_open(id) and @follows(old self)
   claim result == (old self).is_open(id)
+  claim never panics except [Desk.remove]  // Its count of revisions could overflow, in theory.
   claim every was in old @open {
     if was.case.order.id == id { @has_closed(id, was.case.lines) } else { @holds(was) }
   }
@@ -119,7 +120,10 @@ pub fn Desk.end(edit self, id: OrderId, why: Outcome, now: Moment) -> Bool {
   claim before Case.stop_listening(_, ending) { (old self).vouches_for(ending) }
 
   var case = @remove(id) else return false
-  for listener in case.listeners.keys() {
+  listeners = case.listeners.keys()
+  for at, listener in listeners {
+    invariant every left, _ in case.listeners { listeners[at..].has(left) }
+
     case.stop_listening(@session(listener).ending(:order_ended, now))
   }
 
@@ -156,6 +160,7 @@ pub fn Desk.connect(edit self, take service: Service, now: Moment) {
   proved require not @is_connected(service.session)
   claim @sessions.get(old service.session) is some(session) and session.sent_revision is none
   claim identical(@open, old @open)
+  claim identical(@service(old service.session), old service)
   claim before Presence.new(connected) { connected == now }
 
   @sessions[service.session] = Session { service, presence: Presence(now) }
@@ -198,11 +203,20 @@ pub fn Desk.pong(edit self, id: SessionId) {
   @session(id).presence.pong()
 }
 
+// Whether that service, if it's connected, has been given the current instructions.
+pub spec fn Desk.is_up_to_date(self, id: SessionId) -> Bool {
+  if @sessions.get(id) is some(session) { session.sent_revision == @revision }
+}
+
 // Returns what to tell a service, or none if it has been told already.
 pub fn Desk.next_instructions(edit self, id: SessionId) -> Instructions? {
   claim (result is none) == old (@session(id).sent_revision == @revision)
   claim if result is some(sent) { asks_for_what_is_needed(sent.rules, @open, old @service(id)) }
   claim if result is some(sent) { sent.revision == @revision }
+  claim every other: SessionId {
+    @is_up_to_date(other) == (other == id or (old self).is_up_to_date(other))
+  }
+
   claim identical(@open, old @open)
 
   if @session(id).sent_revision == @revision { return none }
@@ -367,6 +381,15 @@ spec fn is_ended_by(arrival: Arrival, before: Case, after: Case) -> Bool {
 
 // Returns all that's waiting to be written.
 pub fn Desk.next_batches(edit self) -> List<Batch> {
+  claim (old @last_batches).is_prefix_of(result) and @last_batches.is_empty()
+  claim @open.size == old @open.size and every at, was in old @open {
+    identical(@open[at].case.order, was.case.order)
+      and @open[at].case.lines.is_empty()
+      and (was.case.lines.is_empty() or any batch in result {
+        batch.id == was.case.order.id and batch.lines == was.case.lines
+      })
+  }
+
   var batches = replace(edit @last_batches, [])
   for edit open in @open {
     if open.case.next_batch() is some(batch) { batches.push(batch) }
