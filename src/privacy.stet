@@ -21,8 +21,6 @@ pub spec fn is_private(path: Str, names: [FieldName]) -> Bool {
 pub proof fn a_declared_name_is_private(path: Str, names: [FieldName], name: FieldName) {
   require names.has(name), path.lower_ascii() == name.lower_ascii()
   claim is_private(path, names)
-
-  parts_one(name.lower_ascii(), '.')
 }
 
 pub type PrivateFields { lower_names: Set<Text> }
