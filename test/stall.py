@@ -45,8 +45,8 @@ with daemon() as process, open("attach.log", "w") as log:
         process.send_signal(signal.SIGCONT)
         log_until(lambda: [start for start, until in spans(order)[1:] if until > start + 0.5])
 
+    listening = spans(order)  # This is read first, since the daemon may still be writing.
     filed = {entry["record"]["number"] for entry in entries(order, "record")}
-    listening = spans(order)
     covered = {
         number
         for number, (before, after) in enumerate(logged)
