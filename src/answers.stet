@@ -59,6 +59,7 @@ fn place(order: Order, edit state: Desk, edit files: Archive) {
     fail Refused { reason: "the case file can't be made: {e}" }
   }
 
+  // allow(slow-guard): it compares the id with those of at most 256 orders.
   state.add(case)
   Log.line("user {order.placed_by} placed order {Int(order.id)}")
 }

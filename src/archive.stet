@@ -141,6 +141,8 @@ fn Archive.restore_order(edit self, edit state: Desk, id: OrderId, now: Moment) 
   if found.has_met_its_error { return found.close(Closed { at: now, why: :error_seen }) }
   Reopened { log, case, .. } = take found
   @files[id] = log
+
+  // allow(slow-guard): it compares the id with those of at most 256 orders.
   state.add(case)
 }
 

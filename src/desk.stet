@@ -72,6 +72,7 @@ spec fn Desk.is_listening(self, session: SessionId, id: OrderId) -> Bool {
   }
 }
 
+// Whether the ending gives the time until which its service is known to have listened.
 spec fn Desk.vouches_for(self, ending: NotListening) -> Bool {
   @sessions.get(ending.session) is some(session)
     and ending.last_heard == session.presence.last_heard
@@ -316,6 +317,10 @@ fn start_each(
 }
 
 fn Session.arrival(self, record: Record, now: Moment) -> Arrival {
+  // However late a record is read, it doesn't extend its service's span.
+  claim result.last_heard == @presence.last_heard
+  claim identical(result.service, @service) and identical(result.record, record)
+
   Arrival { at: now, service: @service, last_heard: @presence.last_heard, record }
 }
 

@@ -3,7 +3,7 @@
 // the service was there after its ping was sent, and that its records from before then have come.
 
 // Only one ping is timed at once, so a service that never answers takes no more memory.
-// `sent` has the time of every ping.
+// For the claims, `sent` has the time of every ping.
 pub type Presence {
   pub readonly last_heard: Moment,
   pings: Int = 0,
