@@ -31,9 +31,11 @@
   it isn't filed, and services are told within about a second.
 - An entry's `at` is when the daemon read the line, so it's late if the daemon was held up. After 15
   seconds it drops the services, with what they had sent meanwhile.
-- A span ends when the daemon sent a ping that the service is known to have answered, so it's usually
-  up to a second short, and a record's `at` may lie after it. If it has no such ping, `show` gives
-  its end as `unknown`. After a crash, it ends at the last such time that one of its records gives.
+- A span ends when the daemon sent a ping that the service is known to have answered. Pings go out
+  every second, so it's usually up to a second short, and a record's `at` may lie after it. After a
+  crash, it ends at the last such time that one of its records gives. If that leaves it empty, `show`
+  gives its end as `unknown`.
+- Pongs answer pings in order. One that comes when no ping is unanswered is ignored.
 - A service that's silent for 15 seconds is dropped.
 - Placing and canceling are on the disk before they're confirmed. Records are synced every second.
 - A restart cuts an open file at its first damaged line, so don't edit one. Closed files are never
@@ -42,7 +44,8 @@
   minute and at shutdown. If that never works, the next start resumes the order.
 - A case file keeps the group that it was made with. Anyone who may place orders may cancel any.
 - `attach` skips a line that the daemon would refuse, and says so on standard error but not in the
-  case file. It gives up on a daemon that takes no input for 2 seconds, and connects again.
+  case file. It gives up on a daemon that takes no input for 2 seconds, and drops its input until it
+  has connected again and has instructions.
 - A record can't repeat a name or nest over 100 deep, and its line is at most 1 MiB.
 - There can be 256 open orders and 512 connected services. An order lasts up to 30 days, has a size
   limit of 4 KiB to 1 GiB and up to 32 conditions, and its request is at most 16 KiB. An order, a
