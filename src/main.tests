@@ -430,8 +430,8 @@ test "attach passes on what's ordered, from the first line to the last" {
   })
 }
 
-// The daemon takes a pong to mean that it has all that was logged before the ping.
-test "attach answers a ping only after the input that was waiting" {
+// Runs attach against a stand-in for the daemon, which has ordered acme's records.
+fn with_attach(scene: fn(HostProcess, edit Caller)) {
   scenarios.run(main, autostart: false, () => {
     listener = main_host().run_function(() => {
       home.listen("services.sock", none) catch e { panic("{e}") }
@@ -442,12 +442,32 @@ test "attach answers a ping only after the input that was waiting" {
     var link = Caller { connection, lines: streams.LineReader.new(1 << 20) }
     link.say(`{"type":"instructions","revision":1,"rules":[{"customer":"acme"}]}`)
     for word in ["hello", "applied"] { expect link.hear() is some(line) and line.contains(word) }
+    scene(service, edit link)
+  })
+}
 
+// The daemon takes a pong to mean that it has all that was logged before the ping.
+test "attach answers a ping only after the input that was waiting" {
+  with_attach((service, edit link) => {
     if each(true, false) { main_host().pause(1s) }
     service.type_text(log_line("acme", "waiting"))
     for _ in 0..2 { link.say(`{"type":"ping"}`) }
     expect link.hear() is some(line) and line.contains("waiting")
     for _ in 0..2 { expect link.hear() == `{"type":"pong"}` }
+  })
+}
+
+// A socket holds this much, and so does a pipe that has been enlarged.
+test "that's so even if more was waiting than it reads at once" {
+  with_attach((service, edit link) => {
+    main_host().pause(1s)
+    service.type_text(log_line("acme", "x".repeat(4000)).repeat(50))
+    link.say(`{"type":"ping"}`)
+    for _ in 0..50 {
+      expect link.hear() is some(line) and line.starts_with(`{"type":"record"`)
+    }
+
+    expect link.hear() == `{"type":"pong"}`
   })
 }
 
