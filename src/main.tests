@@ -471,6 +471,29 @@ test "that's so even if more was waiting than it reads at once" {
   })
 }
 
+// Records of 4 KB that are logged together, and then a ping.
+data Burst { records: BurstSize, pause_ms: u8 }
+
+type BurstSize = Int where 0 <= it <= 60
+type Bursts = List<Burst> where it.size <= 4
+
+test "each pong comes after all that was logged before its ping" (bursts: Bursts) {
+  with_attach((service, edit link) => {
+    for burst in bursts {
+      main_host().pause(Duration.from_ms(burst.pause_ms))
+      service.type_text(log_line("acme", "x".repeat(4000)).repeat(burst.records))
+      link.say(`{"type":"ping"}`)
+    }
+
+    var logged = 0, heard = 0
+    for burst in bursts {
+      logged += burst.records
+      while (link.hear() else panic("attach hung up")) != `{"type":"pong"}` { heard += 1 }
+      expect heard >= logged
+    }
+  })
+}
+
 test "attach stays connected while it's idle, and follows a daemon that's restarted" {
   with_daemon(first => {
     place("acme")
