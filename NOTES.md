@@ -35,6 +35,8 @@
   every second, so it's usually up to a second short, and a record's `at` may lie after it. After a
   crash, it ends at the last such time that one of its records gives. If that leaves it empty, `show`
   gives its end as `unknown`.
+- For `attach`, a record is logged when it reaches standard input, where up to 16 MiB may be waiting.
+  It can't see what the service or another program in the pipeline is still holding back.
 - Pongs answer pings in order. One that comes when no ping is unanswered is ignored.
 - A service that's silent for 15 seconds is dropped.
 - Placing and canceling are on the disk before they're confirmed. Records are synced every second.

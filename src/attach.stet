@@ -19,13 +19,19 @@ const patience = 2s
 // Before it answers a ping, this waits a moment for input.
 const pong_delay = 10ms
 
+const chunk_bytes = 64 << 10
+
+// This is more than a pipe or a socket holds, unless root has raised the system's limits.
+const max_waiting_bytes = 16 << 20
+
 // The instructions go with the connection, so none outlasts the daemon that gave them.
+// `unanswered_pings` gives how much input has been read since each of them came.
 type Link {
   connection: net.Conn,
   lines: streams.LineReader,
   last_line: MonotonicTime,
   wanted: List<Rule>? = none,
-  unanswered_pings: Size = 0,
+  unanswered_pings: List<Int> = [],
 }
 
 fn Link.open(folder: Home, hello: Hello) -> Link {
@@ -50,7 +56,7 @@ fn Link.catch_up(edit self) {
   while @lines.next_from_buffer(edit bytes, false) {
     @last_line = Clock.monotonic()
     match json.decode<ToService>(@lines.line()) {
-      :ping => @unanswered_pings += 1
+      :ping => @unanswered_pings.push(0)
       :instructions(current) => {
         @wanted = current.rules
         @send(line_of(:applied(Applied { revision: current.revision })))
@@ -77,10 +83,10 @@ pub fn run(folder: Home, hello: Hello) {
   var relay = Relay { folder, hello, input, next_attempt: Clock.monotonic() }
   relay.await_instructions()
   loop {
-    // A pong tells the daemon that it has all that was logged before the ping. So a ping is only
-    // answered after a read that began later, and what that found has been sent.
-    earlier_pings = relay.link?.unanswered_pings else 0
-    (_, chunk) = tasks.race(() => relay.wait(), () => Stdin.read(64 << 10))
+    // A read says nothing about a ping that came after it began.
+    earlier_pings = relay.link?.unanswered_pings.size else 0
+    (_, chunk) = tasks.race(() => relay.wait(), () => Stdin.read(chunk_bytes))
+    bytes_read = if chunk is :ok(bytes) { bytes.size } else { 0 }
     relay.keep_in_touch()
     match take chunk {
       :ok(bytes) => relay.forward(bytes, is_last: false)
@@ -89,7 +95,7 @@ pub fn run(folder: Home, hello: Hello) {
       :failed(_) | :malformed => fail error.other("standard input can't be read")
     }
 
-    relay.answer_pings(earlier_pings)
+    relay.answer_pings(earlier_pings, bytes_read)
   }
 
   relay.forward([], is_last: true)
@@ -112,7 +118,7 @@ fn Relay.await_instructions(edit self) {
 
 fn Relay.wait(self) {
   if @link is some(link) {
-    limit = if link.unanswered_pings > 0 { pong_delay } else { retry_interval }
+    limit = if link.unanswered_pings.is_empty() { retry_interval } else { pong_delay }
     _ = tasks.limit_waits(limit, () => Net.wait_for_any([link.connection.id()], []))
   } else {
     _ = tasks.sleep(retry_interval)
@@ -129,9 +135,18 @@ fn Relay.keep_in_touch(edit self) {
   }
 }
 
-fn Relay.answer_pings(edit self, count: Size) {
+// A pong tells the daemon that it has all that was logged before the ping. That's so once a read
+// has emptied the input, or in a flood, once more has been read than could have been waiting.
+fn Relay.answer_pings(edit self, earlier_pings: Size, bytes_read: Size) {
   edit link = @link else return
-  link.unanswered_pings -= count
+  for edit since in link.unanswered_pings[..earlier_pings] { since += bytes_read }
+  count = if bytes_read < chunk_bytes {
+    earlier_pings
+  } else {
+    link.unanswered_pings.count(since => since >= max_waiting_bytes)
+  }
+
+  link.unanswered_pings.remove_range(0, count)
   link.send(line_of(:pong).repeat(count)) catch e { @lose_link("{e}") }
 }
 

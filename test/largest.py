@@ -6,6 +6,7 @@ An argument gives the size of the case file to fill, in MiB. The largest allowed
 import json
 import os
 import resource
+import socket
 import subprocess
 import sys
 import time
@@ -60,9 +61,28 @@ def a_flood_that_fills_a_case():
     assert "size_limit" in shown, shown
 
 
+def the_most_input_before_a_pong():
+    # This file is a flood that never lets up. A stand-in for the daemon pings before it's read.
+    record = json.dumps({"customer": "acme", "level": "debug"}).ljust(1023) + "\n"
+    with open("flood", "w") as flood:
+        flood.write(record * (20 << 10))
+    os.mkdir("run")
+    listener = socket.create_server("run/services.sock", family=socket.AF_UNIX)
+    with running("attach", "labels", stdin=open("flood")):
+        link, _ = listener.accept()
+        link.sendall(b'{"type":"ping"}\n{"type":"instructions","revision":1,"rules":[{"customer":"acme"}]}\n')
+        said = [json.loads(line)["type"] for line in link.makefile("rb")]
+    assert said == ["hello", "applied"] + ["record"] * (16 << 10) + ["pong"] + ["record"] * (4 << 10)
+
+
 _, most_files = resource.getrlimit(resource.RLIMIT_NOFILE)
 resource.setrlimit(resource.RLIMIT_NOFILE, (1024, most_files))  # The usual default has to be enough.
-for test in [the_most_orders_and_services, the_longest_record, a_flood_that_fills_a_case]:
+for test in [
+    the_most_orders_and_services,
+    the_longest_record,
+    a_flood_that_fills_a_case,
+    the_most_input_before_a_pong,
+]:
     os.mkdir(test.__name__)
     os.chdir(test.__name__)
     start = time.monotonic()
