@@ -494,6 +494,22 @@ test "each pong comes after all that was logged before its ping" (bursts: Bursts
   })
 }
 
+test "attach gives up on a daemon that takes nothing, but not on one that's slow" {
+  with_attach((service, edit link) => {
+    is_stuck = each(true, false)
+    service.type_text(log_line("acme", "x".repeat(1_000_000)))
+    if is_stuck { wait(3s) }
+
+    var heard = List<u8>()
+    while not heard.has('\n') and Net.read(link.connection, edit heard, 64 << 10) is :ok(_) {
+      wait(400ms)
+    }
+
+    expect heard.has('\n') == not is_stuck
+    expect service.stderr().contains("lost the daemon") == is_stuck
+  })
+}
+
 test "attach stays connected while it's idle, and follows a daemon that's restarted" {
   with_daemon(first => {
     place("acme")
