@@ -44,7 +44,12 @@ fn Link.open(folder: Home, hello: Hello) -> Link {
 
 fn line_of(message: FromService) -> Text { json.encode(message) + "\n" }
 
-fn Link.send(self, lines: Str) { tasks.limit_waits(patience, () => @connection.add(lines)) }
+// Each chunk has its own time limit, so that a long line can reach a daemon that's only slow.
+fn Link.send(self, lines: [u8]) {
+  for chunk in lines.chunks(chunk_bytes) {
+    tasks.limit_waits(patience, () => @connection.add(chunk))
+  }
+}
 
 // Takes in whatever the daemon has sent, without waiting for more.
 fn Link.catch_up(edit self) {
