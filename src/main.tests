@@ -510,6 +510,16 @@ test "attach gives up on a daemon that takes nothing, but not on one that's slow
   })
 }
 
+test "attach says so if it has to start without instructions" {
+  with_daemon(daemon => {
+    place("acme")
+    daemon.signal(each(:term, :stop))
+    wait(1s)
+    attached = run_command("attach labels -d run", input: log_line("acme", "dropped"))
+    expect attached.stderr.contains("the daemon can't be reached yet")
+  })
+}
+
 test "attach stays connected while it's idle, and follows a daemon that's restarted" {
   with_daemon(first => {
     place("acme")
