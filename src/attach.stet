@@ -116,7 +116,7 @@ fn Relay.await_instructions(edit self) {
     @keep_in_touch()
   }
 
-  if @link is none {
+  if @link?.wanted is none {
     Log.line("the daemon can't be reached yet, so this will keep trying")
   }
 }
