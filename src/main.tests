@@ -1,4 +1,5 @@
 // These run the real main on a simulated machine, and talk to it over its sockets.
+import io
 import json
 import net
 import streams
@@ -341,6 +342,30 @@ test "a full disk switches the detail off, and the file says so once there's roo
     wait(62s)
     expect_finished(case_file(1))
     expect case_file(1).contains("not_recorded") and case_file(1).contains("write_failed")
+  })
+}
+
+test "an order whose file is locked at a restart doesn't come back at the next one" {
+  with_daemon(first => {
+    place("acme", "--max-size 4K")
+    first.signal(:kill)
+    wait(1s)
+
+    // Anyone who may read a file may lock it.
+    lock = main_host().run_function(() => {
+      io.lock("run/cases/1.jsonl", shared: true) catch e { panic("{e}") }
+    })
+
+    second = start_daemon()
+    wait(2s)
+    _ = take lock
+    wait(62s)
+    expect run_command("cancel 1 -d run").stderr == "debug-orders: order 1 isn't open\n"
+
+    second.signal(:kill)
+    _ = start_daemon()
+    expect not is_listed("acme")
+    expect_finished(case_file(1))
   })
 }
 
