@@ -369,6 +369,46 @@ test "an order whose file is locked at a restart doesn't come back at the next o
   })
 }
 
+type Mishap = full_disk | failing_disk | denied_file | restart | record | mend | minute
+
+type Mishaps = List<Mishap> where it.size <= 6
+
+fn mend_disk() {
+  main_host().set_disk_fault(:ok)
+  main_host().edit_disk(disk => { disk.denied = [] })
+}
+
+test "an order that cancel calls over never comes back" (mishaps: Mishaps) {
+  with_daemon(first => {
+    place("acme", "--max-size 4K")
+    var daemon = first
+    for mishap in mishaps {
+      match mishap {
+        :full_disk => main_host().set_disk_fault(:full)
+        :failing_disk => main_host().set_disk_fault(:error)
+        :denied_file => main_host().edit_disk(disk => { disk.denied = ["run/cases/1.jsonl"] })
+        :restart => {
+          daemon.signal(:kill)
+          daemon = start_command("serve -d run")
+        }
+        :record => _ = run_command("attach labels -d run", input: log_line("acme", "hello"))
+        :mend => mend_disk()
+        :minute => wait(1m)
+      }
+
+      wait(2s)
+    }
+
+    canceled = run_command("cancel 1 -d run")
+    daemon.signal(:kill)
+    mend_disk()
+    _ = start_daemon()
+    if canceled.exit_code == 0 or canceled.stderr.contains("isn't open") {
+      expect not is_listed("acme")
+    }
+  })
+}
+
 test "a daemon that stalled doesn't count that time as listening" {
   with_daemon(_ => {
     place("acme")
