@@ -42,8 +42,10 @@
 - Placing and canceling are on the disk before they're confirmed. Records are synced every second.
 - A restart cuts an open file at its first damaged line, so don't edit one. Closed files are never
   changed or removed.
-- A failed write, or a file that's moved or removed, ends that order. Closing the file is tried every
-  minute and at shutdown. If that never works, the next start resumes the order.
+- A failed write ends that order, and so does a file that a restart can't read or finds locked. A
+  file that's moved or removed fails at its next write, and the order stays open until then.
+- Closing a failed file is tried every minute and at shutdown. Until that works, the next start would
+  resume the order, and `cancel` says so.
 - A case file keeps the group that it was made with. Anyone who may place orders may cancel any.
 - `attach` skips a line that the daemon would refuse, and says so on standard error but not in the
   case file. It gives up on a daemon that takes no input for 2 seconds, and drops its input until it

@@ -65,13 +65,15 @@ fn place(order: Order, edit state: Desk, edit files: Archive) {
 }
 
 fn cancel(id: OrderId, now: Moment, edit state: Desk, edit files: Archive) {
-  if not state.end(id, :canceled, now) { fail Refused { reason: "order {Int(id)} isn't open" } }
+  was_open = state.end(id, :canceled, now)
   files.write(edit state)
   if files.is_broken(id) {
     fail Refused {
       reason: "the order is off, but that couldn't be saved, so a restart may undo it",
     }
   }
+
+  if not was_open { fail Refused { reason: "order {Int(id)} isn't open" } }
 }
 
 fn status(case: Case, state: Desk) -> Status {

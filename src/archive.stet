@@ -11,7 +11,8 @@ import ./orders { OrderId }
 // Holds the latest id, so that none is used again once its file has been moved away.
 const counter_name = ".last-order"
 
-// `broken` has the orders that were ended by a failed write, and whose files don't say so yet.
+// `broken` has the orders that were ended because their files failed, and whose files don't say so
+// yet.
 pub type Archive {
   folder: io.Folder,
   readers: Int?,
@@ -125,12 +126,12 @@ pub fn Archive.repair(edit self, now: Moment) {
   }
 }
 
-// Adds the orders that an earlier run left open.
+// Adds the orders that an earlier run left open. One whose file fails is ended, since a later start
+// would otherwise bring back an order that nobody could see or cancel.
 pub fn Archive.restore(edit self, edit state: Desk, now: Moment) {
   for number in ids_in(@folder) {
-    @restore_order(edit state, OrderId(number), now) catch e {
-      Log.line("order {number} can't be restored: {e}")
-    }
+    id = OrderId(number)
+    @restore_order(edit state, id, now) catch e { @abandon(edit state, id, e) }
   }
 
   state.expire(now)
