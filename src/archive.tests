@@ -61,3 +61,26 @@ test "an id isn't used again after its file is removed" {
   io.remove("cases/1.jsonl")
   expect Archive.open("cases", none).next_id() == OrderId(2)
 }
+
+fn bytes_read() -> Int {
+  Disk.read_at.calls.sum(call => if call.result is :ok(count) { count } else { 0 })
+    + Disk.read_at_yielding.calls.sum(call => if call.result is :ok(count) { count } else { 0 })
+}
+
+// The daemon serves nobody during a call, and a file may have 1 GiB.
+test "closing a large file that has failed reads only a little at a time" {
+  first_run(Order { ..samples.order(), max_bytes: 1 << 30 })
+  start = io.read_text("cases/1.jsonl")
+  line = start.lines()[2].replace("hello", "x".repeat(100_000)) + "\n"
+  io.save("cases/1.jsonl", start + line.repeat(50))
+
+  var files = Archive.open("cases", none), state = Desk.new()
+  files.abandon(edit state, OrderId(1), io.error("cases/1.jsonl", :full))
+  while files.is_broken(OrderId(1)) {
+    before = bytes_read()
+    files.repair(second(3))
+    expect 0 < bytes_read() - before <= 2 << 20
+  }
+
+  expect saved().closed?.why == :write_failed and saved().spans[0].records == 51
+}
