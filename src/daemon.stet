@@ -9,6 +9,7 @@ import ./answers
 import ./archive { Archive }
 import ./desk { Desk }
 import ./entries { Interruption }
+import ./history
 import ./home { Home }
 import ./messages { FromService, ToService, max_silence }
 import ./orders { Service, SessionId }
@@ -116,6 +117,9 @@ fn Daemon.run_round(edit self) {
   }
 
   claim every id: SessionId { @state.is_up_to_date(id) }
+
+  // Nobody is served meanwhile, so a round mustn't take as long as reading a whole case file.
+  claim history.read never called
 
   // These come before the input, so that after a stall nothing late is taken to be on time.
   @now = wall_time()
