@@ -11,14 +11,17 @@ import ./orders { OrderId }
 // Holds the latest id, so that none is used again once its file has been moved away.
 const counter_name = ".last-order"
 
+const repair_interval = 1m
+
 // `broken` has the orders that were ended because their files failed, and whose files don't say so
-// yet.
+// yet. It gives when to try closing each, and `repairing` is the one that's being read for that.
 pub type Archive {
   folder: io.Folder,
   readers: Int?,
   last_id: Int,
   files: Map<OrderId, io.Appender> = Map(),
-  broken: Set<OrderId> = Set(),
+  broken: Map<OrderId, MonotonicTime> = Map(),
+  repairing: Reading? = none,
 }
 
 pub fn file_name(id: OrderId) -> Text { "{Int(id)}.jsonl" }
@@ -63,7 +66,7 @@ pub fn Archive.create(edit self, first: Batch) {
     log.sync()
     @files[first.id] = log
   } catch e {
-    @folder.remove(name) catch _ { @broken.add(first.id) }
+    @folder.remove(name) catch _ { @broken[first.id] = Clock.monotonic() }
     fail e
   }
 }
@@ -106,23 +109,54 @@ fn Archive.abandon(edit self, edit state: Desk, id: OrderId, cause: io.Error) {
   Log.line("order {Int(id)} is ended, since its file can't be written: {cause}")
   _ = state.remove(id)
   _ = @files.swap_remove(id)
-  @broken.add(id)
+  @broken[id] = Clock.monotonic()
 }
 
 pub fn Archive.is_broken(self, id: OrderId) -> Bool { @broken.has(id) }
 
-// Tries to close the files whose writes failed.
+// Returns the order whose file `repair` would work on now.
+pub fn Archive.due_repair(self) -> OrderId? {
+  if @repairing is some(reading) { return reading.id }
+  now = Clock.monotonic()
+  for id, due in @broken {
+    if due <= now { return id }
+  }
+
+  none
+}
+
+// Takes one short step toward closing the files that have failed.
 pub fn Archive.repair(edit self, now: Moment) {
+  if @due_repair() is some(id) { @repair_step(id, now) }
+}
+
+// Tries to close all of them, however long that takes.
+pub fn Archive.repair_all(edit self, now: Moment) {
+  @repairing = none
   for id in @broken.keys() {
-    {
-      if take @reopen(id, now) is some(found) {
-        found.close(Closed { at: now, why: :write_failed })
+    @repair_step(id, now)
+    while @repairing is not none { @repair_step(id, now) }
+  }
+}
+
+fn Archive.repair_step(edit self, id: OrderId, now: Moment) {
+  {
+    if take (@repairing.take() else @start_reading(id)) is some(started) {
+      var reading = started
+      if reading.read_more() {
+        @repairing = reading
+        return
       }
 
-      @broken.swap_remove(id)
-    } catch e {
-      Log.line("the file of order {Int(id)} can't be closed yet: {e}")
+      if take reading.reopen(now) is some(found) {
+        found.close(Closed { at: now, why: :write_failed })
+      }
     }
+
+    _ = @broken.swap_remove(id)
+  } catch e {
+    Log.line("the file of order {Int(id)} can't be closed yet: {e}")
+    @broken[id] = Clock.monotonic() + repair_interval
   }
 }
 
@@ -138,7 +172,9 @@ pub fn Archive.restore(edit self, edit state: Desk, now: Moment) {
 }
 
 fn Archive.restore_order(edit self, edit state: Desk, id: OrderId, now: Moment) {
-  found = @reopen(id, now) else return
+  var reading = @start_reading(id) else return
+  while reading.read_more() {}
+  found = reading.reopen(now) else return
   if found.has_met_its_error { return found.close(Closed { at: now, why: :error_seen }) }
   Reopened { log, case, .. } = take found
   @files[id] = log
@@ -151,24 +187,35 @@ type Reopened { log: io.Appender, case: cases.Case, has_met_its_error: Bool }
 
 fn Reopened.close(take self, closed: Closed) { append(edit @log, @case.close(closed)) }
 
-// Cuts off what a crash has left at the end of a file. Returns none if the file is gone, is closed,
-// or isn't one that the daemon could have written.
-fn Archive.reopen(self, id: OrderId, now: Moment) -> Reopened? {
+// A file that's being read back, so that more can be added to it.
+type Reading { id: OrderId, log: io.Appender, reader: history.Reader }
+
+// Returns none if the file is gone or is closed.
+fn Archive.start_reading(self, id: OrderId) -> Reading? {
   name = file_name(id)
   file = @folder.open(name) catch io.Error { reason: :missing, .. } { return none }
   if ends_closed(file) { return none }
+  Reading { id, log: @folder.open_appender(name, wait: 0s), reader: history.Reader() }
+}
 
-  var log = @folder.open_appender(name, wait: 0s)
-  past = history.read(log.file) else return leave_alone(name)
+fn Reading.read_more(edit self) -> Bool { @reader.read_more(@log.file) }
+
+// Cuts off what a crash has left at the end of the file. Returns none if the file is closed, or
+// isn't one that the daemon could have written.
+fn Reading.reopen(take self, now: Moment) -> Reopened? {
+  name = file_name(@id)
+  past = @reader.history else return leave_alone(name)
   if past.closed is not none { return none }
-  if past.order.id != id { return leave_alone(name) }
+  if past.order.id != @id { return leave_alone(name) }
   case = past.resume(now) else return leave_alone(name)
-  if past.is_damaged {
-    Log.line("{name}: cutting off a damaged end of {log.size - past.size} bytes")
-    log.cut_to(past.size)
+
+  // The cut fails if someone else has changed the file's size while it was being read.
+  if past.size != @log.size {
+    Log.line("{name}: cutting off a damaged end of {@log.size - past.size} bytes")
+    @log.cut_to(past.size)
   }
 
-  Reopened { log, case, has_met_its_error: past.has_met_its_error() }
+  Reopened { log: take @log, case, has_met_its_error: past.has_met_its_error() }
 }
 
 fn leave_alone(name: Str) -> Reopened? {

@@ -67,15 +67,22 @@ fn bytes_read() -> Int {
     + Disk.read_at_yielding.calls.sum(call => if call.result is :ok(count) { count } else { 0 })
 }
 
-// The daemon serves nobody during a call, and a file may have 1 GiB.
-test "closing a large file that has failed reads only a little at a time" {
+// Leaves a large file that has just failed, and returns the line of its records.
+fn fail_large_file(edit files: Archive, records: Int) -> Text {
   first_run(Order { ..samples.order(), max_bytes: 1 << 30 })
   start = io.read_text("cases/1.jsonl")
   line = start.lines()[2].replace("hello", "x".repeat(100_000)) + "\n"
-  io.save("cases/1.jsonl", start + line.repeat(50))
+  io.save("cases/1.jsonl", start + line.repeat(records - 1))
 
-  var files = Archive.open("cases", none), state = Desk.new()
+  var state = Desk.new()
   files.abandon(edit state, OrderId(1), io.error("cases/1.jsonl", :full))
+  line
+}
+
+// The daemon serves nobody during a call, and a file may have 1 GiB.
+test "closing a large file that has failed reads only a little at a time" {
+  var files = Archive.open("cases", none)
+  _ = fail_large_file(edit files, 51)
   while files.is_broken(OrderId(1)) {
     before = bytes_read()
     files.repair(second(3))
@@ -83,4 +90,20 @@ test "closing a large file that has failed reads only a little at a time" {
   }
 
   expect saved().closed?.why == :write_failed and saved().spans[0].records == 51
+}
+
+test "a file that changes while it's being read is closed at a later try" {
+  var files = Archive.open("cases", none)
+  line = fail_large_file(edit files, 20)
+  files.repair(second(3))
+
+  file = io.open_to_write("cases/1.jsonl")
+  grows = each(true, false)
+  if grows { file.add(line) } else { file.resize(file.size() - line.size) }
+  while files.due_repair() is not none { files.repair(second(3)) }
+  expect files.is_broken(OrderId(1))
+
+  files.repair_all(second(4))
+  expect saved().closed?.why == :write_failed
+  expect saved().spans[0].records == if grows { 21 } else { 19 }
 }

@@ -18,7 +18,6 @@ import ./records
 import ./requests { Refused, Reply }
 
 const tick_interval = 1s
-const repair_interval = 1m
 const max_services = 512
 
 // However many services try to connect, an engineer can still cancel an order.
@@ -57,7 +56,6 @@ type Daemon {
   last_session: Int = 0,
   now: Moment,
   next_tick: MonotonicTime,
-  next_repair: MonotonicTime,
 }
 
 // Serves until a signal arrives. The open orders are left for the next run.
@@ -99,7 +97,6 @@ fn Daemon.start(folder: Home, options: Options) -> Daemon {
     }),
     now: wall_time(),
     next_tick: Clock.monotonic(),
-    next_repair: Clock.monotonic(),
   }
 }
 
@@ -108,7 +105,8 @@ fn wall_time() -> Moment { Moment.from_ms(Clock.now().ms()) }
 
 fn Daemon.wait(edit self) {
   listeners = [@orders_socket.id(), @services_socket.id()]
-  tasks.limit_waits(@next_tick - Clock.monotonic(), () => @connections.wait_and_accept(listeners))
+  limit = if @files.due_repair() is none { @next_tick - Clock.monotonic() } else { 1ms }
+  tasks.limit_waits(limit, () => @connections.wait_and_accept(listeners))
 }
 
 fn Daemon.run_round(edit self) {
@@ -148,6 +146,7 @@ fn Daemon.run_round(edit self) {
 
   @files.write(edit @state)
   if Clock.monotonic() >= @next_tick { @tick() }
+  @files.repair(@now)
 
   // This comes last, since any of the steps above may have ended an order.
   for id in @state.connected() {
@@ -157,11 +156,6 @@ fn Daemon.run_round(edit self) {
 
 fn Daemon.tick(edit self) {
   @files.sync(edit @state)
-  if Clock.monotonic() >= @next_repair {
-    @files.repair(@now)
-    @next_repair = Clock.monotonic() + repair_interval
-  }
-
   for id in @state.connected() {
     @state.ping(id, @now)
     @send(id, ToService.ping)
@@ -174,7 +168,7 @@ fn Daemon.stop(edit self) {
   for id in @state.connected() { @state.disconnect(id, :daemon_stopped, @now) }
   @files.write(edit @state)
   @files.sync(edit @state)
-  @files.repair(@now)
+  @files.repair_all(@now)
 }
 
 fn Daemon.dismiss_silent_peers(edit self) {

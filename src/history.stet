@@ -27,32 +27,57 @@ pub type History {
 
 // Returns none if the file doesn't begin with an order.
 pub fn read(file: io.File) -> History? {
-  var at: Size = 0
-  read_chunks(() => file.next_at(edit at))
+  var reader = Reader()
+  while reader.read_more(file) {}
+  take reader.history
 }
 
-fn read_chunks(source: fn() -> List<u8>? fails io.Error) -> History? {
-  var lines = streams.LineReader.new(system.no_limit)
-  if not next_line(edit lines, source) { return none }
-  some(:order(order)) = whole_entry(lines) else return none
-  var history = History { order, size: lines.at }
-  while history.closed is none and next_line(edit lines, source) {
-    entry = whole_entry(lines)
-    if not history.is_damaged and entry is some(next) and history.follow(next) {
-      history.size = lines.at
-    } else {
-      history.is_damaged = true
-    }
+// This takes a few milliseconds to read.
+const step_bytes = 1 << 20
 
-    // This counts even after damage, so that editing a finished file can't revive its order.
-    if entry is some(:closed(closed)) { history.closed = closed }
+// Reads a file a step at a time. `history` stays none if the file doesn't begin with an order.
+pub type Reader { pub readonly history: History? = none, lines: streams.LineReader, at: Size = 0 }
+
+pub fn Reader.new() -> Reader { Reader { lines: streams.LineReader.new(system.no_limit) } }
+
+// Returns false once the history is complete.
+pub fn Reader.read_more(edit self, file: io.File) -> Bool {
+  start = @at
+  while @at - start < step_bytes {
+    if not @take_in(file.next_at(edit @at)) { return false }
   }
 
-  history
+  true
 }
 
-fn next_line(edit lines: streams.LineReader, source: fn() -> List<u8>? fails io.Error) -> Bool {
-  lines.next(() => source()) catch streams.LineTooLong(_) { panic("the lines have no limit") }
+// `chunk` is none at the end of the file. Returns false once the history is complete.
+fn Reader.take_in(edit self, take chunk: List<u8>?) -> Bool {
+  is_last = chunk is none
+  var bytes: List<u8> = chunk else []
+  while @lines.next_from_buffer(edit bytes, is_last) catch _ { panic("the lines have no limit") } {
+    entry = whole_entry(@lines)
+    if edit @history is some(history) {
+      history.add_line(entry, @lines.at)
+      if history.closed is not none { return false }
+    } else {
+      some(:order(order)) = entry else return false
+      @history = History { order, size: @lines.at }
+    }
+  }
+
+  not is_last
+}
+
+// `entry` is none if the line that ends at `end` isn't one.
+fn History.add_line(edit self, entry: Entry?, end: Size) {
+  if not @is_damaged and entry is some(next) and @follow(next) {
+    @size = end
+  } else {
+    @is_damaged = true
+  }
+
+  // This counts even after damage, so that editing a finished file can't revive its order.
+  if entry is some(:closed(closed)) { @closed = closed }
 }
 
 fn whole_entry(lines: streams.LineReader) -> Entry? {

@@ -14,8 +14,9 @@ fn open_file() -> Text {
 }
 
 fn read_text(text: Str) -> History? {
-  var chunk: List<u8>? = copy text.bytes
-  read_chunks(() => chunk.take())
+  var reader = Reader()
+  if reader.take_in(copy text.bytes) { expect not reader.take_in(none) }
+  reader.history
 }
 
 test "a file that's cut anywhere is read up to its last whole line" {
