@@ -6,6 +6,7 @@ An argument gives the size of the case file to fill, in MiB. The largest allowed
 import json
 import os
 import resource
+import shutil
 import socket
 import subprocess
 import sys
@@ -31,6 +32,36 @@ def the_most_orders_and_services():
         for service in services:
             assert len(service.apply()) == 255
         assert len(ask(type="list")["orders"][0]["listening"]) == 512
+
+
+def the_most_private_names():
+    def seconds_of_work(count):
+        """Returns the daemon's processor time for a cancel and for a burst of records."""
+        names = lambda owner: [f"{owner}_field_{number}" for number in range(count)]
+        with daemon(*[word for name in names("operator") for word in ("--private", name)]) as process:
+            ticks = lambda: sum(map(int, open(f"/proc/{process.pid}/stat").read().split()[13:15]))
+            for number in range(256):
+                order = place(f"customer-{number}", max_bytes=1 << 30, private=names("order"))
+            services = [Service(f"service-{number}", names("service")) for number in range(128)]
+            for service in services:
+                service.apply()
+            ask(type="list")
+
+            start = ticks()
+            ask(type="cancel", id=1)
+            for service in services:
+                assert len(service.apply()) == 255
+            record = {"customer": "customer-255", "level": "debug"}
+            services[0].socket.sendall((json.dumps({"type": "record", "record": record}) + "\n").encode() * 50_000)
+            services[0].socket.shutdown(socket.SHUT_WR)
+            services[0].lines.read()
+            assert len(entries(order, "record")) == 50_000
+            seconds = (ticks() - start) / os.sysconf("SC_CLK_TCK")
+        shutil.rmtree("run")
+        return seconds
+
+    without, with_all = seconds_of_work(0), seconds_of_work(256)
+    assert with_all < 3 * without + 0.5, f"{with_all} s with the names, and {without} s without"
 
 
 def the_longest_record():
@@ -79,6 +110,7 @@ _, most_files = resource.getrlimit(resource.RLIMIT_NOFILE)
 resource.setrlimit(resource.RLIMIT_NOFILE, (1024, most_files))  # The usual default has to be enough.
 for test in [
     the_most_orders_and_services,
+    the_most_private_names,
     the_longest_record,
     a_flood_that_fills_a_case,
     the_most_input_before_a_pong,
