@@ -5,6 +5,7 @@ import ./cases { Arrival, Batch, Case }
 import ./entries { Closed, Interruption, NotListening, Outcome }
 import ./orders { OrderId, Service, ServiceName, SessionId }
 import ./presence { Presence }
+import ./privacy { PrivateFields }
 import ./records { Record }
 import ./rules { Rule, Rulebook }
 
@@ -220,6 +221,9 @@ pub fn Desk.next_instructions(edit self, id: SessionId) -> Instructions? {
 
   claim identical(@open, old @open)
 
+  // There can be hundreds of private names, so no work on each order builds their set.
+  claim PrivateFields.new never called
+
   if @session(id).sent_revision == @revision { return none }
   service = @service(id)
   combined = rules_for(service, @open, edit @book)
@@ -257,6 +261,7 @@ pub data UnsentRevision {}
 pub fn Desk.confirm(edit self, id: SessionId, revision: Int, now: Moment) {
   claim fails == not old (@session(id).sent_revision is some(sent) and 0 <= revision <= sent)
   claim @follows(old self)
+  claim PrivateFields.new never called
   claim every was in old @open {
     if succeeds and is_confirmed(was, (old self).service(id), revision) {
       if was.case.has_room_for(cases.listening_line((old self).service(id), now).size + 256) {
@@ -326,6 +331,7 @@ fn Session.arrival(self, record: Record, now: Moment) -> Arrival {
 
 pub fn Desk.route(edit self, id: SessionId, record: Record, now: Moment) {
   claim @follows(old self)
+  claim PrivateFields.new never called
 
   // Each case that wants the record gets its line, or else is closed for want of room. An error
   // closes a case only if its order asked for that. Every other case is left as it was.
