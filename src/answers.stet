@@ -4,7 +4,7 @@ import ./archive { Archive }
 import ./cases { Case }
 import ./desk { Desk }
 import ./orders { Order, OrderId }
-import ./privacy { FieldName }
+import ./privacy { FieldName, Mask, PrivateFields }
 import ./requests { OpenOrders, Refused, Reply, Request, Status }
 
 pub const max_open_orders = 256
@@ -41,10 +41,11 @@ fn check_privacy(order: Order, private: [FieldName], state: Desk) {
   var declared = copy private
   for session in state.connected() {
     service = state.service(session)
-    if order.names(service) { declared.extend(service.private) }
+    if order.names(service) { declared.extend(service.private.names) }
   }
 
-  if order.exposed_field(declared) is some(path) {
+  mask = Mask { order: PrivateFields(order.private), service: PrivateFields(declared) }
+  if order.exposed_field(mask) is some(path) {
     fail Refused { reason: "{path} is private, so an order can't test it" }
   }
 }

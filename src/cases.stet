@@ -2,17 +2,19 @@
 // so even a full file says when each service stopped listening, and why it was closed.
 import ./entries { Captured, Closed, Entry, Listening, NotListening, max_ending_bytes }
 import ./orders { Order, OrderId, Service, SessionId }
-import ./privacy { is_private }
+import ./privacy { Mask, PrivateFields, is_private }
 import ./records { Record }
 
 // `listeners` gives the time until which the file says that each has listened.
 // `handed_over` counts the bytes of earlier batches, and `lines` are those of the next one.
 pub type Case {
   pub readonly order: Order,
+  private: PrivateFields,
   pub readonly listeners: Map<SessionId, Moment>,
   handed_over: Size,
   pub readonly lines: Text,
 }
+  claim @private.names == @order.private
   claim @handed_over + @lines.size + (@listeners.size + 1) * max_ending_bytes <= @order.max_bytes
 
 // Lines to be written at `offset`. The last batch of a case has its closing line too.
@@ -27,13 +29,25 @@ pub type Batch {
 pub fn Case.open(take order: Order) -> Case? {
   lines = Entry.order(order).line()
   if lines.size + max_ending_bytes > order.max_bytes { return none }
-  Case { order, listeners: Map(), handed_over: 0, lines }
+  private = PrivateFields(order.private)
+  Case { order, private, listeners: Map(), handed_over: 0, lines }
 }
 
 // Carries on with a file of `size` bytes. Returns none if that leaves no room to end it.
 pub fn Case.resume(take order: Order, size: Size, take listeners: Map<SessionId, Moment>) -> Case? {
   if size + (listeners.size + 1) * max_ending_bytes > order.max_bytes { return none }
-  Case { order, listeners, handed_over: size, lines: "" }
+  private = PrivateFields(order.private)
+  Case { order, private, listeners, handed_over: size, lines: "" }
+}
+
+fn Case.mask_for(self, service: Service) -> Mask {
+  Mask { order: @private, service: service.private }
+}
+
+pub fn Case.reaches(self, service: Service) -> Bool {
+  claim result == @order.applies_to(service)
+
+  @order.names(service) and @order.exposed_field(@mask_for(service)) is none
 }
 
 pub fn Case.size(self) -> Int { @handed_over + @lines.size }
@@ -149,17 +163,17 @@ pub fn Case.line_for(self, arrival: Arrival) -> Text {
 
   // The record is masked by all that the order and the service declare, and by nothing else.
   claim before Captured.new(_, _, _, _, masked) {
-    any privacy.PrivateFields.mask(fields, record) returned made {
+    any Mask.apply(mask, record) returned made {
       identical(made, masked) and identical(record, arrival.record) and every path: Text {
-        fields.covers(path)
-          == (is_private(path, @order.private) or is_private(path, arrival.service.private))
+        mask.covers(path)
+          == (is_private(path, @order.private) or is_private(path, arrival.service.private.names))
       }
     }
   }
 
   Arrival { at, service, last_heard, record } = arrival
   is_news = @listeners.get(service.session) is some(noted) and last_heard > noted
-  masked = @order.private_fields(service.private).mask(record)
+  masked = @mask_for(service).apply(record)
   captured = Captured(at, service, if is_news { last_heard } else { none }, record.level, masked)
   Entry.record(captured).line()
 }

@@ -13,7 +13,7 @@ import ./history
 import ./home { Home }
 import ./messages { FromService, ToService, max_silence }
 import ./orders { Service, SessionId }
-import ./privacy { FieldName }
+import ./privacy { FieldName, PrivateFields }
 import ./records
 import ./requests { Refused, Reply }
 
@@ -61,7 +61,7 @@ type Daemon {
 // Serves until a signal arrives. The open orders are left for the next run.
 pub fn run(folder: Home, options: Options) {
   // The operator's private names apply to every service.
-  claim before Desk.connect(_, service, _) { options.private.is_prefix_of(service.private) }
+  claim before Desk.connect(_, service, _) { options.private.is_prefix_of(service.private.names) }
 
   // A record has no other way into a case file.
   claim never uses entries.Captured.new except [Desk.route]
@@ -227,7 +227,7 @@ fn Daemon.answer_engineer(edit self, id: SessionId, who: sockets.Credentials, li
 fn Daemon.hear_service(edit self, id: SessionId, who: sockets.Credentials, line: [u8]) {
   claim before Desk.connect(_, service, _) {
     any json.decode_strict<FromService>(_) returned said {
-      said is :hello(hello) and service.private == old @private + hello.private
+      said is :hello(hello) and service.private.names == old @private + hello.private
     }
   }
 
@@ -251,7 +251,7 @@ fn Daemon.hear_service(edit self, id: SessionId, who: sockets.Credentials, line:
   match message {
     :hello(hello) => {
       sockets.Credentials { process, user, .. } = who
-      private = @private + hello.private
+      private = PrivateFields(@private + hello.private)
       @state.connect(Service { session: id, name: hello.service, process, user, private }, @now)
       Log.line("service {hello.service} has connected, from process {process}")
     }

@@ -234,7 +234,7 @@ pub fn Desk.next_instructions(edit self, id: SessionId) -> Instructions? {
 spec fn asks_for_what_is_needed(sent: [Rule], all: [OpenCase], service: Service) -> Bool {
   every record: Record {
     (any rule in sent { rule.matches(record) }) == any open in all {
-      open.case.order.reaches(service) and open.case.order.rule.matches(record)
+      open.case.order.applies_to(service) and open.case.order.rule.matches(record)
     }
   }
 }
@@ -251,7 +251,7 @@ fn rules_for(service: Service, all: [OpenCase], edit book: Rulebook) -> List<Rul
   }
 
   positions = List.filled_by(all.size, at => at)
-  wanted = positions.filter(at => all[at].case.order.reaches(service))
+  wanted = positions.filter(at => all[at].case.reaches(service))
   book.combine(wanted)
 }
 
@@ -314,7 +314,7 @@ fn start_each(
   var full = List<(OrderId, Outcome)>()
   for edit open in all {
     if open.since > revision or open.case.listeners.has(service.session) { continue }
-    if not open.case.order.reaches(service) { continue }
+    if not open.case.reaches(service) { continue }
     if not open.case.start_listening(service, now) { full.push((open.case.order.id, :size_limit)) }
   }
 

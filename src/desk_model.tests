@@ -166,7 +166,7 @@ fn World.place(edit self, wish: Wish) {
 
 fn World.connect(edit self, name: Name, hides: Secret?) -> Link {
   @last_session += 1
-  private = names(hides) + ["card"]
+  private = privacy.PrivateFields(names(hides) + ["card"])
   @real.connect(Service { ..samples.service(@last_session), name: name.name, private }, @now)
   Link { name, session: @last_session, hides, last_heard: @now }
 }

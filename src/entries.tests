@@ -1,4 +1,4 @@
-import ./privacy { PrivateFields }
+import ./privacy { Mask, PrivateFields }
 import ./samples { second }
 
 test "an ending fits the room that's set aside for it" (at: Moment, last_heard: Moment) {
@@ -28,7 +28,8 @@ test "an order reads back from one line" (order: Order) {
 }
 
 test "a record's line says when it came, and from where" {
-  masked = PrivateFields(["phone"]).mask(samples.record())
+  mask = Mask { order: PrivateFields([]), service: samples.service().private }
+  masked = mask.apply(samples.record())
   expect Entry.record(Captured(second(5), samples.service(), none, :debug, masked)).line()
     == `{"type":"record","at":"2027-01-15T08:00:05.000Z","session":1,"service":"labels",`
       + `"level":"debug","record":`

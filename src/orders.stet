@@ -1,6 +1,6 @@
 // What an engineer asked for, and which services that reaches.
 import json { Json }
-import ./privacy { FieldName, PrivateFields, is_private }
+import ./privacy { FieldName, Mask, PrivateFields, is_private }
 import ./rules { Rule }
 
 pub type OrderId = distinct Int
@@ -43,22 +43,13 @@ pub data Service {
   name: ServiceName,
   process: Int,
   user: Int,
-  private: List<FieldName>,
+  private: PrivateFields,
 }
 
 pub fn Order.has_expired(self, now: Moment) -> Bool { now >= @expires }
 
 pub fn Order.names(self, service: Service) -> Bool {
   @services.is_empty() or @services.has(service.name)
-}
-
-// The fields to mask, given those that others have declared.
-pub fn Order.private_fields(self, declared: [FieldName]) -> PrivateFields {
-  claim every path: Text {
-    result.covers(path) == (is_private(path, @private) or is_private(path, declared))
-  }
-
-  PrivateFields(@private + declared)
 }
 
 pub spec fn Order.tests_a_private_field(self, declared: [FieldName]) -> Bool {
@@ -70,21 +61,15 @@ pub spec fn Order.tests_a_private_field(self, declared: [FieldName]) -> Bool {
 
 // Returns a private field that the rule tests. The case file would give its value away, since it
 // shows the rule, and every record in it matched.
-pub fn Order.exposed_field(self, declared: [FieldName]) -> Text? {
-  claim (result is not none) == @tests_a_private_field(declared)
+pub fn Order.exposed_field(self, mask: Mask) -> Text? {
+  proved require mask.order.names == @private
+  claim (result is not none) == @tests_a_private_field(mask.service.names)
 
-  private = @private_fields(declared)
   tested = @rule.conditions.keys() + ["customer", "level"]
-  tested.first_where(path => private.covers(path))
+  tested.first_where(path => mask.covers(path))
 }
 
 pub spec fn Order.applies_to(self, service: Service) -> Bool {
   (@services.size == 0 or any name in @services { name == service.name })
-    and not @tests_a_private_field(service.private)
-}
-
-pub fn Order.reaches(self, service: Service) -> Bool {
-  claim result == @applies_to(service)
-
-  @names(service) and @exposed_field(service.private) is none
+    and not @tests_a_private_field(service.private.names)
 }

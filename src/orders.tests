@@ -1,4 +1,9 @@
+import ./cases { Case }
 import ./samples
+
+fn Order.reaches(self, service: Service) -> Bool {
+  Case.open(self)?.reaches(service) else panic("the order is small")
+}
 
 test "an order reaches the services that it names, or all if it names none" {
   expect samples.order().reaches(samples.service())
@@ -9,9 +14,10 @@ test "an order reaches the services that it names, or all if it names none" {
 test "an order doesn't reach a service that keeps a field of its rule private" {
   var order = samples.order()
   order.rule.conditions["to.Phone"] = "555-0100"
-  expect order.exposed_field(["phone"]) == "to.Phone"
+  mask = Mask { order: PrivateFields([]), service: PrivateFields(["phone"]) }
+  expect order.exposed_field(mask) == "to.Phone"
   expect not order.reaches(samples.service())
-  expect order.reaches(Service { ..samples.service(), private: [] })
+  expect order.reaches(Service { ..samples.service(), private: PrivateFields([]) })
 }
 
 test "a service's name is short and plain" {

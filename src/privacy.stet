@@ -23,21 +23,31 @@ pub proof fn a_declared_name_is_private(path: Str, names: [FieldName], name: Fie
   claim is_private(path, names)
 }
 
-pub type PrivateFields { lower_names: Set<Text> }
+// What an order or a service has declared. It's slow to make, and quick to ask.
+pub type PrivateFields { pub readonly names: List<FieldName>, lower_names: Set<Text> }
+  claim every name: Text {
+    @lower_names.has(name) == any declared in @names { declared.lower_ascii() == name }
+  }
 
 pub fn PrivateFields.new(names: [FieldName]) -> PrivateFields {
-  claim every name in names { result.lower_names.has(name.lower_ascii()) }
-  claim every path: Text { result.covers(path) == is_private(path, names) }
+  claim result.names == names
 
-  PrivateFields { lower_names: Set.of(names.map(name => name.lower_ascii())) }
+  PrivateFields { names, lower_names: Set.of(names.map(name => name.lower_ascii())) }
 }
 
-pub fn PrivateFields.covers(self, path: Str) -> Bool {
-  path.lower_ascii().split('.').any(name => @lower_names.has(name))
+// The fields to hide in one order's records from one service.
+pub data Mask { order: read PrivateFields, service: read PrivateFields }
+
+pub fn Mask.covers(self, path: Str) -> Bool {
+  claim result == (is_private(path, @order.names) or is_private(path, @service.names))
+
+  path.lower_ascii()
+    .split('.')
+    .any(name => @order.lower_names.has(name) or @service.lower_names.has(name))
 }
 
 // Whether a private field, at any depth, holds anything but the mask.
-spec fn reveals(value: Value, private: PrivateFields) -> Bool {
+spec fn reveals(value: Value, private: Mask) -> Bool {
   match value {
     :text(_) | :literal(_) => false
     :list(items) => any item in items { reveals(item, private) }
@@ -52,7 +62,7 @@ spec fn reveals(value: Value, private: PrivateFields) -> Bool {
 }
 
 // Whether `masked` is `original` with the mask in each private field, and no other change.
-spec fn is_masked_copy(masked: Value, original: Value, private: PrivateFields) -> Bool {
+spec fn is_masked_copy(masked: Value, original: Value, private: Mask) -> Bool {
   match original {
     :text(text) => masked is :text(kept) and kept == text
     :literal(text) => masked is :literal(kept) and kept == text
@@ -74,14 +84,14 @@ spec fn is_masked_copy(masked: Value, original: Value, private: PrivateFields) -
 
 pub type Masked { body: Value }
 
-pub fn PrivateFields.mask(self, record: Record) -> Masked {
+pub fn Mask.apply(self, record: Record) -> Masked {
   claim not reveals(result.body, self)
   claim is_masked_copy(result.body, record.body, self)
 
   Masked { body: @mask_value(record.body) }
 }
 
-fn PrivateFields.mask_value(self, value: Value) -> Value {
+fn Mask.mask_value(self, value: Value) -> Value {
   claim not reveals(result, self)
   claim is_masked_copy(result, value, self)
 

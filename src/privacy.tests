@@ -4,7 +4,8 @@ const start = `{"customer":"acme","level":"info",`
 
 fn masked(fields: Str) -> Text {
   record = records.parse(start + fields + "}")
-  PrivateFields(["Phone", "address"]).mask(record).json().text().trim_prefix(start).trim_suffix("}")
+  mask = Mask { order: PrivateFields(["Phone"]), service: PrivateFields(["address"]) }
+  mask.apply(record).json().text().trim_prefix(start).trim_suffix("}")
 }
 
 test "a private field is masked whatever it holds" (sample: json.Sample) {

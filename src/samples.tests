@@ -1,6 +1,7 @@
 // Values that several modules' tests start from.
 import json
 import ./orders { Order, OrderId, Service, SessionId }
+import ./privacy { PrivateFields }
 import ./records { Level, Record }
 import ./rules { Rule }
 
@@ -22,7 +23,13 @@ pub fn order() -> Order {
 }
 
 pub fn service(session: Int = 1) -> Service {
-  Service { session: SessionId(session), name: "labels", process: 70, user: 33, private: ["phone"] }
+  Service {
+    session: SessionId(session),
+    name: "labels",
+    process: 70,
+    user: 33,
+    private: PrivateFields(["phone"]),
+  }
 }
 
 pub fn record(customer: Str = "acme", level: Level = :debug, message: Str = "hello") -> Record {
