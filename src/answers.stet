@@ -21,6 +21,10 @@ pub fn answer(line: [u8], context: Context, edit state: Desk, edit files: Archiv
 }
 
 fn carry_out(request: Request, context: Context, edit state: Desk, edit files: Archive) -> Reply {
+  // A cancel that's confirmed has ended its order, and no request ends any other.
+  claim if succeeds and request is :cancel(which) { Desk.end(id: which.id) returned true }
+  claim before Desk.end(_, id, _, _) { request is :cancel(which) and id == which.id }
+
   match request {
     :place(wish) => {
       order = wish.order(files.next_id(), context.user, context.now)

@@ -13,6 +13,7 @@ import ./history
 import ./home { Home }
 import ./messages { FromService, ToService, max_silence }
 import ./orders { Service, SessionId }
+import ./presence
 import ./privacy { FieldName, PrivateFields }
 import ./records
 import ./requests { Refused, Reply }
@@ -65,6 +66,11 @@ pub fn run(folder: Home, options: Options) {
 
   // A record has no other way into a case file.
   claim never uses entries.Captured.new except [Desk.route]
+
+  // Nothing but a service's own lines can begin or extend its span.
+  claim never uses Desk.confirm except [Daemon.hear_service]
+  claim never uses Desk.pong except [Daemon.hear_service]
+  claim never uses presence.Presence.pong except [Desk.pong]
 
   _lock = folder.take_over()
   sockets.receive_signals([:term, :int, :hup], signals => {
@@ -241,6 +247,8 @@ fn Daemon.hear_service(edit self, id: SessionId, who: sockets.Credentials, line:
   claim before Desk.pong(_, session) {
     session == id and any json.decode_strict<FromService>(_) returned said { said is :pong }
   }
+
+  claim Desk.pong.calls.size <= 1
 
   // Reading is strict, so that a misspelled "private" can't leave a field unmasked.
   message = json.decode_strict<FromService>(line)

@@ -195,12 +195,15 @@ fn Desk.session(self, id: SessionId) -> edit Session {
 // Call this just before each ping is sent.
 pub fn Desk.ping(edit self, id: SessionId, now: Moment) {
   claim identical(@open, old @open)
+  claim Presence.ping.calls.size == 1
+  claim before Presence.ping(_, sent) { sent == now }
 
   @session(id).presence.ping(now)
 }
 
 pub fn Desk.pong(edit self, id: SessionId) {
   claim identical(@open, old @open)
+  claim Presence.pong.calls.size == 1
 
   @session(id).presence.pong()
 }
