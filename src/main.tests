@@ -585,6 +585,20 @@ test "attach says so if it has to start without instructions" {
   })
 }
 
+test "attach says within a minute that it has skipped a line, and no more often" {
+  with_daemon(_ => {
+    place("acme")
+    service = start_command("attach labels -d run")
+    service.type_text("starting up\n")
+    wait(5s)
+    service.type_text((`{"customer":"acme","level":"error","id":1,"id":2}` + "\n").repeat(100))
+    wait(1m)
+    expect service.stderr().contains("such as 2: has a duplicate key")
+    wait(5m)
+    expect service.stderr().count("skipping") == 2
+  })
+}
+
 test "attach stays connected while it's idle, and follows a daemon that's restarted" {
   with_daemon(first => {
     place("acme")
