@@ -47,9 +47,9 @@
 - Closing a failed file is tried at once, every minute and at shutdown. Until that works, the next start would
   resume the order, and `cancel` says so.
 - A case file keeps the group that it was made with. Anyone who may place orders may cancel any.
-- `attach` skips a line that the daemon would refuse, and says so on standard error but not in the
-  case file. It gives up on a daemon that takes no input for 2 seconds, and drops its input until it
-  has connected again and has instructions.
+- `attach` skips a line that the daemon would refuse, and says so on standard error within a minute.
+  It gives up on a daemon that takes no input for 2 seconds. It drops its input whenever it has no
+  instructions, and at its start it waits up to 2 seconds for them.
 - A record can't repeat a name or nest over 100 deep, and its line is at most 1 MiB.
 - There can be 256 open orders and 512 connected services. An order lasts up to 30 days, has a size
   limit of 4 KiB to 1 GiB and up to 32 conditions, and its request is at most 16 KiB. An order, a

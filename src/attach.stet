@@ -12,6 +12,7 @@ import ./records
 import ./rules { Rule }
 
 const retry_interval = 1s
+const report_interval = 1m
 
 // The service's own output backs up while this waits for the daemon, so it soon gives up.
 const patience = 2s
@@ -73,6 +74,7 @@ fn Link.catch_up(edit self) {
   if Clock.monotonic() - @last_line > messages.max_silence { fail error.other("it's silent") }
 }
 
+// `unreported` describes the first line that's been skipped since the last report.
 type Relay {
   folder: Home,
   hello: Hello,
@@ -80,12 +82,15 @@ type Relay {
   link: Link? = none,
   next_attempt: MonotonicTime,
   skipped: Int = 0,
+  unreported: LogLine? = none,
+  next_report: MonotonicTime,
 }
 
 // Returns when the input ends.
 pub fn run(folder: Home, hello: Hello) {
   input = streams.LineReader.new(messages.max_line_bytes)
-  var relay = Relay { folder, hello, input, next_attempt: Clock.monotonic() }
+  now = Clock.monotonic()
+  var relay = Relay { folder, hello, input, next_attempt: now, next_report: now }
   relay.await_instructions()
   loop {
     // A read says nothing about a ping that came after it began.
@@ -101,10 +106,17 @@ pub fn run(folder: Home, hello: Hello) {
     }
 
     relay.answer_pings(earlier_pings, bytes_read)
+    if Clock.monotonic() >= relay.next_report { relay.report_skipped() }
   }
 
   relay.forward([], is_last: true)
-  if relay.skipped > 1 { Log.line("{relay.skipped} lines were skipped in all") }
+  relay.report_skipped()
+}
+
+fn Relay.report_skipped(edit self) {
+  example = @unreported.take() else return
+  Log.line("skipping lines that aren't records, such as {example} ({@skipped} so far)")
+  @next_report = Clock.monotonic() + report_interval
 }
 
 // Without this, a service's first records would always be missed.
@@ -169,10 +181,7 @@ fn Relay.forward(edit self, take bytes: List<u8>, is_last: Bool) {
         outgoing.add(message)
       }
     } catch e {
-      if @skipped == 0 {
-        Log.line("skipping lines that aren't records, such as {@input.number}: {e}")
-      }
-
+      if @unreported is none { @unreported = "{@input.number}: {e}" }
       @skipped += 1
     }
   }
