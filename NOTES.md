@@ -3,9 +3,24 @@
 ## Open questions
 - **Who declares a field private?** The spec doesn't say. Here the daemon's operator, a service and
   an order all may, and none of them can unmask what another has declared.
+- **Should an order's private names cover other orders' files?** Here they don't, so a second order
+  for the same customer gets that field unmasked.
+- **What if an order tests a field that a service declares private only when it connects?** Here the
+  tested value is on the disk by then, and the file shows only that the service never listened. To
+  prevent that, the operator has to declare the field.
 - **Should a private value be masked where free text repeats it,** as in a message that quotes a
-  phone number? Here only fields are masked. Declare `message` private if it can't be trusted.
+  phone number, or a string that holds JSON? Here only fields are masked. Declare `message` private
+  if it can't be trusted.
 - **Is "the next error" any error of the customer's?** Here it's the next one that matches the order.
+- **Should a case file say that `attach` skipped a line?** Here it doesn't, so a span can lack a record
+  that repeats a name, isn't UTF-8 or has a numeric level, and such an error stops no order. The
+  alternatives are to accept more of those lines, or to count them in the file.
+- **Should a quiet service's listening be written down as it goes?** Here it's only written with a
+  record or an ending, to save room. So while an order is open, and after a crash, `show` gives
+  `unknown` for a service that has had nothing to send.
+- **Should spans allow for the system's date being set?** Here they don't, which can break rule 7. A
+  span that began and ended within a second of the date going back an hour was shown as an hour long.
+  The alternative is to drop every service when the date jumps, which loses about a second of detail.
 
 ## Rules that always hold
 1. Ending one order never turns off detail that another still needs.
@@ -20,7 +35,7 @@
 ## Other rules
 - An order that names no service reaches all of them, including those that connect later.
 - A private name matches at any depth, in any ASCII case, and as any part of a dotted name. A
-  service's names cover only its own records.
+  service's names cover only its own records, and an order's only its own file.
 - An order can't test a private field, since its file would give the value away. It's refused, or if
   a service declares the field later, the order doesn't reach that service.
 - Customers and conditions are compared exactly, as text, so `502` matches `"502"` but not `502.0`.
