@@ -134,8 +134,12 @@ pub fn History.resume(self, now: Moment) -> Case? {
 
   listeners = Map.of_pairs(@unended.map((session, at) => (session, @spans[at].until)))
   var case = try Case.resume(@order, @size, listeners)
-  for session, at in @unended {
-    Span { start, until, .. } = @spans[at]
+  sessions = @unended.keys()
+  for done, session in sessions {
+    // Only the spans that this hasn't reached are still open.
+    invariant every left, _ in case.listeners { sessions[done..].has(left) }
+
+    Span { start, until, .. } = @spans[@unended[session]]
     case.stop_listening(NotListening {
       at: now,
       session,
