@@ -59,8 +59,8 @@
   changed or removed.
 - A failed write ends that order, and so does a file that a restart can't read or finds locked. A
   file that's moved or removed fails at its next write, and the order stays open until then.
-- Closing a failed file is tried at once, every minute and at shutdown. Until that works, the next start would
-  resume the order, and `cancel` says so.
+- Closing a failed file is tried at once, every minute and at shutdown. Until that works, the next
+  start would resume the order, and `cancel` says so.
 - A case file keeps the group that it was made with. Anyone who may place orders may cancel any.
 - `attach` skips a line that the daemon would refuse, and says so on standard error within a minute.
   It gives up on a daemon that takes no input for 2 seconds. It drops its input whenever it has no
