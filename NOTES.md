@@ -1,23 +1,12 @@
 # Notes
 
 ## Open questions
-- **Who declares a field private?** The spec doesn't say. Here the daemon's operator, a service and
-  an order all may, and none of them can unmask what another has declared.
-- **Should an order's private names cover other orders' files?** Here they don't, so a second order
-  for the same customer gets that field unmasked.
-- **What if an order tests a field that a service declares private only when it connects?** Here the
-  tested value is on the disk by then, and the file shows only that the service never listened. To
-  prevent that, the operator has to declare the field.
 - **Should a private value be masked where free text repeats it,** as in a message that quotes a
   phone number, or a string that holds JSON? Here only fields are masked. Declare `message` private
   if it can't be trusted.
-- **Is "the next error" any error of the customer's?** Here it's the next one that matches the order.
 - **Should a case file say that `attach` skipped a line?** Here it doesn't, so a span can lack a record
   that repeats a name, isn't UTF-8 or has a numeric level, and such an error stops no order. The
   alternatives are to accept more of those lines, or to count them in the file.
-- **Should a quiet service's listening be written down as it goes?** Here it's only written with a
-  record or an ending, to save room. So while an order is open, and after a crash, `show` gives
-  `unknown` for a service that has had nothing to send.
 - **Should spans allow for the system's date being set?** Here they don't, which can break rule 7. A
   span that began and ended within a second of the date going back an hour was shown as an hour long.
   The alternative is to drop every service when the date jumps, which loses about a second of detail.
@@ -34,12 +23,17 @@
 
 ## Other rules
 - An order that names no service reaches all of them, including those that connect later.
+- The operator, a service and an order may each declare private names, and none of them can unmask
+  what another has declared.
 - A private name matches at any depth, in any ASCII case, and as any part of a dotted name. A
-  service's names cover only its own records, and an order's only its own file.
+  service's names cover only its own records, and an order's only its own file, so a second order for
+  the same customer gets that field unmasked.
 - An order can't test a private field, since its file would give the value away. It's refused, or if
-  a service declares the field later, the order doesn't reach that service.
+  a service declares the field later, the order doesn't reach that service. The tested value then
+  stays in the file.
 - Customers and conditions are compared exactly, as text, so `502` matches `"502"` but not `502.0`.
 - A level may be in any case. `warning` is warn, `critical` is fatal, and fatal counts as an error.
+- "The next error" is the next one that matches the order.
 - The first line that doesn't fit ends the order, and no record is shortened. 256 bytes are kept for
   the closing line, and as many for each listening service's ending.
 - Expiry goes by the system's date, and runs on while the daemon is down. A record that's read after
@@ -50,6 +44,8 @@
   every second, so it's usually up to a second short, and a record's `at` may lie after it. After a
   crash, it ends at the last such time that one of its records gives. If that leaves it empty, `show`
   gives its end as `unknown`.
+- A quiet service's listening is written only at its ending. So while its span is open, and after a
+  crash, `show` gives its end as `unknown`.
 - For `attach`, a record is logged when it reaches standard input, where up to 16 MiB may be waiting.
   It can't see what the service or another program in the pipeline is still holding back.
 - Pongs answer pings in order. One that comes when no ping is unanswered is ignored.
