@@ -191,6 +191,52 @@ test "services that log at once fill each customer's file, and no secret is writ
   })
 }
 
+// Sends one record from a service that declares "phone" private.
+fn send_record(record: Str) {
+  var service = connect_service("labels")
+  _ = service.apply()
+  service.say(`{"type":"record","record":` + record + "}")
+  wait(1s)
+}
+
+test "a private value is masked where its record quotes it" {
+  with_daemon(_ => {
+    place("acme")
+    send_record(
+      `{"customer":"acme","level":"error","to":{"phone":"555-0100"},`
+        + `"message":"bad phone 555-0100 (555 0100)","body":"{\"phone\":\"555-0100\"}"}`
+    )
+    expect scenarios.count_writes_containing("555-0100") == 0
+    expect case_file(1).contains(
+      `{"customer":"acme","level":"error","to":{"phone":"[masked]"},`
+        + `"message":"bad phone [masked] (555 0100)","body":"{\"phone\":\"[masked]\"}"}`
+    )
+  })
+}
+
+test "an order's secrets are masked only in its own file" {
+  with_daemon(_ => {
+    place("acme", "--max-size 1M --private to")
+    place("acme")
+    record = `{"customer":"acme","level":"info",`
+      + `"to":{"zip":90210,"unit":"12B","names":["Ann Lee","Lee Road"]},`
+      + `"notes":["Ann Lee Road 12B, 9021090210"],"weight":90210}`
+    send_record(record)
+    expect case_file(1)
+      .contains(`"to":"[masked]","notes":["[masked] 12B, [masked]"],"weight":90210}`)
+    expect case_file(2).contains(record)
+  })
+}
+
+test "a record is matched before it's masked, and keeps its customer" {
+  with_daemon(_ => {
+    place("acme-freight", "--max-size 1M --private payer --where account=acme-freight")
+    start = `{"customer":"acme-freight","level":"debug",`
+    send_record(start + `"payer":"acme-freight","account":"acme-freight"}`)
+    expect case_file(1).contains(start + `"payer":"[masked]","account":"[masked]"}`)
+  })
+}
+
 test "a service is told of each change, and of those that it missed while it was away" {
   with_daemon(_ => {
     var service = connect_service("labels")
