@@ -1,9 +1,6 @@
 # Notes
 
 ## Open questions
-- **Should a private value be masked where free text repeats it,** as in a message that quotes a
-  phone number, or a string that holds JSON? Here only fields are masked. Declare `message` private
-  if it can't be trusted.
 - **Should a case file say that `attach` skipped a line?** Here it doesn't, so a span can lack a record
   that repeats a name, isn't UTF-8 or has a numeric level, and such an error stops no order. The
   alternatives are to accept more of those lines, or to count them in the file.
@@ -16,7 +13,8 @@
 2. Detail doesn't stay on once the orders for it have expired, filled up, met their error or been
    canceled.
 3. My case file gets the records that match my order, and no others.
-4. The value of a private field never reaches the disk.
+4. Private fields, and a record's copies of its own secrets, are masked before they reach the disk.
+   Masking changes nothing else.
 5. A service that connects, or connects again, gets the current instructions.
 6. No case file is ever larger than its order's size limit.
 7. A case file never says that a service was listening when it wasn't, even after a crash.
@@ -28,6 +26,8 @@
 - A private name matches at any depth, in any ASCII case, and as any part of a dotted name. A
   service's names cover only its own records, and an order's only its own file, so a second order for
   the same customer gets that field unmasked.
+- Masking doesn't find values of under five characters, other spellings, or copies in other records.
+  A character is a Unicode code point, and strings are compared once their JSON escapes are read.
 - An order can't test a private field, since its file would give the value away. It's refused, or if
   a service declares the field later, the order doesn't reach that service. The tested value then
   stays in the file.

@@ -74,6 +74,8 @@ pub fn Finder.replace(self, text: Str, replacement: Str) -> Text {
 }
 
 fn Finder.runs(self, text: [u8]) -> List<Run> {
+  if @states.size == 1 { return [] }  // With nothing to find, the text needn't be read.
+
   var found = List<Run>(), state = 0
   for at, byte in text {
     state = @step(state, byte)

@@ -1,9 +1,11 @@
-// Masks private fields. A case file's entry can only be made from a Masked, and only this module
-// can make one of those.
+// Masks private fields, and the copies of their values in the same record. A case file's entry can
+// only be made from a Masked, and only this module can make one of those.
 import json
+import ./copies { Finder }
 import ./records { Field, Record, Value }
 
 const mask_text = "[masked]"
+const min_secret_chars = 5
 
 // A path would look as if it protected something, and match no field.
 pub type FieldName = Text
@@ -61,22 +63,47 @@ spec fn reveals(value: Value, private: Mask) -> Bool {
   }
 }
 
-// Whether `masked` is `original` with the mask in each private field, and no other change.
-spec fn is_masked_copy(masked: Value, original: Value, private: Mask) -> Bool {
+// Whether `secret` has five or more characters, and is a string or a number inside a private field.
+// `is_inside` says that `value` is in one already.
+spec fn is_secret(secret: Str, value: Value, private: Mask, is_inside: Bool) -> Bool {
+  match value {
+    :text(text) => is_inside and secret == text and text.char_count() >= 5
+    :literal(text) =>
+      is_inside and secret == text and text.size >= 5 and text is not "true" | "false" | "null"
+    :list(items) => any item in items { is_secret(secret, item, private, is_inside) }
+    :object(fields) => any field in fields {
+      is_secret(secret, field.value, private, is_inside or private.covers(field.name))
+    }
+  }
+}
+
+// Whether `masked` is `original` with the mask in each private field and in place of what `secrets`
+// finds, and no other change. A whole record keeps its customer and its level.
+spec fn is_masked_copy(
+  masked: Value,
+  original: Value,
+  private: Mask,
+  secrets: Finder,
+  is_whole: Bool,
+) -> Bool {
   match original {
-    :text(text) => masked is :text(kept) and kept == text
+    :text(text) => masked is :text(kept)
+      and (secrets.replace(text, mask_text) returns _)
+      and kept == secrets.replace(text, mask_text)
     :literal(text) => masked is :literal(kept) and kept == text
     :list(items) => masked is :list(kept)
       and kept.size == items.size
-      and every at, item in items { is_masked_copy(kept[at], item, private) }
+      and every at, item in items { is_masked_copy(kept[at], item, private, secrets, false) }
     :object(fields) => masked is :object(kept)
       and kept.size == fields.size
       and every at, field in fields {
         kept[at].name == field.name
           and if private.covers(field.name) {
             kept[at].value is :text(text) and text == mask_text
+          } else if is_whole and field.name is "customer" | "level" and field.value is :text(own) {
+            kept[at].value is :text(text) and text == own
           } else {
-            is_masked_copy(kept[at].value, field.value, private)
+            is_masked_copy(kept[at].value, field.value, private, secrets, false)
           }
       }
   }
@@ -86,21 +113,56 @@ pub type Masked { body: Value }
 
 pub fn Mask.apply(self, record: Record) -> Masked {
   claim not reveals(result.body, self)
-  claim is_masked_copy(result.body, record.body, self)
+  claim any Finder.new(_) returned finder {
+    is_masked_copy(result.body, record.body, self, finder, true)
+  }
 
-  Masked { body: @mask_value(record.body) }
+  claim before Finder.new(sought) {
+    every text: Text {
+      sought.has(text) == is_secret(text, record.body, self, false)
+    }
+  }
+
+  var secrets = List<Text>()
+  @add_secrets(record.body, is_inside: false, edit secrets)
+  Masked { body: @mask_value(record.body, Finder(secrets), is_whole: true) }
 }
 
-fn Mask.mask_value(self, value: Value) -> Value {
-  claim not reveals(result, self)
-  claim is_masked_copy(result, value, self)
+fn Mask.add_secrets(self, value: Value, is_inside: Bool, edit secrets: List<Text>) {
+  claim every text: Text {
+    secrets.has(text) == ((old secrets).has(text) or is_secret(text, value, self, is_inside))
+  }
 
   match value {
-    :text(_) | :literal(_) => value
-    :list(items) => :list(items.map(item => @mask_value(item)))
+    :text(text) => if is_inside and text.char_count() >= min_secret_chars { secrets.push(text) }
+    // Of the literals that are long enough, only `false` isn't a number.
+    :literal(text) => if is_inside and text.size >= min_secret_chars and text != "false" {
+      secrets.push(text)
+    }
+    :list(items) => for item in items { @add_secrets(item, is_inside, edit secrets) }
+    :object(fields) => for field in fields {
+      @add_secrets(field.value, is_inside or @covers(field.name), edit secrets)
+    }
+  }
+}
+
+fn Mask.mask_value(self, value: Value, secrets: Finder, is_whole: Bool = false) -> Value {
+  claim not reveals(result, self)
+  claim is_masked_copy(result, value, self, secrets, is_whole)
+
+  match value {
+    :text(text) => :text(secrets.replace(text, mask_text))
+    :literal(_) => value
+    :list(items) => :list(items.map(item => @mask_value(item, secrets)))
     :object(fields) => :object(fields.map(field => Field {
       name: field.name,
-      value: if @covers(field.name) { :text(mask_text) } else { @mask_value(field.value) },
+      value: if @covers(field.name) {
+        :text(mask_text)
+      } else if is_whole and field.name is "customer" | "level" and field.value is :text(_) {
+        field.value
+      } else {
+        @mask_value(field.value, secrets)
+      },
     }))
   }
 }

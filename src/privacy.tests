@@ -28,6 +28,27 @@ test "other fields are left alone" {
   expect masked(fields) == fields
 }
 
+fn quoting(phone: Str, message: Str) -> Text {
+  fields = masked(`"phone":` + phone + `,"message":"` + message + `"`)
+  fields.trim_prefix(`"phone":"[masked]","message":"`).trim_suffix(`"`)
+}
+
+test quoting {
+  `["1234","abcde"]`, "1234 abcde ABCDE"             => "1234 [masked] ABCDE"
+  `["éééé","ñandú"]`, "éééé ñandú"                   => "éééé [masked]"
+  `[1.50e3,-1234,false]`, "1500 1.50e3 -1234 false"  => "1500 [masked] [masked] false"
+  `{"mobile":"\u0041nn Lee"}`, `mobile Ann L\u0065e` => "mobile [masked]"
+  `["masked","12345"]`, "12345 masked"               => "[masked] [masked]"
+}
+
+test "only the record's own customer and level keep a secret, and field names do" {
+  own = `{"customer":"error","level":"error",`
+  record = records.parse(own + `"phone":"error","error":{"customer":"error","level":"error"}}`)
+  mask = Mask { order: PrivateFields([]), service: PrivateFields(["phone"]) }
+  expect mask.apply(record).json().text()
+    == own + `"phone":"[masked]","error":{"customer":"[masked]","level":"[masked]"}}`
+}
+
 test "a path can't be declared in place of a name" {
   expect FieldName.of(each("", "recipient.phone")) is none
 }

@@ -3,6 +3,7 @@
 
 An argument gives the size of the case file to fill, in MiB. The largest allowed is 1024.
 """
+import hashlib
 import json
 import os
 import resource
@@ -80,6 +81,27 @@ def the_longest_record():
     assert entries(order, "not_listening")[0]["why"] == "bad_message"
 
 
+def the_most_secrets():
+    different = [hashlib.sha256(b"%d" % number).hexdigest()[:23] for number in range(20_000)]
+    nested = ["a" * size for size in range(5, 1000)]
+    with daemon("--private", "to"):
+        for secrets, message, expected in [
+            (different, " ".join(different), " ".join(["[masked]"] * 20_000)),
+            (nested, "a" * 500_000, "[masked]"),
+            (["a" * 300_000 + "b"], "a" * 700_000, "a" * 700_000),
+        ]:
+            order = place("acme", max_bytes=8 << 20)
+            service = Service("labels")
+            service.apply()
+            service.say(type="record", record={"customer": "acme", "level": "info", "to": secrets, "message": message})
+            start = time.monotonic()
+            eventually(lambda: ask(type="list")["orders"] and entries(order, "record"))
+            assert time.monotonic() - start < 1
+            [kept] = entries(order, "record")
+            assert kept["record"] == {"customer": "acme", "level": "info", "to": "[masked]", "message": expected}
+            ask(type="cancel", id=order)
+
+
 def a_flood_that_fills_a_case():
     record = json.dumps({"customer": "acme", "level": "debug", "message": "x" * 100, "to": {"phone": 1}})
     with daemon(), running("attach", "labels", "--private", "phone", stdin=subprocess.PIPE) as service:
@@ -112,6 +134,7 @@ for test in [
     the_most_orders_and_services,
     the_most_private_names,
     the_longest_record,
+    the_most_secrets,
     a_flood_that_fills_a_case,
     the_most_input_before_a_pong,
 ]:
