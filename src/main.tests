@@ -645,6 +645,32 @@ test "attach says within a minute that it has skipped a line, and no more often"
   })
 }
 
+test "a file says how many lines attach has skipped" {
+  with_daemon(_ => {
+    place("acme")
+    service = start_command("attach labels -d run")
+    for line in [
+      `{"customer":"acme","level":50}`,
+      "starting up",
+      "",
+      `{"level":"info","message":"health check"}`,
+      `{"customer":"acme","level":"error","id":1,"id":2}`,
+      `{"customer":"acme","level":"info"}`,
+    ] {
+      service.type_text("{line}\n")
+    }
+
+    wait(2s)
+    expect run_command("list -d run").stdout.ends_with("  labels (3 skipped)\n")
+    expect shown_span()[4..] == ["1", "unknown", "-"]
+
+    expect run_command("cancel 1 -d run").exit_code == 0
+    expect case_file(1).contains(`"why":"order_ended","skipped":3}`)
+    expect shown_span()[4..] == ["1", "3", "order_ended"]
+    expect scenarios.count_writes_containing("starting up") == 0
+  })
+}
+
 test "attach stays connected while it's idle, and follows a daemon that's restarted" {
   with_daemon(first => {
     place("acme")
