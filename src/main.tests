@@ -671,6 +671,48 @@ test "a file says how many lines attach has skipped" {
   })
 }
 
+type Fate = sent | counted | ignored
+
+table Printed   | text: Str                               | fate: Fate {
+  wanted        | `{"customer":"acme","level":"info"}`    | :sent
+  unwanted      | `{"customer":"bolt","level":"info"}`    | :ignored
+  empty         | ""                                      | :ignored
+  spaces        | " \t\r"                                 | :ignored
+  no_customer   | `{"level":50,"to":{"customer":"acme"}}` | :ignored
+  null_customer | `{"customer":null,"level":"info"}`      | :counted
+  numeric_level | `{"customer":"bolt","level":50}`        | :counted
+  repeated_name | `{"id":1,"id":2}`                       | :counted
+  not_utf8      | `{"customer":"acme","level":"info","message":"?"}` | :counted
+  list          | `[{"customer":"acme","level":"info"}]`  | :counted
+  banner        | "starting up"                           | :counted
+}
+
+// A ping follows each group of lines.
+type Groups = List<List<Printed>> where it.size <= 4
+
+test "each line that might be wanted is sent or counted, in order and before the next pong" (
+  groups: Groups,
+) {
+  with_attach((service, edit link) => {
+    for lines in groups {
+      service.type_bytes(lines.map(line => "{line.text}\n").join("").bytes.replace("?", [0xff]))
+      link.say(`{"type":"ping"}`)
+      var fates = List<Fate>()
+      loop {
+        message = json.parse(link.hear() else panic("attach hung up")) catch e { panic("{e}") }
+        match message.at("type").as_text() {
+          some("record") => fates.push(:sent)
+          some("skipped") =>
+            fates.grow_by(message.at("lines").as_int() else panic("no count"), :counted)
+          else => break
+        }
+      }
+
+      expect fates == lines.map(line => line.fate).filter(fate => fate is not :ignored)
+    }
+  })
+}
+
 test "attach stays connected while it's idle, and follows a daemon that's restarted" {
   with_daemon(first => {
     place("acme")
