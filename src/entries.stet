@@ -46,13 +46,17 @@ pub fn Captured.new(
 
 // `at` is when the daemon noticed. The service is only known to have listened until `last_heard`.
 // If that isn't after its `listening`, it isn't known to have listened for any length of time.
+// `skipped` counts the lines that it couldn't pass on, and isn't known if `why` is `not_recorded`.
 pub data NotListening {
   at: Moment,
   session: SessionId,
   service: ServiceName,
   last_heard: Moment,
   why: Interruption,
+  skipped: Size = 0,
 }
+
+pub NotListening is Json { omits_defaults = true }
 
 pub type Interruption =
   | order_ended
@@ -70,18 +74,26 @@ pub type Outcome = expired | size_limit | error_seen | canceled | write_failed
 pub const max_ending_bytes = 256
 
 // The endings are spelled out, since nothing can be proved of the length of what `encode` writes.
+// Their times are in whole milliseconds, as the daemon's are, which leaves room for any count.
 pub fn Entry.line(self) -> Text {
   claim if self is :not_listening(_) | :closed(_) { result.size <= max_ending_bytes }
 
   match self {
-    :not_listening(NotListening { at, session, service, last_heard, why }) =>
-      "\{\"type\":\"not_listening\",\"at\":\"{time.format(at)}\",\"session\":{Int(session)},"
-        + "\"service\":\"{service}\",\"last_heard\":\"{time.format(last_heard)}\","
-        + "\"why\":\"{why.name}\"}\n"
+    :not_listening(NotListening { at, session, service, last_heard, why, skipped }) =>
+      "\{\"type\":\"not_listening\",\"at\":\"{time.format_ms(at)}\",\"session\":{Int(session)},"
+        + "\"service\":\"{service}\",\"last_heard\":\"{time.format_ms(last_heard)}\","
+        + "\"why\":\"{why.name}\"{skipped_member(skipped)}}\n"
     :closed(Closed { at, why }) =>
-      "\{\"type\":\"closed\",\"at\":\"{time.format(at)}\",\"why\":\"{why.name}\"}\n"
+      "\{\"type\":\"closed\",\"at\":\"{time.format_ms(at)}\",\"why\":\"{why.name}\"}\n"
     :order(_) | :listening(_) | :record(_) => json.encode(self) + "\n"
   }
+}
+
+fn skipped_member(skipped: Size) -> Text {
+  claim result.size <= 28
+
+  prove decimal(skipped).size <= 17 by { unfold decimal(skipped) 17 }
+  if skipped == 0 { "" } else { ",\"skipped\":{skipped}" }
 }
 
 pub fn parse(line: [u8]) -> Entry? { json.try_decode<Entry>(try line.utf8()) }

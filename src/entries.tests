@@ -4,7 +4,15 @@ import ./samples { second }
 test "an ending fits the room that's set aside for it" (at: Moment, last_heard: Moment) {
   why = each(Interruption.all)
   session = SessionId(Int.min_value())
-  ending = NotListening { at, session, service: "a".repeat(64), last_heard, why }
+  ending = NotListening {
+    at,
+    session,
+    service: "a".repeat(64),
+    last_heard,
+    why,
+    skipped: each(0, 1 << 56),
+  }
+
   expect Entry.not_listening(ending).line().size <= max_ending_bytes
   expect Entry.closed(Closed { at, why: each(Outcome.all) }).line().size <= max_ending_bytes
 }
@@ -13,11 +21,23 @@ test "an ending fits the room that's set aside for it" (at: Moment, last_heard: 
 // nearest.
 fn is_in_range(at: Moment) -> Bool { time.parse(time.format(at)) == at }
 
+fn in_ms(at: Moment) -> Moment { Moment.from_ms(at.ms()) }
+
 test "an ending is written as the encoder would write it" (ending: NotListening, closed: Closed) {
-  entry = each(Entry.not_listening(ending), :closed(closed))
+  (entry, rounded) = each(
+    (
+      Entry.not_listening(ending),
+      Entry.not_listening(NotListening {
+        ..ending,
+        at: in_ms(ending.at),
+        last_heard: in_ms(ending.last_heard),
+      }),
+    ),
+    (:closed(closed), :closed(Closed { ..closed, at: in_ms(closed.at) })),
+  )
   expect parse(entry.line()) is not none
   if [ending.at, ending.last_heard, closed.at].all(is_in_range) {
-    expect entry.line() == json.encode(entry) + "\n"
+    expect entry.line() == json.encode(rounded) + "\n"
   }
 }
 
