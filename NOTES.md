@@ -61,6 +61,8 @@
 - `attach` skips a line that the daemon would refuse, and says so on standard error within a minute.
   It gives up on a daemon that takes no input for 2 seconds. It drops its input whenever it has no
   instructions, and at its start it waits up to 2 seconds for them.
+- A count of skipped lines never ends an order. One that would take a span's total past 2^56 is
+  refused like any mistake.
 - A record can't repeat a name or nest over 100 deep, and its line is at most 1 MiB.
 - There can be 256 open orders and 512 connected services. An order lasts up to 30 days, has a size
   limit of 4 KiB to 1 GiB and up to 32 conditions, and its request is at most 16 KiB. An order, a

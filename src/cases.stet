@@ -5,12 +5,14 @@ import ./orders { Order, OrderId, Service, SessionId }
 import ./privacy { Mask, PrivateFields, is_private }
 import ./records { Record }
 
-// `listeners` gives the time until which the file says that each has listened.
+// An open span. `noted` is the time until which the file says that its service has listened.
+pub data Listener { noted: Moment, skipped: Size = 0 }
+
 // `handed_over` counts the bytes of earlier batches, and `lines` are those of the next one.
 pub type Case {
   pub readonly order: Order,
   private: PrivateFields,
-  pub readonly listeners: Map<SessionId, Moment>,
+  pub readonly listeners: Map<SessionId, Listener>,
   handed_over: Size,
   pub readonly lines: Text,
 }
@@ -34,7 +36,11 @@ pub fn Case.open(take order: Order) -> Case? {
 }
 
 // Carries on with a file of `size` bytes. Returns none if that leaves no room to end it.
-pub fn Case.resume(take order: Order, size: Size, take listeners: Map<SessionId, Moment>) -> Case? {
+pub fn Case.resume(
+  take order: Order,
+  size: Size,
+  take listeners: Map<SessionId, Listener>,
+) -> Case? {
   if size + (listeners.size + 1) * max_ending_bytes > order.max_bytes { return none }
   private = PrivateFields(order.private)
   Case { order, private, listeners, handed_over: size, lines: "" }
@@ -84,11 +90,11 @@ pub fn Case.start_listening(edit self, service: Service, now: Moment) -> Bool {
   line = listening_line(service, now)
   if line.size + max_ending_bytes > @room() { return false }
   @lines.add(line)
-  @listeners[service.session] = now
+  @listeners[service.session] = Listener { noted: now }
   true
 }
 
-// Does nothing if that session wasn't listening.
+// The ending gets its span's count. Does nothing if that session wasn't listening.
 pub fn Case.stop_listening(edit self, ending: NotListening) {
   claim identical(@order, old @order)
   claim every id: SessionId {
@@ -97,10 +103,23 @@ pub fn Case.stop_listening(edit self, ending: NotListening) {
 
   claim @lines
     == old @lines
-      + if (old @listeners).has(ending.session) { Entry.not_listening(ending).line() } else { "" }
+      + if (old @listeners).get(ending.session) is some(listener) {
+        Entry.not_listening(NotListening { ..ending, skipped: listener.skipped }).line()
+      } else {
+        ""
+      }
 
-  if @listeners.swap_remove(ending.session) is none { return }
-  @lines.add(Entry.not_listening(ending).line())
+  listener = @listeners.swap_remove(ending.session) else return
+  @lines.add(Entry.not_listening(NotListening { ..ending, skipped: listener.skipped }).line())
+}
+
+// A total can't pass 2^56, which takes 72 billion of the largest counts.
+pub data CountOverflow {}
+
+// Does nothing if that session isn't listening. A count takes no room until its span ends.
+pub fn Case.count_skipped(edit self, session: SessionId, count: Size) {
+  edit listener = @listeners.get(session) else return
+  listener.skipped = Size.of(listener.skipped + count) else fail CountOverflow {}
 }
 
 pub type Offer = unwanted | added | no_room
@@ -146,11 +165,14 @@ pub fn Case.offer(edit self, arrival: Arrival) -> Offer {
   claim if arrival.record.customer != @order.rule.customer { @lines == old @lines }
 
   if not @order.rule.matches(arrival.record) { return :unwanted }
-  noted = @listeners.get(arrival.service.session) else return :unwanted
+  noted = @listeners.get(arrival.service.session)?.noted else return :unwanted
   line = @line_for(arrival)
   if line.size > @room() { return :no_room }
   @lines.add(line)
-  if arrival.last_heard > noted { @listeners[arrival.service.session] = arrival.last_heard }
+  if arrival.last_heard > noted {
+    @listeners[arrival.service.session].noted = arrival.last_heard
+  }
+
   :added
 }
 
@@ -172,7 +194,7 @@ pub fn Case.line_for(self, arrival: Arrival) -> Text {
   }
 
   Arrival { at, service, last_heard, record } = arrival
-  is_news = @listeners.get(service.session) is some(noted) and last_heard > noted
+  is_news = @listeners.get(service.session) is some(listener) and last_heard > listener.noted
   masked = @mask_for(service).apply(record)
   captured = Captured(at, service, if is_news { last_heard } else { none }, record.level, masked)
   Entry.record(captured).line()

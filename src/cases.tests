@@ -49,7 +49,7 @@ test "a full file still has room to end" (message_size: u8, services: u8) {
 
 test "a case needs room for its order and its endings" {
   expect Case.open(Order { ..samples.order(), reason: "x".repeat(4000) }) is none
-  listeners = Map.of_pairs([(SessionId(1), second(1))])
+  listeners = Map.of_pairs([(SessionId(1), Listener { noted: second(1) })])
   expect Case.resume(samples.order(), 3584, listeners) is not none
   expect Case.resume(samples.order(), 3585, listeners) is none
 }
@@ -62,4 +62,17 @@ test "a record says how long its service has listened only if that's news" {
       == :added
     expect case.lines.count("last_heard") == notes
   }
+}
+
+test "a full file has room for the largest total" {
+  var case = opened(samples.order())
+  expect case.start_listening(service(), second(1))
+  while case.offer_at(second(2), service(), record()) is :added {}
+  case.count_skipped(SessionId(1), 1 << 56)
+  expect case.count_skipped(SessionId(1), 1) fails CountOverflow {}
+  case.stop_listening(ending(1))
+
+  batch = case.close(Closed { at: second(9), why: :size_limit })
+  expect batch.lines.contains(`"skipped":72057594037927936}`)
+  expect batch.closing is some(line) and batch.lines.size + line.size <= 4096
 }

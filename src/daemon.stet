@@ -7,6 +7,7 @@ import streams
 import tasks
 import ./answers
 import ./archive { Archive }
+import ./cases
 import ./desk { Desk }
 import ./entries { Interruption }
 import ./history
@@ -216,6 +217,7 @@ fn Daemon.receive(edit self, id: SessionId, take bytes: List<u8>) {
           json.Error(mistake) => "{mistake}"
           Refused(refused) => refused.reason
           desk.UnsentRevision(_) => "that revision hasn't been sent"
+          cases.CountOverflow(_) => "a span can't count any more skipped lines"
         }
 
         @refuse(id, reason, :bad_message)
@@ -265,6 +267,7 @@ fn Daemon.hear_service(edit self, id: SessionId, who: sockets.Credentials, line:
     }
     :applied(applied) => @state.confirm(id, applied.revision, @now)
     :record(logged) => @state.route(id, records.parse(logged.record.text()), @now)
+    :skipped(skipped) => @state.count_skipped(id, skipped.lines)
     :pong => @state.pong(id)
   }
 }

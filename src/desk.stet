@@ -393,6 +393,25 @@ spec fn is_ended_by(arrival: Arrival, before: Case, after: Case) -> Bool {
       or (before.order.stop_after_error and arrival.record.level is :error | :fatal))
 }
 
+// Nobody can tell whose lines they were, so they count for each span that the service has open.
+pub fn Desk.count_skipped(edit self, id: SessionId, count: Size) {
+  // A count ends no order, and adds nothing to a file yet.
+  claim @open.size == old @open.size and every at, was in old @open {
+    identical(@open[at].case.order, was.case.order) and @open[at].case.lines == was.case.lines
+  }
+
+  claim if succeeds {
+    every at, was in old @open {
+      every session, before in was.case.listeners {
+        @open[at].case.listeners.get(session) is some(after)
+          and after.skipped == before.skipped + if session == id { count } else { 0 }
+      }
+    }
+  }
+
+  for edit open in @open { open.case.count_skipped(id, count) }
+}
+
 // Returns all that's waiting to be written.
 pub fn Desk.next_batches(edit self) -> List<Batch> {
   claim (old @last_batches).is_prefix_of(result) and @last_batches.is_empty()

@@ -7,6 +7,7 @@ import time
 import ./answers
 import ./archive { Archive }
 import ./desk { Desk, Instructions }
+import ./messages
 import ./orders { Service, SessionId }
 import ./privacy
 import ./records
@@ -42,6 +43,7 @@ type Step =
   | confirm(Name)
   | confirm_late(Name, u8)
   | log(Name, List<Event>)
+  | skip(Name, messages.LineCount)
   | restart
 
 fn customer(is_acme: Bool) -> Str {
@@ -101,6 +103,7 @@ data ModelOrder {
   file: Text,
   is_open: Bool = true,
   listening: Map<Name, Moment> = Map(),
+  skipped: Map<Name, Int> = Map(),
 }
 
 fn Wish.names(self, link: Link) -> Bool { @only is none or @only == link.name }
@@ -129,8 +132,13 @@ fn ModelOrder.add(edit self, entry: json.Writer, endings: Int) -> Bool {
 fn ModelOrder.lose(edit self, link: Link, why: Str, now: Moment) {
   noted = @listening.swap_remove(link.name) else return
   until = if why == "not_recorded" { noted } else { link.last_heard }
-  ending = link.entry("not_listening", now).put("last_heard", time.format(until))
-  expect @add(ending.put("why", why), 0)
+  var ending =
+    link.entry("not_listening", now).put("last_heard", time.format(until)).put("why", why)
+  if @skipped.swap_remove(link.name) is some(total) and why != "not_recorded" {
+    ending = ending.put("skipped", total)
+  }
+
+  expect @add(ending, 0)
 }
 
 fn ModelOrder.close(edit self, why: Str, links: [Link], now: Moment) {
@@ -269,6 +277,12 @@ fn World.play(edit self, step: Step) {
     :log(name, events) => for event in events {
       @log(@links[Int(name)], event)
       @finish_round()  // That may have ended an order.
+    }
+    :skip(name, lines) => {
+      @real.count_skipped(SessionId(@links[Int(name)].session), lines)
+      for edit order in @model {
+        if order.listening.has(name) { order.skipped.get_or_insert(name, 0) += lines }
+      }
     }
     :restart => @restart()
   }

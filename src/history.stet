@@ -3,7 +3,7 @@
 import io
 import streams
 import system
-import ./cases { Case }
+import ./cases { Case, Listener }
 import ./entries { Closed, Entry, Interruption, Listening, NotListening }
 import ./orders { Order, SessionId }
 
@@ -132,7 +132,8 @@ pub fn History.resume(self, now: Moment) -> Case? {
     @unended.get(ending.session) is some(at) and ending.last_heard == @spans[at].until
   }
 
-  listeners = Map.of_pairs(@unended.map((session, at) => (session, @spans[at].until)))
+  listeners =
+    Map.of_pairs(@unended.map((session, at) => (session, Listener { noted: @spans[at].until })))
   var case = try Case.resume(@order, @size, listeners)
   sessions = @unended.keys()
   for done, session in sessions {

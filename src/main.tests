@@ -268,6 +268,11 @@ test "a service that hangs or breaks the protocol is dropped, and the file says 
       `{"type":"hello","service":"rates"}`,
       `{"type":"applied","revision":99}`,
       `{"type":"record","record":{"customer":"acme"}}`,
+      `{"type":"skipped"}`,
+      `{"type":"skipped","lines":-1}`,
+      `{"type":"skipped","lines":1000001}`,
+      `{"type":"skipped","lines":1.5}`,
+      `{"type":"skipped","lines":"1"}`,
       "not JSON",
     )
     if mistake is some(line) { service.say(line) }
@@ -276,10 +281,38 @@ test "a service that hangs or breaks the protocol is dropped, and the file says 
   })
 }
 
+fn Caller.skip(self, lines: Int) {
+  @say(json.object().put("type", "skipped").put("lines", lines).finish())
+}
+
+test "skipped lines count for each span that's open" {
+  with_daemon(_ => {
+    place("acme")
+    var service = connect_service("labels")
+    _ = service.apply()
+    service.skip(2)
+    place("bolt")
+    service.skip(1)
+    expect service.apply() == ["acme", "bolt"]
+    service.skip(4)
+    service.skip(0)
+    expect service.hear() is some(line) and line.starts_with(`{"type":"refused"`)
+    expect service.hear() is none
+    expect case_file(1).contains(`"why":"bad_message","skipped":7}`)
+    expect case_file(2).contains(`"why":"bad_message","skipped":4}`)
+  })
+}
+
 test "a service has to begin with a sound hello" {
   with_daemon(_ => {
     var service = Caller("run/services.sock")
-    service.say(each(`{"type":"pong"}`, `{"type":"hello","service":"labels","privat":["phone"]}`))
+    service.say(
+      each(
+        `{"type":"pong"}`,
+        `{"type":"skipped","lines":1}`,
+        `{"type":"hello","service":"labels","privat":["phone"]}`,
+      )
+    )
     expect service.hear() is some(line) and line.starts_with(`{"type":"refused"`)
     expect service.hear() is none
   })
