@@ -63,6 +63,8 @@
   instructions, and at its start it waits up to 2 seconds for them.
 - A count of skipped lines never ends an order. One that would take a span's total past 2^56 is
   refused like any mistake.
+- `list` names a service once for each of its connections, with one total after the last.
+- A file from before lines were counted shows 0 skipped, whatever was lost.
 - A record can't repeat a name or nest over 100 deep, and its line is at most 1 MiB.
 - There can be 256 open orders and 512 connected services. An order lasts up to 30 days, has a size
   limit of 4 KiB to 1 GiB and up to 32 conditions, and its request is at most 16 KiB. An order, a

@@ -3,7 +3,7 @@ import json
 import ./archive { Archive }
 import ./cases { Case }
 import ./desk { Desk }
-import ./orders { Order, OrderId }
+import ./orders { Order, OrderId, ServiceName }
 import ./privacy { FieldName, Mask, PrivateFields }
 import ./requests { OpenOrders, Refused, Reply, Request, Status }
 
@@ -83,5 +83,12 @@ fn cancel(id: OrderId, now: Moment, edit state: Desk, edit files: Archive) {
 
 fn status(case: Case, state: Desk) -> Status {
   listening = case.listeners.map((session, _) => state.service(session).name)
-  Status { order: case.order, bytes: case.size(), listening: listening.sorted() }
+  var skipped = Map<ServiceName, Int>()
+  for session, listener in case.listeners {
+    if listener.skipped > 0 {
+      skipped.get_or_insert(state.service(session).name, 0) += listener.skipped
+    }
+  }
+
+  Status { order: case.order, bytes: case.size(), listening: listening.sorted(), skipped }
 }

@@ -9,7 +9,7 @@ import unicode
 import ./archive
 import ./home { Home }
 import ./orders { OrderId }
-import ./requests { Cancel, Place, Reply, Request }
+import ./requests { Cancel, Place, Reply, Request, Status }
 
 pub fn place(folder: Home, wish: Place) {
   :placed(order) = ask(folder, :place(wish)) else fail wrong_reply()
@@ -33,11 +33,26 @@ pub fn list(folder: Home) {
       status.order.rule.customer,
       "{status.order.expires}",
       "{status.bytes}/{status.order.max_bytes}",
-      if status.listening.is_empty() { "(nobody)" } else { status.listening.join(" ") },
+      describe_listeners(status),
     ])
   }
 
   Console.print(unicode.format_table(rows, []).trim_end())
+}
+
+// A service is named once for each of its connections, and their total follows the last.
+fn describe_listeners(status: Status) -> Text {
+  if status.listening.is_empty() { return "(nobody)" }
+
+  var words = List<Text>()
+  for at, name in status.listening {
+    words.push(name)
+    if status.listening.get(at + 1) != name and status.skipped.get(name) is some(total) {
+      words.push("({total} skipped)")
+    }
+  }
+
+  words.join(" ")
 }
 
 fn ask(folder: Home, request: Request) -> Reply {

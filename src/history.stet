@@ -8,8 +8,14 @@ import ./entries { Closed, Entry, Interruption, Listening, NotListening }
 import ./orders { Order, SessionId }
 
 // A time during which a service is known to have been listening. It's empty unless `until` is after
-// its start.
-pub data Span { start: Listening, until: Moment, records: Int = 0, ended_by: Interruption? = none }
+// its start. `skipped` is only known once an ending has recorded it.
+pub data Span {
+  start: Listening,
+  until: Moment,
+  records: Int = 0,
+  skipped: Size? = none,
+  ended_by: Interruption? = none,
+}
 
 // `size` is where the sound lines end. A crash may have left anything after that.
 pub type History {
@@ -114,6 +120,7 @@ fn History.follow(edit self, entry: Entry) -> Bool {
       at = @unended.swap_remove(ending.session) else return false
       @spans[at].until = ending.last_heard
       @spans[at].ended_by = ending.why
+      if ending.why is not :not_recorded { @spans[at].skipped = ending.skipped }
     }
     :closed(_) => {}
   }

@@ -47,3 +47,19 @@ test "nothing after damage is trusted, except that the case was closed" {
   closed = Closed { at: second(4), why: :canceled }
   expect read_text(damaged + Entry.closed(closed).line() + "my notes\n")?.closed == closed
 }
+
+test "a file from before lines were counted resumes, however full it is" {
+  start = Entry.order(samples.order()).line()
+    + [
+      `{"type":"listening","at":"2027-01-15T08:00:01.000Z","session":1,`
+        + `"service":"labels","process":70,"user":33}`,
+      `{"type":"not_listening","at":"2027-01-15T08:00:03.000Z","session":1,`
+        + `"service":"labels","last_heard":"2027-01-15T08:00:02.000Z","why":"disconnected"}`,
+      `{"type":"listening","at":"2027-01-15T08:00:04.000Z","session":2,`
+        + `"service":"labels","process":70,"user":33}`,
+    ].join("\n")
+  history = read_text(start.pad_end(4096 - 2 * 256 - 1) + "\n") else panic("it's a case file")
+  expect history.size == 4096 - 2 * 256
+  expect history.spans.map(span => span.skipped) == [some(0), none]
+  expect history.resume(second(50)) is not none
+}

@@ -303,6 +303,26 @@ test "skipped lines count for each span that's open" {
   })
 }
 
+test "list gives each service's total for its open spans" {
+  with_daemon(_ => {
+    place("acme")
+    var services = ["labels", "rates", "labels"].map(name => connect_service(name))
+    for edit service in services { _ = service.apply() }
+    wait(1s)
+    expect ask(`{"type":"list"}`).ends_with(`"listening":["labels","labels","rates"]}]}`)
+
+    services[0].skip(1_000_000)
+    services[2].skip(2)
+    wait(1s)
+    expect ask(`{"type":"list"}`).ends_with(`"rates"],"skipped":{"labels":1000002}}]}`)
+    expect run_command("list -d run").stdout.ends_with("  labels labels (1000002 skipped) rates\n")
+
+    Net.close(services[0].connection)
+    wait(1s)
+    expect run_command("list -d run").stdout.ends_with("  labels (2 skipped) rates\n")
+  })
+}
+
 test "a service has to begin with a sound hello" {
   with_daemon(_ => {
     var service = Caller("run/services.sock")
@@ -349,9 +369,9 @@ test "show says who listened and when, and who never did" {
       closed          2027-03-01T09:01:07Z, error_seen
       never listened  rates
 
-      SERVICE  PROCESS  FROM                      UNTIL                     RECORDS  ENDED BY
-      labels   2        2027-03-01T09:00:00Z  2027-03-01T09:00:05Z  1        unresponsive
-      labels   2        2027-03-01T09:01:05Z  2027-03-01T09:01:07Z  1        order_ended
+      SERVICE  PROCESS  FROM                      UNTIL                     RECORDS  SKIPPED  ENDED BY
+      labels   2        2027-03-01T09:00:00Z  2027-03-01T09:00:05Z  1        0        unresponsive
+      labels   2        2027-03-01T09:01:05Z  2027-03-01T09:01:07Z  1        0        order_ended
       """
     expect run_command("show run/cases/.last-order").exit_code == 1
   })
@@ -519,7 +539,7 @@ test "lines that waited out a stall don't show that their service did" {
     service.log("acme", "before it gave up")
     Net.close(service.connection)
     wait(stall + 1s)
-    expect shown_span()[2..] == ["09:00:00Z", "09:00:03Z", "1", "disconnected"]
+    expect shown_span()[2..] == ["09:00:00Z", "09:00:03Z", "1", "0", "disconnected"]
   })
 }
 
@@ -532,12 +552,12 @@ test "nor do they if the daemon is killed before it has ended the span" {
     main_host().pause(4s)
     service.log("acme", "read late")
     wait(5s)
-    expect shown_span()[2..] == ["09:00:00Z", "09:00:03Z", "1", "-"]
+    expect shown_span()[2..] == ["09:00:00Z", "09:00:03Z", "1", "unknown", "-"]
 
     first.signal(:kill)
     _ = start_daemon()
     wait(1s)
-    expect shown_span()[2..] == ["09:00:00Z", "09:00:03Z", "1", "not_recorded"]
+    expect shown_span()[2..] == ["09:00:00Z", "09:00:03Z", "1", "unknown", "not_recorded"]
   })
 }
 
@@ -550,7 +570,7 @@ test "a confirmation that waited out a stall begins no time of listening" {
     service.say(`{"type":"applied","revision":1}`)
     Net.close(service.connection)
     wait(5s)
-    expect shown_span()[3..] == ["unknown", "0", "disconnected"]
+    expect shown_span()[3..] == ["unknown", "0", "0", "disconnected"]
   })
 }
 

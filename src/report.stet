@@ -34,7 +34,9 @@ fn order_facts(order: Order) -> List<List<Text>> {
 fn coverage(spans: [Span]) -> Text {
   if spans.is_empty() { return "No service has listened.\n" }
 
-  var rows: List<List<Text>> = [["SERVICE", "PROCESS", "FROM", "UNTIL", "RECORDS", "ENDED BY"]]
+  var rows: List<List<Text>> = [
+    ["SERVICE", "PROCESS", "FROM", "UNTIL", "RECORDS", "SKIPPED", "ENDED BY"],
+  ]
   for span in spans {
     rows.push([
       span.start.service,
@@ -42,6 +44,7 @@ fn coverage(spans: [Span]) -> Text {
       "{span.start.at}",
       if span.until > span.start.at { "{span.until}" } else { "unknown" },
       "{span.records}",
+      if span.skipped is some(total) { "{total}" } else { "unknown" },
       span.ended_by?.name else "-",
     ])
   }

@@ -45,7 +45,17 @@ pub type Reply = placed(Order) | canceled | orders(OpenOrders) | refused(Refused
 pub Reply is Json { tag = :member("type") }
 
 pub data OpenOrders { orders: List<Status> }
-pub data Status { order: Order, bytes: Int, listening: List<ServiceName> }
+
+// `listening` has a name for each open span, and `skipped` their totals for each name that has any.
+pub data Status {
+  order: Order,
+  bytes: Int,
+  listening: List<ServiceName>,
+  skipped: Map<ServiceName, Int> = Map(),
+}
+
+pub Status is Json { omits_defaults = true }
+
 pub data Refused { reason: Text }
 
 pub Refused is Json
