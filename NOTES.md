@@ -1,9 +1,6 @@
 # Notes
 
 ## Open questions
-- **Should a case file say that `attach` skipped a line?** Here it doesn't, so a span can lack a record
-  that repeats a name, isn't UTF-8 or has a numeric level, and such an error stops no order. The
-  alternatives are to accept more of those lines, or to count them in the file.
 - **Should spans allow for the system's date being set?** Here they don't, which can break rule 7. A
   span that began and ended within a second of the date going back an hour was shown as an hour long.
   The alternative is to drop every service when the date jumps, which loses about a second of detail.
@@ -61,6 +58,9 @@
 - `attach` skips a line that the daemon would refuse, and says so on standard error within a minute.
   It gives up on a daemon that takes no input for 2 seconds. It drops its input whenever it has no
   instructions, and at its start it waits up to 2 seconds for them.
+- While it has rules, `attach` also counts each such line to the daemon, in order with its records,
+  and before its next pong or its exit. That leaves out blank lines, and sound JSON objects with no
+  `customer`. Another customer's line counts, and so does any line of over 1 MiB.
 - A count of skipped lines never ends an order. One that would take a span's total past 2^56 is
   refused like any mistake.
 - `list` names a service once for each of its connections, with one total after the last.

@@ -7,7 +7,7 @@ import streams
 import system
 import tasks
 import ./home { Home }
-import ./messages { Applied, FromService, Hello, Logged, ToService }
+import ./messages { Applied, FromService, Hello, Logged, Skipped, ToService }
 import ./records
 import ./rules { Rule }
 
@@ -172,23 +172,39 @@ fn Relay.lose_link(edit self, cause: LogLine) {
   @link = none
 }
 
+// No count is held over to the next call, so none can come after a later pong.
 fn Relay.forward(edit self, take bytes: List<u8>, is_last: Bool) {
-  var outgoing = ""
+  has_rules = @link?.wanted is some(rules) and not rules.is_empty()
+  var outgoing = "", lost = 0
   loop {
     {
       if not @input.next_from_buffer(edit bytes, is_last) { break }
       if @link?.wanted is some(wanted) and message_for(@input.line(), wanted) is some(message) {
+        outgoing.add(count_message(replace(edit lost, 0)))
         outgoing.add(message)
       }
     } catch e {
       if @unreported is none { @unreported = "{@input.number}: {e}" }
       @skipped += 1
+      if has_rules and (e is streams.LineTooLong(_) or not is_nobodys(@input.line())) { lost += 1 }
     }
   }
 
+  outgoing.add(count_message(lost))
   if @link is some(link) {
     link.send(outgoing) catch e { @lose_link("{e}") }
   }
+}
+
+// Whether the line is blank, or is a sound JSON object with no customer.
+fn is_nobodys(line: [u8]) -> Bool {
+  doc = json.parse(line) catch _ { return line.trim().is_empty() }
+  doc.root().as_object() is not none and doc.root().get("customer") is none
+}
+
+// A chunk has fewer lines than one message may count.
+fn count_message(lines: Int) -> Text {
+  if lines == 0 { "" } else { line_of(:skipped(Skipped { lines })) }
 }
 
 // Returns none if nobody wants the line. Fails if the daemon would refuse it.

@@ -766,6 +766,36 @@ test "each line that might be wanted is sent or counted, in order and before the
   })
 }
 
+fn nested_line(depth: Size) -> Text {
+  `{"customer":"acme","level":"info","a":` + "[".repeat(depth - 1) + "]".repeat(depth - 1) + "}\n"
+}
+
+test "attach counts a line that's too long or too deep, even as it exits" {
+  with_daemon(_ => {
+    place("acme")
+    longest = (1 << 20) - log_line("acme", "").size
+    lost = each(
+      log_line("acme", "x".repeat(longest)),
+      log_line("acme", "x".repeat(longest + 2)),
+      nested_line(101),
+    )
+    input = "\n" + lost + nested_line(100) + lost.trim_end()
+    expect run_command("attach labels -d run", input: input).exit_code == 0
+    wait(1s)
+    expect shown_span()[4..] == ["1", "2", "disconnected"]
+  })
+}
+
+test "attach counts nothing while it has no rules" {
+  with_attach((service, edit link) => {
+    link.say(`{"type":"instructions","revision":2,"rules":[]}`)
+    expect link.hear() == `{"type":"applied","revision":2}`
+    service.type_text("starting up\n" + "x".repeat(1 << 20) + "\n")
+    link.say(`{"type":"ping"}`)
+    expect link.hear() == `{"type":"pong"}`
+  })
+}
+
 test "attach stays connected while it's idle, and follows a daemon that's restarted" {
   with_daemon(first => {
     place("acme")
