@@ -574,6 +574,41 @@ test "a confirmation that waited out a stall begins no time of listening" {
   })
 }
 
+test "a service that listens briefly after the date goes back isn't shown for an hour" {
+  with_daemon(_ => {
+    var service = connect_service("labels")
+    _ = service.apply()
+    service.answer_pings(1)
+    place("acme")
+    expect service.hear() is some(line) and line.contains(`"revision":1`)
+    scenarios.move_clock(-1h)
+    service.say(`{"type":"applied","revision":1}`)
+    wait(100ms)
+    Net.close(service.connection)
+    wait(1s)
+    expect run_command("show run/cases/1.jsonl").stdout.ends_with("No service has listened.\n")
+  })
+}
+
+test "a jump of the date ends a span at its last ping, and the service begins another" {
+  with_daemon(_ => {
+    expect try_place("--for 2h --max-size 1M").exit_code == 0
+    var service = connect_service("labels")
+    _ = service.apply()
+    service.answer_pings(5)
+    wait(500ms)
+    (jump, restart) = each((-1h, "08:00:06Z"), (1h, "10:00:06Z"))
+    scenarios.move_clock(jump)
+    expect service.hear() is none
+    expect shown_span()[2..] == ["09:00:00Z", "09:00:05Z", "0", "0", "date_changed"]
+
+    service = connect_service("labels")
+    expect service.apply() == ["acme"]
+    wait(100ms)
+    expect shown_span()[2..] == [restart, "unknown", "0", "unknown", "-"]
+  })
+}
+
 fn log_line(customer: Str, message: Str) -> Text {
   record = json.object().put("customer", customer).put("level", "debug")
   record.put("message", message).put("phone", "555-0100").finish() + "\n"
