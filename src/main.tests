@@ -10,6 +10,7 @@ import server/scenarios {
 }
 import ./messages
 import ./entries
+import ./history
 
 with scenarios
 
@@ -606,6 +607,78 @@ test "a jump of the date ends a span at its last ping, and the service begins an
     expect service.apply() == ["acme"]
     wait(100ms)
     expect shown_span()[2..] == [restart, "unknown", "0", "unknown", "-"]
+  })
+}
+
+// No two of these cancel out.
+table Jump      | size: Duration {
+  seconds_back  | -2100ms
+  seconds_ahead | 7s
+  hour_back     | -1h
+  past_expiry   | 9h
+}
+
+type Happening = jump(Jump) | stall | record | order | rejoin | crash
+type Happenings = List<(Happening, u8)> where it.size <= 6
+
+fn date() -> Moment { main_host().run_function(() => Clock.now()) }
+
+fn spans_of(id: Int) -> List<history.Span> {
+  main_host().run_function(() => {
+    past = history.read(io.open("run/cases/{id}.jsonl")) catch e { panic("{e}") }
+    past?.spans else panic("it's a case file")
+  })
+}
+
+test "each span lies in a time when its service was running and the date wasn't set" (
+  happenings: Happenings,
+) {
+  with_daemon(first => {
+    place("acme")
+    var periods = List<(Moment, Moment)>(), since = date(), orders = 1
+    var daemon = first, service = start_command("attach labels -d run")
+    wait(2s)
+    for (happening, pause) in happenings {
+      if happening is :jump(_) | :rejoin { periods.push((since, date())) }
+      match happening {
+        :jump(jump) => {
+          scenarios.move_clock(jump.size)
+          since = date()
+        }
+        :stall => {
+          main_host().pause(4s)
+          wait(4s)
+        }
+        :record => service.type_text(log_line("acme", "hello"))
+        :order => {
+          place("acme")
+          orders += 1
+        }
+        :rejoin => {
+          service.signal(:kill)
+          since = date()
+          service = start_command("attach labels -d run")
+        }
+        :crash => {
+          daemon.signal(:kill)
+          daemon = start_daemon()
+        }
+      }
+
+      wait(10ms * Int(pause))
+    }
+
+    wait(3s)
+    daemon.signal(:term)
+    expect daemon.wait_for_exit(1s) == 0
+    periods.push((since, date()))
+    for id in 1..=orders {
+      for span in spans_of(id) {
+        // A file's times are rounded down to the millisecond.
+        expect span.until <= span.start.at
+          or periods.any(((from, until)) => from - 1ms < span.start.at and span.until <= until)
+      }
+    }
   })
 }
 
