@@ -1,9 +1,7 @@
 # Notes
 
 ## Open questions
-- **Should spans allow for the system's date being set?** Here they don't, which can break rule 7. A
-  span that began and ended within a second of the date going back an hour was shown as an hour long.
-  The alternative is to drop every service when the date jumps, which loses about a second of detail.
+None.
 
 ## Rules that always hold
 1. Ending one order never turns off detail that another still needs.
@@ -13,8 +11,9 @@
 4. Private fields, and a record's copies of its own secrets, are masked before they reach the disk.
    Masking changes nothing else.
 5. A service that connects, or connects again, gets the current instructions.
-6. No case file is ever larger than its order's size limit.
-7. A case file never says that a service was listening when it wasn't, even after a crash.
+6. No case file is ever larger than its order's size limit, whatever its counts of skipped lines.
+7. A case file never says that a service was listening when it wasn't, even after a crash or across a
+   jump of the date. README.md gives the limit for jumps of two seconds or less.
 
 ## Other rules
 - An order that names no service reaches all of them, including those that connect later.
@@ -41,6 +40,9 @@
   every second, so it's usually up to a second short, and a record's `at` may lie after it. After a
   crash, it ends at the last such time that one of its records gives. If that leaves it empty, `show`
   gives its end as `unknown`.
+- A jump of the date is noticed within a second, and before any order expires. Services are dropped
+  with no message, and what they sent that hasn't been handled is lost. If the whole machine sleeps
+  for over two seconds, that counts as a jump, since no service listened meanwhile.
 - A quiet service's listening is written only at its ending. So while its span is open, and after a
   crash, `show` gives its end as `unknown`.
 - For `attach`, a record is logged when it reaches standard input, where up to 16 MiB may be waiting.

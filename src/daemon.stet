@@ -8,6 +8,7 @@ import tasks
 import ./answers
 import ./archive { Archive }
 import ./cases
+import ./clocks
 import ./desk { Desk }
 import ./entries { Interruption }
 import ./history
@@ -45,7 +46,7 @@ type Peer {
 }
 
 // A connection leaves `peers` when it starts to close, and `service_slots` when it has closed.
-// `now` is when this round began.
+// `now` is when this round began, and `reading` is what the clocks said then.
 type Daemon {
   private: List<FieldName>,
   state: Desk,
@@ -57,6 +58,7 @@ type Daemon {
   service_slots: Set<SessionId> = Set(),
   last_session: Int = 0,
   now: Moment,
+  reading: clocks.Reading,
   next_tick: MonotonicTime,
 }
 
@@ -89,7 +91,8 @@ pub fn run(folder: Home, options: Options) {
 
 fn Daemon.start(folder: Home, options: Options) -> Daemon {
   var state = Desk.new(), files = Archive.open(folder.cases(), options.support_group)
-  files.restore(edit state, wall_time())
+  reading = clocks.read()
+  files.restore(edit state, reading.now())
   Daemon {
     private: options.private,
     state,
@@ -102,13 +105,11 @@ fn Daemon.start(folder: Home, options: Options) -> Daemon {
       idle_timeout: forever,
       write_timeout: max_silence,
     }),
-    now: wall_time(),
+    now: reading.now(),
+    reading,
     next_tick: Clock.monotonic(),
   }
 }
-
-// In whole milliseconds, every time in a case file has the same length, and so sorts as text.
-fn wall_time() -> Moment { Moment.from_ms(Clock.now().ms()) }
 
 fn Daemon.wait(edit self) {
   listeners = [@orders_socket.id(), @services_socket.id()]
@@ -121,13 +122,23 @@ fn Daemon.run_round(edit self) {
     any Desk.expire(_, at) returned _ { at == daemon.now }
   }
 
+  // So no service from before a jump of the date is heard, or sees an order expire, after it.
+  claim before Desk.expire(state, at) {
+    any clocks.read() returned reading {
+      at == reading.now()
+        and if reading.has_jumped_since(old @reading) {
+          every id: SessionId { not state.is_connected(id) }
+        }
+    }
+  }
+
   claim every id: SessionId { @state.is_up_to_date(id) }
 
   // Nobody is served meanwhile, so a round mustn't take as long as reading a whole case file.
   claim history.read never called
 
   // These come before the input, so that after a stall nothing late is taken to be on time.
-  @now = wall_time()
+  @read_clocks()
   @state.expire(@now)
   @dismiss_silent_peers()
 
@@ -156,8 +167,29 @@ fn Daemon.run_round(edit self) {
   @files.repair(@now)
 
   // This comes last, since any of the steps above may have ended an order.
+  @send_instructions()
+}
+
+fn Daemon.send_instructions(edit self) {
+  claim every id: SessionId { @state.is_up_to_date(id) }
+
   for id in @state.connected() {
     if @state.next_instructions(id) is some(current) { @send(id, ToService.instructions(current)) }
+  }
+}
+
+// A connection's times are compared with each other, so none may outlast a jump of the date.
+fn Daemon.read_clocks(edit self) {
+  earlier = replace(edit @reading, clocks.read())
+  @now = @reading.now()
+  if not @reading.has_jumped_since(earlier) { return }
+  services = @state.connected()
+  for done, id in services {
+    invariant every left: SessionId {
+      if @state.is_connected(left) { services[done..].has(left) }
+    }
+
+    @hang_up(id, :date_changed)
   }
 }
 
@@ -284,8 +316,7 @@ fn Daemon.refuse(edit self, id: SessionId, reason: Str, why: Interruption) {
 }
 
 fn Daemon.hang_up(edit self, id: SessionId, why: Interruption) {
-  if @peers.swap_remove(id) is none { return }
   if @state.is_connected(id) { Log.line("service {@state.service(id).name} is gone: {why}") }
   @state.disconnect(id, why, @now)
-  @connections.close(id)
+  if @peers.swap_remove(id) is not none { @connections.close(id) }
 }

@@ -64,6 +64,7 @@ pub type Interruption =
   | unresponsive
   | bad_message
   | daemon_stopped
+  | date_changed
   | not_recorded  // The daemon or its disk failed, so later records may have been lost.
 
 pub data Closed { at: Moment, why: Outcome }

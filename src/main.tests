@@ -610,6 +610,33 @@ test "a jump of the date ends a span at its last ping, and the service begins an
   })
 }
 
+test "a jump past an order's expiry is still why its spans end" {
+  with_daemon(_ => {
+    place("acme")
+    _ = start_command("attach labels -d run")
+    wait(2500ms)
+    main_host().pause(each(0s, 20s))
+    scenarios.move_clock(2h)
+    wait(21s)
+    expect shown_span()[3..] == ["09:00:02Z", "0", "0", "date_changed"]
+    expect case_file(1).ends_with("\"expired\"}\n")
+  })
+}
+
+test "a daemon that's stopped for a while, or a small jump, ends no span" {
+  with_daemon(daemon => {
+    place("acme")
+    _ = start_command("attach labels -d run")
+    wait(2s)
+    daemon.signal(:stop)
+    wait(4s)
+    scenarios.move_clock(each(0s, 2s, -2s))
+    daemon.signal(:cont)
+    wait(3s)
+    expect shown_span()[2..] == ["09:00:00Z", "unknown", "0", "unknown", "-"]
+  })
+}
+
 // No two of these cancel out.
 table Jump      | size: Duration {
   seconds_back  | -2100ms

@@ -54,3 +54,4 @@ with daemon() as process, open("attach.log", "w") as log:
     }
     assert covered and covered <= filed, f"{len(covered - filed)} records are missing from {listening}"
     assert set(range(max(filed))) - filed, "the stall was meant to lose records"
+    assert all(entry["why"] != "date_changed" for entry in entries(order, "not_listening"))
