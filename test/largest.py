@@ -114,6 +114,21 @@ def a_flood_that_fills_a_case():
     assert "size_limit" in shown, shown
 
 
+def the_most_skipped_lines():
+    with daemon():
+        order = place("acme", max_bytes=4096)
+        with running("attach", "labels", stdin=subprocess.PIPE, stderr=subprocess.DEVNULL) as attached:
+            attached.communicate(b"x\n" * 2_000_001)
+        eventually(lambda: entries(order, "not_listening"))
+        service = Service("a" * 64)
+        service.apply()
+        service.socket.sendall(b'{"type":"skipped","lines":1000000}\n' * 1_000_000)
+        service.socket.shutdown(socket.SHUT_WR)
+        service.lines.read()
+        assert ask(type="cancel", id=order) == {"type": "canceled"}
+    assert [entry["skipped"] for entry in entries(order, "not_listening")] == [2_000_001, 10**12]
+
+
 def the_most_input_before_a_pong():
     # This file is a flood that never lets up. A stand-in for the daemon pings before it's read.
     record = json.dumps({"customer": "acme", "level": "debug"}).ljust(1023) + "\n"
@@ -136,6 +151,7 @@ for test in [
     the_longest_record,
     the_most_secrets,
     a_flood_that_fills_a_case,
+    the_most_skipped_lines,
     the_most_input_before_a_pong,
 ]:
     os.mkdir(test.__name__)
