@@ -637,10 +637,10 @@ test "a daemon that's stopped for a while, or a small jump, ends no span" {
   })
 }
 
-// No two of these cancel out.
+// No six of these add up to two seconds or less, which between two rounds would be a small jump.
 table Jump      | size: Duration {
   seconds_back  | -2100ms
-  seconds_ahead | 7s
+  seconds_ahead | 13s
   hour_back     | -1h
   past_expiry   | 9h
 }
