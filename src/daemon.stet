@@ -316,6 +316,10 @@ fn Daemon.refuse(edit self, id: SessionId, reason: Str, why: Interruption) {
 }
 
 fn Daemon.hang_up(edit self, id: SessionId, why: Interruption) {
+  claim every other: SessionId {
+    @state.is_connected(other) == (other != id and (old @state).is_connected(other))
+  }
+
   if @state.is_connected(id) { Log.line("service {@state.service(id).name} is gone: {why}") }
   @state.disconnect(id, why, @now)
   if @peers.swap_remove(id) is not none { @connections.close(id) }
