@@ -1,19 +1,29 @@
 # Notes
 
 ## Open questions
-None.
+All are about `--failed-requests`.
+- An order is waiting to stop, and would expire first. A restart or a jump of the date then takes it
+  past its expiry. Is it `expired` or `error_seen`? It's `expired`, as it would have been without
+  them. In every other case they end the wait as `error_seen`.
+- Should an order that's waiting to stop still hold other requests' records? It does, since the ticket
+  only stops their filing. So they count in `list`, and can cause a `lost_until`.
+- Should an error with no request get `lost_until`? It does, like any other error.
 
 ## Rules that always hold
 1. Ending one order never turns off detail that another still needs.
 2. Detail doesn't stay on once the orders for it have expired, filled up, met their error or been
-   canceled.
-3. My case file gets the records that match my order, and no others.
+   canceled. An order for failed requests may wait one window after its error.
+3. My case file gets the records that match my order, and no others. Rule 8 may narrow that.
 4. Private fields, and a record's copies of its own secrets, are masked before they reach the disk.
    Masking changes nothing else.
 5. A service that connects, or connects again, gets the current instructions.
 6. No case file is ever larger than its order's size limit, whatever its counts of skipped lines.
 7. A case file never says that a service was listening when it wasn't, even after a crash or across a
    jump of the date. README.md gives the limit for jumps of two seconds or less.
+8. With `--failed-requests`, a file gets a record only if it's an error, or an error of the same
+   request was read less than a window from it. Within the limits that README.md gives, it gets every
+   one, exactly once. Held records are masked, and fit the size limit, like any others.
+9. What one order holds, files or drops never changes another's file.
 
 ## Other rules
 - An order that names no service reaches all of them, including those that connect later.
@@ -26,12 +36,20 @@ None.
   A character is a Unicode code point, and strings are compared once their JSON escapes are read.
 - An order can't test a private field, since its file would give the value away. It's refused, or if
   a service declares the field later, the order doesn't reach that service. The tested value then
-  stays in the file.
+  stays in the file. The field of `--failed-requests` counts as tested.
 - Customers and conditions are compared exactly, as text, so `502` matches `"502"` but not `502.0`.
 - A level may be in any case. `warning` is warn, `critical` is fatal, and fatal counts as an error.
 - "The next error" is the next one that matches the order.
-- The first line that doesn't fit ends the order, and no record is shortened. 256 bytes are kept for
-  the closing line, and as many for each listening service's ending.
+- A line that doesn't fit ends the order, and no record is shortened. 256 bytes are kept for the
+  closing line, and as many for each listening service's ending.
+- A record's request is the first nonempty string or number at the field, before masking. Requests are
+  compared as text, across all services. `true`, `false` and `null` aren't requests.
+- An error's held records are filed in the order read, just before it. Each keeps its `at`, so a
+  file's times may be out of order. It counts for the span that it came in, even if that has ended, and
+  changes no span's times.
+- A window goes by the records' `at`, so a jump of the date that's too small to notice stretches or
+  shrinks it. A record that's exactly a window from an error is outside it.
+- If an order expires just when its wait after an error ends, it's closed as `expired`.
 - Expiry goes by the system's date, and runs on while the daemon is down. A record that's read after
   it isn't filed, and services are told within about a second.
 - An entry's `at` is when the daemon read the line, so it's late if the daemon was held up. After 15
