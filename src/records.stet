@@ -122,6 +122,40 @@ fn Value.reads_as(self, expected: Str) -> Bool {
   }
 }
 
+// Returns the first nonempty string or number at a path, which is followed as in `has`.
+pub fn Value.first_id_at(self, path: Str) -> Str? {
+  claim if result is some(id) { id.size > 0 and is_at(self, path, id) }
+
+  match self {
+    :text(_) | :literal(_) => {}
+    :list(items) => for item in items {
+      if item.first_id_at(path) is some(id) { return id }
+    }
+    :object(fields) => for field in fields {
+      rest = path.strip_prefix(field.name) else continue
+      if rest.is_empty() and field.value.first_id() is some(id) { return id }
+      below = rest.strip_prefix(".") else continue
+      if field.value.first_id_at(below) is some(id) { return id }
+    }
+  }
+
+  none
+}
+
+fn Value.first_id(self) -> Str? {
+  claim if result is some(id) { id.size > 0 and is_spelled(self, id) }
+
+  match self {
+    :literal("true" | "false" | "null") | :object(_) => {}
+    :text(text) | :literal(text) => if not text.is_empty() { return text }
+    :list(items) => for item in items {
+      if item.first_id() is some(id) { return id }
+    }
+  }
+
+  none
+}
+
 pub fn Value.json(self) -> json.RawJson {
   var text = ""
   @write_json(edit text)

@@ -42,3 +42,18 @@ test "a path goes through objects, dotted names and lists" {
   expect not body.has(each("d", "a.b", "a.b.c", "ab.c.d", "a.b.c.d.e", "a.b.c.d.", ""), "502")
   expect not body.has("a.b.c.d", "50")
 }
+
+test "an id is the first nonempty string or number at a path" {
+  (value, expected): (Str, Str?) = each(
+    (`{"id":"t1"}`, some("t1")),
+    (`1,"a.id":"t1"`, "t1"),
+    (`[{"id":""},{"id":"t1"},{"id":"t2"}]`, "t1"),
+    (`{"id":null},"a.id":7.0`, "7.0"),
+    (`{"id":[true,false,null,{"id":1},[-7],8]}`, "-7"),
+    (`{"id":"null"}`, "null"),
+    (`{"id":{"id":1}}`, none),
+    (`{"ids":1,"i":2},"aid":3`, none),
+    (`"t1"`, none),
+  )
+  expect parse(with_field(value)).body.first_id_at("a.id") == expected
+}
