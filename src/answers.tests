@@ -44,6 +44,10 @@ test "a bad order is refused, and leaves no file" {
     simple.replace("4096", `4096,"privat":["phone"]`),
     simple.replace("4096", `4096,"private":["to.phone"]`),
     simple.replace("4096", `4096,"reason":` + json.quote("x".repeat(4000))),
+    simple.replace("4096", `4096,"window_seconds":5`),
+    simple.replace("4096", `4096,"failed_requests":""`),
+    simple.replace("4096", `4096,"failed_requests":"request","window_seconds":0`),
+    simple.replace("4096", `4096,"failed_requests":"request","window_seconds":601`),
     "place",
   )
   expect office.ask(line) is :refused(_)

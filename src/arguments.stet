@@ -1,7 +1,7 @@
 // The command line. The comments beside the fields are printed by --help.
 import cli
 import settings
-import ./orders { ServiceName, SizeLimit }
+import ./orders { FieldPath, ServiceName, SizeLimit, WindowSeconds }
 import ./privacy { FieldNames }
 import ./records { Level }
 import ./requests
@@ -59,9 +59,13 @@ pub data Place {
   conditions: Conditions = [],       // only records where this field has this value
   services: List<ServiceName> = [],  // only this service, and not all of them
   private: FieldNames = [],          // mask this field too
+  failed_requests: FieldPath?,       // only the requests that fail, told apart by this field
+  window: Window?,                   // how far from its error a request is kept, by default 30s
   stop_after_error: Bool,            // end the order at the first error that matches it
   reason: Text?,                     // a note for the case file, such as a ticket's number
-} where has_no_repeats(conditions), "--where names a field twice"
+}
+  where has_no_repeats(conditions), "--where names a field twice",
+    window is none or failed_requests is not none, "--window needs --failed-requests"
 
 pub Place is cli.Cli {
   dir as "-d --dir FOLDER"
@@ -72,10 +76,15 @@ pub Place is cli.Cli {
   conditions as "--where FIELD=VALUE"
   services as "--service NAME"
   private as "--private FIELD"
+  failed_requests as "--failed-requests FIELD"
+  window as "--window DURATION"
 }
 
 pub type Lifetime = Duration
   where 1s <= it <= 720h and it.micros() % 1_000_000 == 0, "must be whole seconds, from 1s to 720h"
+
+pub type Window = Duration
+  where 1s <= it <= 10m and it.micros() % 1_000_000 == 0, "must be whole seconds, from 1s to 10m"
 
 pub type Condition = Text where it.find('=') is some(at) and at > 0, "must be FIELD=VALUE"
 
@@ -116,5 +125,7 @@ pub fn Place.request(self) -> requests.Place {
     services: @services,
     private: @private,
     reason: @reason else "",
+    failed_requests: @failed_requests,
+    window_seconds: @window.map(window => WindowSeconds(window.seconds())),
   }
 }

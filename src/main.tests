@@ -116,6 +116,11 @@ test "a mistake on the command line places nothing" {
       "--for 1h --max-size 2G",
       "--for 1h --max-size 1M --where route",
       "--for 1h --max-size 1M --where to=DE --where to=FR",
+      "--for 1h --max-size 1M --window 5s",
+      `--for 1h --max-size 1M --failed-requests ""`,
+      "--for 1h --max-size 1M --failed-requests request --window 0s",
+      "--for 1h --max-size 1M --failed-requests request --window 1500ms",
+      "--for 1h --max-size 1M --failed-requests request --window 601s",
     ] {
       expect try_place(options).exit_code == 2
     }
@@ -949,5 +954,38 @@ test "attach stays connected while it's idle, and follows a daemon that's restar
     wait(1s)
     expect case_file(1).contains(why) and not case_file(1).contains("in the gap")
     for id in [1, 2] { expect case_file(id).count("afterward") == 1 }
+  })
+}
+
+// Returns the rest of the row of `show` that begins with `label`.
+fn shown_fact(label: Str) -> Text? {
+  shown = run_command("show run/cases/1.jsonl").stdout
+  row = try shown.lines().first_where(line => line.starts_with(label))
+  row.trim_prefix(label).trim()
+}
+
+fn place_for_failures(options: Str = "") {
+  place("acme", "--max-size 10M --failed-requests request {options}")
+}
+
+test "show gives an order's field for failed requests, and its window in seconds" {
+  with_daemon(_ => {
+    (option, seconds) = each(("", 30), ("--window 1s", 1), ("--window 10m", 600))
+    place_for_failures(option)
+    expect shown_fact("failed requests") == "by request, window {seconds}s"
+    place("acme")
+    expect case_file(2).ends_with("\"stop_after_error\":false}\n")
+  })
+}
+
+test "the field for failed requests counts as tested" {
+  with_daemon(_ => {
+    refused = try_place("--for 1h --max-size 1M --failed-requests card.id")
+    expect refused.exit_code == 1
+    expect refused.stderr == "debug-orders: card.id is private, so an order can't test it\n"
+
+    place("acme", "--max-size 1M --failed-requests phone.id")
+    var service = connect_service("labels")
+    expect service.apply() == []
   })
 }

@@ -22,6 +22,10 @@ fn is_service_name(name: Str) -> Bool {
 
 pub type SizeLimit = Int where 4096 <= it <= 1 << 30, "must be from 4K to 1G"
 
+pub type FieldPath = Text where not it.is_empty(), "can't be empty"
+
+pub type WindowSeconds = Int where 1 <= it <= 600, "must be from 1 second to 10 minutes"
+
 pub data Order {
   id: OrderId,
   placed: Moment,
@@ -33,7 +37,9 @@ pub data Order {
   expires: Moment,
   max_bytes: SizeLimit,
   stop_after_error: Bool,
-}
+  failed_requests: FieldPath? = none,  // the field that names a record's request
+  window_seconds: WindowSeconds? = none,
+} where (failed_requests is none) == (window_seconds is none)
 
 pub Order is Json
 
@@ -48,24 +54,31 @@ pub data Service {
 
 pub fn Order.has_expired(self, now: Moment) -> Bool { now >= @expires }
 
+// How far from an error its request's records are collected. A plain order has no window.
+pub fn Order.window(self) -> Duration { Duration.from_seconds(@window_seconds else return 0s) }
+
 pub fn Order.names(self, service: Service) -> Bool {
   @services.is_empty() or @services.has(service.name)
 }
 
 pub spec fn Order.tests_a_private_field(self, declared: [FieldName]) -> Bool {
   any path: Text {
-    (path == "customer" or path == "level" or @rule.conditions.has(path))
+    (path == "customer"
+        or path == "level"
+        or @rule.conditions.has(path)
+        or @failed_requests == path)
       and (is_private(path, @private) or is_private(path, declared))
   }
 }
 
-// Returns a private field that the rule tests. The case file would give its value away, since it
-// shows the rule, and every record in it matched.
+// Returns a private field that the order tests. The case file would give its value away, since it
+// shows the rule, and every record in it matched. Or it would show which records share a value.
 pub fn Order.exposed_field(self, mask: Mask) -> Text? {
   proved require mask.order.names == @private
   claim (result is not none) == @tests_a_private_field(mask.service.names)
 
-  tested = @rule.conditions.keys() + ["customer", "level"]
+  var tested = @rule.conditions.keys() + ["customer", "level"]
+  if @failed_requests is some(path) { tested.push(path) }
   tested.first_where(path => mask.covers(path))
 }
 

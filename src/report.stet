@@ -24,6 +24,10 @@ fn order_facts(order: Order) -> List<List<Text>> {
     ["level", order.rule.level.name],
   ]
   for path, value in order.rule.conditions { facts.push(["where", "{path}={value}"]) }
+  if order.failed_requests is some(path) {
+    facts.push(["failed requests", "by {path}, window {order.window().seconds()}s"])
+  }
+
   if not order.reason.is_empty() { facts.push(["reason", order.reason]) }
   facts.push(["placed", "{order.placed}, by user {order.placed_by}"])
   stop = if order.stop_after_error { ", or after the next error" } else { "" }

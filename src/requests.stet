@@ -1,11 +1,12 @@
 // The protocol of orders.sock. A client sends one request on a line, and gets one reply.
 import json { Json }
-import ./orders { Order, OrderId, ServiceName, SizeLimit }
+import ./orders { FieldPath, Order, OrderId, ServiceName, SizeLimit, WindowSeconds }
 import ./privacy { FieldNames }
 import ./rules { Rule }
 
 pub const max_line_bytes = 16 << 10
 pub const max_conditions = 32
+const default_window_seconds = 30
 
 pub type Request = place(Place) | cancel(Cancel) | list
 
@@ -21,7 +22,11 @@ pub data Place {
   services: List<ServiceName> = [],
   private: FieldNames = [],
   reason: Text = "",
-} where rule.conditions.size <= max_conditions, "an order can have at most 32 conditions"
+  failed_requests: FieldPath? = none,
+  window_seconds: WindowSeconds? = none,
+}
+  where rule.conditions.size <= max_conditions, "an order can have at most 32 conditions",
+    window_seconds is none or failed_requests is not none, "a window needs failed_requests"
 
 pub fn Place.order(self, id: OrderId, user: Int, now: Moment) -> Order {
   Order {
@@ -35,6 +40,8 @@ pub fn Place.order(self, id: OrderId, user: Int, now: Moment) -> Order {
     expires: now + Duration.from_seconds(@seconds),
     max_bytes: @max_bytes,
     stop_after_error: @stop_after_error,
+    failed_requests: @failed_requests,
+    window_seconds: @failed_requests.map(_ => @window_seconds else default_window_seconds),
   }
 }
 
