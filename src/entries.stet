@@ -44,6 +44,8 @@ pub fn Captured.new(
   Captured { at, session, service: name, last_heard, level, record: record.json() }
 }
 
+pub fn Captured.record_bytes(self) -> Size { @record.text().size }
+
 // `at` is when the daemon noticed. The service is only known to have listened until `last_heard`.
 // If that isn't after its `listening`, it isn't known to have listened for any length of time.
 // `skipped` counts the lines that it couldn't pass on, and isn't known if `why` is `not_recorded`.

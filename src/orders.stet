@@ -1,5 +1,6 @@
 // What an engineer asked for, and which services that reaches.
 import json { Json }
+import sha256
 import ./privacy { FieldName, Mask, PrivateFields, is_private }
 import ./rules { Rule }
 
@@ -10,6 +11,12 @@ pub type SessionId = distinct Int
 
 pub OrderId is Json
 pub SessionId is Json
+
+// A request's name is read before masking, so it may be a secret, or far longer than the masked
+// record that's held for it. Only its hash is kept.
+pub data RequestId { hash: [u8; 32] }
+
+pub fn RequestId.new(name: Str) -> RequestId { RequestId { hash: sha256.sha256(name) } }
 
 // A name is short and needs no escapes, so a case file can set aside room for a line that has one.
 pub type ServiceName = Text

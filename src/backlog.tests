@@ -1,0 +1,52 @@
+import ./privacy { Mask, PrivateFields }
+import ./samples { second }
+
+// An entry whose masked record has that many bytes.
+fn entry(at: u16, bytes: Int = 100) -> Captured {
+  mask = Mask { order: PrivateFields([]), service: samples.service().private }
+  empty = mask.apply(samples.record(message: "")).json().text().size
+  masked = mask.apply(samples.record(message: "x".repeat(bytes - empty)))
+  Captured(second(at), samples.service(), none, :debug, masked)
+}
+
+fn Backlog.times(edit self, request: Str, cutoff: u16 = 0) -> List<Moment> {
+  @release(RequestId(request), second(cutoff)).map(released => released.at)
+}
+
+test "a request's records are released once, in the order read" {
+  var backlog = Backlog()
+  for (request, at) in [("a", 1), ("b", 2), ("a", 4), ("a", 3)] {
+    backlog.hold(RequestId(request), entry(u16(at)))
+  }
+
+  expect backlog.times("a") == [second(1), second(4), second(3)]
+  expect backlog.times("a") == []
+  expect backlog.times("b", cutoff: 2) == []
+  expect backlog.records.is_empty() and backlog.numbers.is_empty() and backlog.bytes == 0
+}
+
+test "old records leave nothing behind, and don't count as pushed out" {
+  var backlog = Backlog()
+  for at, request in ["a", "b", "a", "c"] { backlog.hold(RequestId(request), entry(u16(at + 1))) }
+  expect backlog.times("b") == [second(2)]
+  backlog.drop_until(second(3))
+  expect backlog.records.size == 1 and backlog.numbers.size == 1 and backlog.bytes == 100
+  expect backlog.pushed_out is none
+}
+
+test "just 4 MiB is held, and then the oldest are pushed out" {
+  var backlog = Backlog()
+  extra = each(0, 1)
+  backlog.hold(RequestId("a"), entry(1))
+  backlog.hold(RequestId("a"), entry(2))
+  backlog.hold(RequestId("b"), entry(3, (4 << 20) - 200 + extra))
+  expect backlog.pushed_out == if extra == 0 { none } else { second(1) }
+  expect backlog.times("a") == [second(1), second(2)][extra..]
+}
+
+test "a record that's too large to hold pushes itself out too" {
+  var backlog = Backlog()
+  backlog.hold(RequestId("a"), entry(1))
+  backlog.hold(RequestId("a"), entry(2, (4 << 20) + 1))
+  expect backlog.records.is_empty() and backlog.pushed_out == second(2)
+}
