@@ -90,5 +90,11 @@ fn status(case: Case, state: Desk) -> Status {
     }
   }
 
-  Status { order: case.order, bytes: case.size(), listening: listening.sorted(), skipped }
+  Status {
+    order: case.order,
+    bytes: case.size(),
+    held: case.backlog.records.size,
+    listening: listening.sorted(),
+    skipped,
+  }
 }

@@ -1,20 +1,25 @@
 // Decides what goes in one order's case file. Room is always set aside for the lines that end it,
 // so even a full file says when each service stopped listening, and why it was closed.
+import ./backlog { Backlog }
 import ./entries { Captured, Closed, Entry, Listening, NotListening, max_ending_bytes }
+import ./failures { Failures }
 import ./orders { Order, OrderId, Service, SessionId }
-import ./privacy { Mask, PrivateFields, is_private }
+import ./privacy { Mask, Masked, PrivateFields, is_private }
 import ./records { Record }
 
 // An open span. `noted` is the time until which the file says that its service has listened.
 pub data Listener { noted: Moment, skipped: Size = 0 }
 
-// `handed_over` counts the bytes of earlier batches, and `lines` are those of the next one.
+// `handed_over` counts the bytes of earlier batches, and `lines` are those of the next one. Only an
+// order for failed requests has anything in `backlog` or `failures`.
 pub type Case {
   pub readonly order: Order,
   private: PrivateFields,
   pub readonly listeners: Map<SessionId, Listener>,
   handed_over: Size,
   pub readonly lines: Text,
+  pub readonly backlog: Backlog = Backlog(),
+  pub readonly failures: Failures,
 }
   claim @private.names == @order.private
   claim @handed_over + @lines.size + (@listeners.size + 1) * max_ending_bytes <= @order.max_bytes
@@ -32,7 +37,14 @@ pub fn Case.open(take order: Order) -> Case? {
   lines = Entry.order(order).line()
   if lines.size + max_ending_bytes > order.max_bytes { return none }
   private = PrivateFields(order.private)
-  Case { order, private, listeners: Map(), handed_over: 0, lines }
+  Case {
+    order,
+    private,
+    listeners: Map(),
+    handed_over: 0,
+    lines,
+    failures: Failures(order.window()),
+  }
 }
 
 // Carries on with a file of `size` bytes. Returns none if that leaves no room to end it.
@@ -43,7 +55,14 @@ pub fn Case.resume(
 ) -> Case? {
   if size + (listeners.size + 1) * max_ending_bytes > order.max_bytes { return none }
   private = PrivateFields(order.private)
-  Case { order, private, listeners, handed_over: size, lines: "" }
+  Case {
+    order,
+    private,
+    listeners,
+    handed_over: size,
+    lines: "",
+    failures: Failures(order.window()),
+  }
 }
 
 fn Case.mask_for(self, service: Service) -> Mask {
@@ -122,7 +141,8 @@ pub fn Case.count_skipped(edit self, session: SessionId, count: Size) {
   listener.skipped = Size.of(listener.skipped + count) else fail CountOverflow {}
 }
 
-pub type Offer = unwanted | added | no_room
+// A record that's set aside is held or dropped, since its request hasn't failed.
+pub type Offer = unwanted | set_aside | added | no_room
 
 // A record as it came in. Its service is known to have listened until `last_heard`.
 pub data Arrival { at: Moment, service: read Service, last_heard: Moment, record: read Record }
@@ -165,15 +185,64 @@ pub fn Case.offer(edit self, arrival: Arrival) -> Offer {
   claim if arrival.record.customer != @order.rule.customer { @lines == old @lines }
 
   if not @order.rule.matches(arrival.record) { return :unwanted }
-  noted = @listeners.get(arrival.service.session)?.noted else return :unwanted
+  if not @listeners.has(arrival.service.session) { return :unwanted }
+  if @order.failed_requests is none { @file(arrival, []) } else { @sift(arrival) }
+}
+
+fn Case.sift(edit self, arrival: Arrival) -> Offer {
+  Arrival { at, service, record, .. } = arrival
+  request = @order.request_of(record)
+  match @failures.fate(request, record.level, at) {
+    :drop => :set_aside
+    :hold(id) => {
+      // It has no `last_heard`, since its span may have ended by the time that it's filed.
+      @backlog.hold(id, Captured(at, service, none, record.level, @masked(arrival)))
+      :set_aside
+    }
+    :file => if record.level.is_error() and request is some(id) {
+      @failures.note_error(id, at)
+      held = @backlog.release(id, at - @order.window())
+      @file(arrival, held)
+    } else {
+      @file(arrival, [])
+    }
+  }
+}
+
+// Adds a record if it fits, after as many of the newest of `held` as fit with it.
+fn Case.file(edit self, arrival: Arrival, held: [Captured]) -> Offer {
   line = @line_for(arrival)
   if line.size > @room() { return :no_room }
+  earlier = newest_lines(held, @room() - line.size)
+  for kept in earlier { @lines.add(kept) }
   @lines.add(line)
-  if arrival.last_heard > noted {
-    @listeners[arrival.service.session].noted = arrival.last_heard
+  edit listener = @listeners[arrival.service.session]
+  listener.noted = max(listener.noted, arrival.last_heard)
+  if earlier.size == held.size { :added } else { :no_room }
+}
+
+fn newest_lines(held: [Captured], room: Int) -> List<Text> {
+  var lines = List<Text>(), left = room
+  for entry in reverse held {
+    line = Entry.record(entry).line()
+    if line.size > left { break }
+    left -= line.size
+    lines.push(line)
   }
 
-  :added
+  lines.reverse()
+  lines
+}
+
+// Drops what was read a whole window ago.
+pub fn Case.drop_stale(edit self, now: Moment) {
+  if @order.failed_requests is none { return }
+  @backlog.drop_until(now - @order.window())
+  @failures.sweep(now)
+}
+
+fn Case.masked(self, arrival: Arrival) -> Masked {
+  @mask_for(arrival.service).apply(arrival.record)
 }
 
 pub fn Case.line_for(self, arrival: Arrival) -> Text {
@@ -195,7 +264,7 @@ pub fn Case.line_for(self, arrival: Arrival) -> Text {
 
   Arrival { at, service, last_heard, record } = arrival
   is_news = @listeners.get(service.session) is some(listener) and last_heard > listener.noted
-  masked = @mask_for(service).apply(record)
+  masked = @masked(arrival)
   captured = Captured(at, service, if is_news { last_heard } else { none }, record.level, masked)
   Entry.record(captured).line()
 }

@@ -1,3 +1,4 @@
+import json
 import ./samples { record, second, service }
 
 fn opened(order: Order) -> Case { Case.open(order) else panic("the order is small") }
@@ -75,4 +76,44 @@ test "a full file has room for the largest total" {
   batch = case.close(Closed { at: second(9), why: :size_limit })
   expect batch.lines.contains(`"skipped":72057594037927936}`)
   expect batch.closing is some(line) and batch.lines.size + line.size <= 4096
+}
+
+fn for_failures(window_seconds: Int) -> Case {
+  order = Order {
+    ..samples.order(),
+    max_bytes: 10 << 20,
+    failed_requests: "request",
+    window_seconds,
+  }
+
+  var case = opened(order)
+  expect case.start_listening(service(), second(0))
+  case
+}
+
+fn Case.log(edit self, at: u16, level: records.Level, request: Str = "a", bytes: Int = 100) {
+  fields = json.object().put("customer", "acme").put("level", level).put("request", request)
+  padding = "x".repeat(bytes - fields.put("message", "").finish().size)
+  logged = records.parse(fields.put("message", padding).finish())
+  expect @offer_at(second(at), service(), logged) is :added | :set_aside
+}
+
+fn Case.filed(self) -> List<Captured> {
+  @lines.lines()
+    .filter_map(line => if entries.parse(line) is some(:record(entry)) { entry } else { none })
+}
+
+test "a record is filed once, if it's less than a window from an error" {
+  var case = for_failures(10)
+  is_tidy = each(true, false)
+  for at in [u16(0), 1, 10, 18, 19, 27, 28] {
+    if is_tidy { case.drop_stale(second(at)) }
+    case.log(at, if at is 10 | 18 { :error } else { :debug })
+  }
+
+  expect case.filed().map(entry => entry.at) == [u16(1), 10, 18, 19, 27].map(second)
+  expect case.backlog.records.size == 1
+  case.log(30, :error)
+  expect case.filed().map(entry => entry.at) == [u16(1), 10, 18, 19, 27, 28, 30].map(second)
+  expect not case.lines.contains("lost_until")
 }

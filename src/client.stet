@@ -28,11 +28,12 @@ pub fn list(folder: Home) {
 
   var rows: List<List<Text>> = [["ORDER", "CUSTOMER", "EXPIRES", "BYTES", "LISTENING"]]
   for status in open.orders {
+    held = if status.held == 0 { "" } else { " ({status.held} held)" }
     rows.push([
       "{Int(status.order.id)}",
       status.order.rule.customer,
       "{status.order.expires}",
-      "{status.bytes}/{status.order.max_bytes}",
+      "{status.bytes}/{status.order.max_bytes}{held}",
       describe_listeners(status),
     ])
   }

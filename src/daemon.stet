@@ -140,6 +140,7 @@ fn Daemon.run_round(edit self) {
   // These come before the input, so that after a stall nothing late is taken to be on time.
   @read_clocks()
   @state.expire(@now)
+  @state.drop_stale(@now)
   @dismiss_silent_peers()
 
   while @connections.next() is some(event) {

@@ -158,6 +158,10 @@ pub fn Desk.expire(edit self, now: Moment) {
   @end_each(expired, now)
 }
 
+pub fn Desk.drop_stale(edit self, now: Moment) {
+  for edit open in @open { open.case.drop_stale(now) }
+}
+
 pub fn Desk.connect(edit self, take service: Service, now: Moment) {
   proved require not @is_connected(service.session)
   claim @sessions.get(old service.session) is some(session) and session.sent_revision is none
@@ -376,7 +380,7 @@ fn offer_to_each(edit all: [OpenCase], arrival: Arrival) -> List<(OrderId, Outco
   var finished = List<(OrderId, Outcome)>()
   for edit open in all {
     match open.case.offer(arrival) {
-      :unwanted => {}
+      :unwanted | :set_aside => {}
       :no_room => finished.push((open.case.order.id, :size_limit))
       :added => if open.case.order.stop_after_error and arrival.record.level.is_error() {
         finished.push((open.case.order.id, :error_seen))

@@ -989,3 +989,82 @@ test "the field for failed requests counts as tested" {
     expect service.apply() == []
   })
 }
+
+fn listening_service(name: Str) -> Caller {
+  var service = connect_service(name)
+  expect service.apply() == ["acme"]
+  service
+}
+
+// `request` is JSON.
+fn request_record(message: Str, request: Str, level: Str = "debug") -> Text {
+  start = json.object().put("customer", "acme").put("level", level).put("message", message)
+  start.put("request", json.RawJson.read_json(request) else panic("it's JSON")).finish()
+}
+
+// Waits a moment, so that different services' records are read in the order sent.
+fn Caller.send(self, record: Str) {
+  @say(`{"type":"record","record":` + record + "}")
+  wait(10ms)
+}
+
+// Returns the message of each record in a case file, without its padding.
+fn filed(id: Int = 1) -> List<Text> {
+  case_file(id).lines().filter_map(line => {
+    entry = json.parse(line) catch e { panic("{e}") }
+    copy (try entry.at("record").at("message").as_text()).trim_end()
+  })
+}
+
+fn listing() -> Text { run_command("list -d run").stdout }
+
+test "an error files its request from every service, and a plain order still gets all" {
+  with_daemon(_ => {
+    place_for_failures()
+    place("acme")
+    (labels, rates) = (listening_service("labels"), listening_service("rates"))
+    expect not listing().contains("held")
+    labels.send(request_record("A1", "7"))
+    labels.send(request_record("B1", `"8"`))
+    rates.send(request_record("A2", `"7"`))
+    rates.send(request_record("nobody's", "null"))
+    labels.send(request_record("bolt's", "7", "error").replace("acme", "bolt"))
+    expect listing().contains("/10485760 (3 held)  labels rates") and filed() == []
+
+    labels.send(request_record("error", "7", "error"))
+    rates.send(request_record("A3", "7"))
+    expect filed() == ["A1", "A2", "error", "A3"] and listing().contains("(1 held)")
+    labels.send(request_record("fatal", "null", "fatal"))
+    expect filed() == ["A1", "A2", "error", "A3", "fatal"]
+    expect filed(2) == ["A1", "B1", "A2", "nobody's", "error", "A3", "fatal"]
+  })
+}
+
+test "a held record is dropped after a window, with no further input" {
+  with_daemon(_ => {
+    place_for_failures("--window 5s")
+    listening_service("labels").send(request_record("A1", "7"))
+    wait(4900ms)
+    expect listing().contains("(1 held)")
+    wait(100ms)
+    expect not listing().contains("held")
+  })
+}
+
+fn sized_record(bytes: Int, message: Str, request: Str, level: Str = "debug") -> Text {
+  request_record(message.pad_end(bytes - request_record("", request, level).size), request, level)
+}
+
+test "an error that fills the file is filed with the newest of its records" {
+  with_daemon(_ => {
+    place("acme", "--max-size 8K --failed-requests request")
+    service = listening_service("labels")
+    for number in 1..=10 { service.send(sized_record(2000, "{number}", "7")) }
+    expect listing().contains("(10 held)")
+
+    is_small = each(true, false)
+    service.send(sized_record(if is_small { 60 } else { 9000 }, "", "7", "error"))
+    expect filed() == if is_small { ["8", "9", "10", ""] } else { [] }
+    expect case_file(1).ends_with("\"size_limit\"}\n")
+  })
+}

@@ -2,6 +2,7 @@
 import json { Json }
 import sha256
 import ./privacy { FieldName, Mask, PrivateFields, is_private }
+import ./records { Record }
 import ./rules { Rule }
 
 pub type OrderId = distinct Int
@@ -63,6 +64,11 @@ pub fn Order.has_expired(self, now: Moment) -> Bool { now >= @expires }
 
 // How far from an error its request's records are collected. A plain order has no window.
 pub fn Order.window(self) -> Duration { Duration.from_seconds(@window_seconds else return 0s) }
+
+// To a plain order, no record has a request.
+pub fn Order.request_of(self, record: Record) -> RequestId? {
+  RequestId(try record.body.first_id_at(try @failed_requests))
+}
 
 pub fn Order.names(self, service: Service) -> Bool {
   @services.is_empty() or @services.has(service.name)

@@ -57,6 +57,7 @@ pub data OpenOrders { orders: List<Status> }
 pub data Status {
   order: Order,
   bytes: Int,
+  held: Int = 0,
   listening: List<ServiceName>,
   skipped: Map<ServiceName, Int> = Map(),
 }
