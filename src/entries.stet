@@ -5,7 +5,8 @@ import ./orders { Order, Service, ServiceName, SessionId }
 import ./privacy { Masked }
 import ./records { Level }
 
-// The order comes first. Each record lies between its session's `listening` and `not_listening`.
+// The order comes first. Each record lies between its session's `listening` and `not_listening`,
+// except that one that was held may come later.
 pub type Entry =
   | order(Order)
   | listening(Listening)

@@ -4,7 +4,7 @@ import io
 import streams
 import system
 import ./cases { Case, Listener }
-import ./entries { Closed, Entry, Interruption, Listening, NotListening }
+import ./entries { Captured, Closed, Entry, Interruption, Listening, NotListening }
 import ./orders { Order, SessionId }
 
 // A time during which a service is known to have been listening. It's empty unless `until` is after
@@ -25,9 +25,13 @@ pub type History {
   pub readonly closed: Closed? = none,
   pub readonly is_damaged: Bool = false,
   unended: Map<SessionId, Int> = Map(),  // positions in `spans`
+  latest: Map<SessionId, Int> = Map(),   // the same, with those that have ended
   has_error: Bool = false,
 }
   claim every session, at in @unended {
+    0 <= at < @spans.size and @spans[at].start.session == session
+  }
+  claim every session, at in @latest {
     0 <= at < @spans.size and @spans[at].start.session == session
   }
 
@@ -108,10 +112,14 @@ fn History.follow(edit self, entry: Entry) -> Bool {
     :listening(start) => {
       if @unended.has(start.session) { return false }
       @unended[start.session] = @spans.size
+      @latest[start.session] = @spans.size
       @spans.push(Span { start, until: start.at })
     }
     :record(record) => {
-      edit span = @spans[@unended.get(record.session) else return false]
+      if not (@unended.has(record.session) or @may_have_held(record)) { return false }
+
+      // A restart numbers the sessions anew, but it also forgets what's held.
+      edit span = @spans[@latest.get(record.session) else return false]
       if record.last_heard is some(heard) { span.until = heard }
       span.records += 1
       if record.level.is_error() { @has_error = true }
@@ -126,6 +134,10 @@ fn History.follow(edit self, entry: Entry) -> Bool {
   }
 
   true
+}
+
+fn History.may_have_held(self, record: Captured) -> Bool {
+  @order.failed_requests is not none and not record.level.is_error() and record.last_heard is none
 }
 
 // Whether the file has the error that its order was to stop at.

@@ -1,4 +1,6 @@
 import ./cases { Arrival }
+import ./privacy { Mask }
+import ./records { Level }
 import ./samples { record, second, service }
 
 // An order, a service that listens from second 1 until 3, and two records that were read late.
@@ -62,4 +64,34 @@ test "a file from before lines were counted resumes, however full it is" {
   expect history.size == 4096 - 2 * 256
   expect history.spans.map(span => span.skipped) == [some(0), none]
   expect history.resume(second(50)) is not none
+}
+
+test "only a record that may have been held can follow the end of its span" {
+  (holds, session, level) = (each(true, false), each(1, 2), each(Level.debug, :error))
+  last_heard = each(none, some(second(2)))
+  plain = samples.order()
+  order = if holds {
+    Order { ..plain, failed_requests: "request", window_seconds: 30 }
+  } else {
+    plain
+  }
+
+  at = second(3)
+  ending = NotListening {
+    at,
+    session: SessionId(1),
+    service: "labels",
+    last_heard: at,
+    why: :disconnected,
+  }
+
+  span = cases.listening_line(service(), second(1)) + Entry.not_listening(ending).line()
+  masked = Mask { order: service().private, service: service().private }.apply(record())
+  late = Entry.record(Captured(second(2), service(session), last_heard, level, masked)).line()
+
+  history = read_text(Entry.order(order).line() + span + span + late) else panic("it's a case file")
+  is_sound = holds and session == 1 and level is :debug and last_heard is none
+  expect history.is_damaged == not is_sound
+  expect history.spans.map(found => found.records) == [0, if is_sound { 1 } else { 0 }]
+  expect history.spans.all(found => found.until == at)
 }

@@ -1068,3 +1068,29 @@ test "an error that fills the file is filed with the newest of its records" {
     expect case_file(1).ends_with("\"size_limit\"}\n")
   })
 }
+
+test "a held record outlasts its service, masked, and a restart keeps it in the file" {
+  with_daemon(first => {
+    place_for_failures()
+    var rates = listening_service("rates")
+    rates.answer_pings(2)
+    rates.send(request_record("calling 555-0100", `"a"`).replace("}", `,"phone":"555-0100"}`))
+    rates.answer_pings(1)
+    Net.close(rates.connection)
+    wait(1s)
+    span = shown_fact("rates") else panic("it listened")
+
+    _ = run_command("attach labels -d run", input: request_record("error", `"a"`, "error"))
+    wait(1s)
+    expect case_file(1).cut_text("not_listening").1 is some(rest)
+      and rest.contains(`"message":"calling [masked]","request":"a","phone":"[masked]"`)
+    expect scenarios.count_writes_containing("555-0100") == 0
+    expect shown_fact("warning") is none
+    expect span.contains("Z  0") and shown_fact("rates") == span.replace("Z  0", "Z  1")
+
+    first.signal(:kill)
+    _ = start_daemon()
+    listening_service("labels").send(request_record("later", `"a"`))
+    expect filed() == ["calling [masked]", "error"] and listing().contains("(1 held)")
+  })
+}
