@@ -246,14 +246,14 @@ fn Case.masked(self, arrival: Arrival) -> Masked {
 }
 
 pub fn Case.line_for(self, arrival: Arrival) -> Text {
-  claim any Captured.new(_, _, _, _, _) returned captured {
+  claim any Captured.new(_, _, _, _, _, _) returned captured {
     result == Entry.record(captured).line()
   }
 
-  claim before Captured.new(_, _, heard, _, _) { heard is none or heard == arrival.last_heard }
+  claim before Captured.new(_, _, heard, _, _, _) { heard is none or heard == arrival.last_heard }
 
   // The record is masked by all that the order and the service declare, and by nothing else.
-  claim before Captured.new(_, _, _, _, masked) {
+  claim before Captured.new(_, _, _, _, masked, _) {
     any Mask.apply(mask, record) returned made {
       identical(made, masked) and identical(record, arrival.record) and every path: Text {
         mask.covers(path)
@@ -264,9 +264,14 @@ pub fn Case.line_for(self, arrival: Arrival) -> Text {
 
   Arrival { at, service, last_heard, record } = arrival
   is_news = @listeners.get(service.session) is some(listener) and last_heard > listener.noted
-  masked = @masked(arrival)
-  captured = Captured(at, service, if is_news { last_heard } else { none }, record.level, masked)
+  heard: Moment? = if is_news { last_heard } else { none }
+  captured = Captured(at, service, heard, record.level, @masked(arrival), @lost_until(arrival))
   Entry.record(captured).line()
+}
+
+fn Case.lost_until(self, arrival: Arrival) -> Moment? {
+  lost = try @backlog.pushed_out
+  if arrival.record.level.is_error() and arrival.at - lost < @order.window() { lost } else { none }
 }
 
 // Returns the lines that have been added since the last batch, if there are any.

@@ -117,3 +117,13 @@ test "a record is filed once, if it's less than a window from an error" {
   expect case.filed().map(entry => entry.at) == [u16(1), 10, 18, 19, 27, 28, 30].map(second)
   expect not case.lines.contains("lost_until")
 }
+
+test "an error says that records were pushed out, for a window after the newest was read" {
+  var case = for_failures(10)
+  for at in 1..=6 { case.log(u16(at), :debug, "b", 1_000_000) }
+  for (at, level) in [(u16(11), records.Level.error), (11, :debug), (12, :error)] {
+    case.log(at, level)
+  }
+
+  expect case.filed().map(entry => entry.lost_until) == [some(second(2)), none, none]
+}

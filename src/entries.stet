@@ -22,12 +22,14 @@ pub Entry is Json {
 pub data Listening { at: Moment, session: SessionId, service: ServiceName, process: Int, user: Int }
 
 // `last_heard` is as in a NotListening, which a crash may keep from being written. To save room,
-// it's only given if it's later than the file says already.
+// it's only given if it's later than the file says already. An error has `lost_until` if records
+// that may have been its request's were pushed out of memory, the last of them read at that time.
 pub type Captured {
   pub readonly at: Moment,
   pub readonly session: SessionId,
   service: ServiceName,
   pub readonly last_heard: Moment?,
+  pub readonly lost_until: Moment?,
   pub readonly level: Level,
   record: json.RawJson,
 }
@@ -40,9 +42,10 @@ pub fn Captured.new(
   last_heard: Moment?,
   level: Level,
   record: Masked,
+  lost_until: Moment? = none,
 ) -> Captured {
   Service { session, name, .. } = service
-  Captured { at, session, service: name, last_heard, level, record: record.json() }
+  Captured { at, session, service: name, last_heard, lost_until, level, record: record.json() }
 }
 
 pub fn Captured.record_bytes(self) -> Size { @record.text().size }

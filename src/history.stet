@@ -24,6 +24,7 @@ pub type History {
   pub readonly spans: List<Span> = [],
   pub readonly closed: Closed? = none,
   pub readonly is_damaged: Bool = false,
+  pub readonly errors_cut_short: Int = 0,
   unended: Map<SessionId, Int> = Map(),  // positions in `spans`
   latest: Map<SessionId, Int> = Map(),   // the same, with those that have ended
   has_error: Bool = false,
@@ -122,6 +123,7 @@ fn History.follow(edit self, entry: Entry) -> Bool {
       edit span = @spans[@latest.get(record.session) else return false]
       if record.last_heard is some(heard) { span.until = heard }
       span.records += 1
+      if record.lost_until is not none { @errors_cut_short += 1 }
       if record.level.is_error() { @has_error = true }
     }
     :not_listening(ending) => {

@@ -1094,3 +1094,44 @@ test "a held record outlasts its service, masked, and a restart keeps it in the 
     expect filed() == ["calling [masked]", "error"] and listing().contains("(1 held)")
   })
 }
+
+test "show counts the errors whose records may have been pushed out" {
+  with_daemon(_ => {
+    place_for_failures()
+    place("acme", "--max-size 10M")
+    service = listening_service("labels")
+    for number, request in ["a", "a", "b", "a", "a"] {
+      service.send(sized_record(1_000_000, "{number + 1}", json.quote(request)))
+      wait(1s)
+    }
+
+    expect listing().contains("(4 held)") and shown_fact("errors cut short") is none
+    service.send(request_record("error", `"a"`, "error"))
+    expect filed() == ["2", "4", "5", "error"] and shown_fact("errors cut short") == "1"
+    expect entries.parse(case_file(2).lines()[2]) is some(:record(first))
+      and entries.parse(case_file(1).lines()[5]) is some(:record(failure))
+      and failure.lost_until == first.at
+  })
+}
+
+test "a request is found by a path, and before it's masked" {
+  with_daemon(_ => {
+    place("acme", "--max-size 10M --failed-requests trace.id")
+    service = listening_service("labels")
+    for (message, level, fields) in [
+      ("nested", "debug", `"trace":{"id":"t1"}`),
+      ("dotted", "debug", `"trace.id":"t1"`),
+      ("listed", "debug", `"trace":[{"id":""},{"id":"t1"},{"id":"t2"}]`),
+      ("secret", "debug", `"trace.id":"555-0100","phone":"555-0100"`),
+      ("other secret", "debug", `"trace.id":"555-0199","phone":"555-0199"`),
+      ("t2 failed", "error", `"trace.id":"t2"`),
+      ("t1 failed", "error", `"trace.id":"t1"`),
+      ("secret failed", "error", `"trace.id":"555-0100","phone":"555-0100"`),
+    ] {
+      service.send(request_record(message, "0", level).replace(`"request":0`, fields))
+    }
+
+    expect filed()
+      == ["t2 failed", "nested", "dotted", "listed", "t1 failed", "secret", "secret failed"]
+  })
+}

@@ -7,6 +7,7 @@ pub fn describe(past: History) -> Text {
   var facts = order_facts(past.order)
   facts.push(["size", "{past.size} of {past.order.max_bytes} bytes"])
   facts.push(["closed", if past.closed is some(end) { "{end.at}, {end.why}" } else { "not yet" }])
+  if past.errors_cut_short > 0 { facts.push(["errors cut short", "{past.errors_cut_short}"]) }
   if past.is_damaged {
     facts.push(["warning", "what follows byte {past.size} can't be read"])
   }
