@@ -215,7 +215,7 @@ fn Reading.reopen(take self, now: Moment) -> Reopened? {
     @log.cut_to(past.size)
   }
 
-  Reopened { log: take @log, case, has_met_its_error: past.has_met_its_error() }
+  Reopened { log: take @log, case, has_met_its_error: past.has_met_its_error(now) }
 }
 
 fn leave_alone(name: Str) -> Reopened? {

@@ -1,7 +1,7 @@
 // Decides what goes in one order's case file. Room is always set aside for the lines that end it,
 // so even a full file says when each service stopped listening, and why it was closed.
 import ./backlog { Backlog }
-import ./entries { Captured, Closed, Entry, Listening, NotListening, max_ending_bytes }
+import ./entries { Captured, Closed, Entry, Listening, NotListening, Outcome, max_ending_bytes }
 import ./failures { Failures }
 import ./orders { Order, OrderId, Service, SessionId }
 import ./privacy { Mask, Masked, PrivateFields, is_private }
@@ -200,7 +200,7 @@ fn Case.sift(edit self, arrival: Arrival) -> Offer {
       :set_aside
     }
     :file => if record.level.is_error() and request is some(id) {
-      @failures.note_error(id, at)
+      @failures.note_error(id, at, stops: @order.stop_after_error)
       held = @backlog.release(id, at - @order.window())
       @file(arrival, held)
     } else {
@@ -239,6 +239,18 @@ pub fn Case.drop_stale(edit self, now: Moment) {
   if @order.failed_requests is none { return }
   @backlog.drop_until(now - @order.window())
   @failures.sweep(now)
+}
+
+// A window can't be measured across a jump of the date.
+pub fn Case.forget_requests(edit self, now: Moment) {
+  @backlog = Backlog()
+  @failures.forget(now)
+}
+
+// Returns why the order's time is up, if it is.
+pub fn Case.timed_outcome(self, now: Moment) -> Outcome? {
+  if @order.has_stopped(@failures.stop?.at, now) { return :error_seen }
+  if @order.has_expired(now) { :expired } else { none }
 }
 
 fn Case.masked(self, arrival: Arrival) -> Masked {

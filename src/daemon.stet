@@ -184,6 +184,7 @@ fn Daemon.read_clocks(edit self) {
   earlier = replace(edit @reading, clocks.read())
   @now = @reading.now()
   if not @reading.has_jumped_since(earlier) { return }
+  @state.forget_requests(@now)
   services = @state.connected()
   for done, id in services {
     invariant every left: SessionId {

@@ -146,20 +146,23 @@ fn Desk.end_each(edit self, finished: [(OrderId, Outcome)], now: Moment) {
   for (id, why) in finished { _ = @end(id, why, now) }
 }
 
+// Ends the orders that have expired, and those whose wait after an error is over.
 pub fn Desk.expire(edit self, now: Moment) {
   claim every open in @open { now < open.case.order.expires }
   claim every open in old @open { open.case.order.expires <= now or @holds(open) }
   claim @follows(old self)
 
-  expired = @open.filter_map(open => {
-    if open.case.order.has_expired(now) { (open.case.order.id, Outcome.expired) } else { none }
-  })
+  expired = @open.filter_map(open => (open.case.order.id, try open.case.timed_outcome(now)))
 
   @end_each(expired, now)
 }
 
 pub fn Desk.drop_stale(edit self, now: Moment) {
   for edit open in @open { open.case.drop_stale(now) }
+}
+
+pub fn Desk.forget_requests(edit self, now: Moment) {
+  for edit open in @open { open.case.forget_requests(now) }
 }
 
 pub fn Desk.connect(edit self, take service: Service, now: Moment) {
@@ -382,7 +385,7 @@ fn offer_to_each(edit all: [OpenCase], arrival: Arrival) -> List<(OrderId, Outco
     match open.case.offer(arrival) {
       :unwanted | :set_aside => {}
       :no_room => finished.push((open.case.order.id, :size_limit))
-      :added => if open.case.order.stop_after_error and arrival.record.level.is_error() {
+      :added => if open.case.order.stops_at_once(arrival.record) {
         finished.push((open.case.order.id, :error_seen))
       }
     }

@@ -72,3 +72,29 @@ test "a service that keeps reconnecting fills the file, and doesn't overflow it"
   written = desk.written()
   expect written.size <= 4096 and written.ends_with("\"size_limit\"}\n")
 }
+
+// The order expires at second 60, and has a window of 10 seconds.
+fn waiting_since(error: u16) -> Desk {
+  var desk = Desk.new()
+  desk.place(Order {
+    ..samples.order(),
+    stop_after_error: true,
+    failed_requests: "message",
+    window_seconds: 10,
+  })
+
+  desk.connect(service(), second(1))
+  desk.confirm(first, desk.instruct(first).revision, second(1))
+  desk.route(first, record(level: :error), second(error))
+  desk
+}
+
+test "a wait to stop and expiry go by which came first, however late that's noticed" {
+  (error, why) = each((u16(49), "error_seen"), (50, "expired"), (51, "expired"))
+  var desk = waiting_since(error)
+  desk.route(first, record(level: :error), second(55))
+  desk.expire(second(59) - 1ms)
+  expect desk.open.size == 1
+  desk.expire(second(each(min(error + 10, 60), 99)))
+  expect desk.open.is_empty() and desk.written().contains(why)
+}

@@ -27,7 +27,7 @@ pub type History {
   pub readonly errors_cut_short: Int = 0,
   unended: Map<SessionId, Int> = Map(),  // positions in `spans`
   latest: Map<SessionId, Int> = Map(),   // the same, with those that have ended
-  has_error: Bool = false,
+  first_error: Moment? = none,
 }
   claim every session, at in @unended {
     0 <= at < @spans.size and @spans[at].start.session == session
@@ -124,7 +124,7 @@ fn History.follow(edit self, entry: Entry) -> Bool {
       if record.last_heard is some(heard) { span.until = heard }
       span.records += 1
       if record.lost_until is not none { @errors_cut_short += 1 }
-      if record.level.is_error() { @has_error = true }
+      if record.level.is_error() and @first_error is none { @first_error = record.at }
     }
     :not_listening(ending) => {
       at = @unended.swap_remove(ending.session) else return false
@@ -142,8 +142,12 @@ fn History.may_have_held(self, record: Captured) -> Bool {
   @order.failed_requests is not none and not record.level.is_error() and record.last_heard is none
 }
 
-// Whether the file has the error that its order was to stop at.
-pub fn History.has_met_its_error(self) -> Bool { @order.stop_after_error and @has_error }
+// Whether a restart at `now` ends the order for the error that it was to stop at. It doesn't if the
+// order expired while it was waiting to stop.
+pub fn History.has_met_its_error(self, now: Moment) -> Bool {
+  stop = @first_error.map(at => min(at + @order.window(), now))
+  @order.stop_after_error and @order.has_stopped(stop, now)
+}
 
 // Returns the case that carries on from the sound lines. Each span that was left open is ended at
 // its last `last_heard`, since nothing shows that the service listened any longer.

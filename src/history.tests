@@ -23,11 +23,12 @@ fn read_text(text: Str) -> History? {
 
 test "a file that's cut anywhere is read up to its last whole line" {
   whole = open_file()
+  now = second(each(0, 9, 99))
   for size in 0..=whole.size {
     cut = whole[..size]
     found = read_text(cut)
     expect found?.size == cut.find_last('\n').map(at => at + 1)
-    expect (found is some(history) and history.has_met_its_error()) == (size == whole.size)
+    expect (found is some(history) and history.has_met_its_error(now)) == (size == whole.size)
   }
 }
 

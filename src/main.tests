@@ -1135,3 +1135,92 @@ test "a request is found by a path, and before it's masked" {
       == ["t2 failed", "nested", "dotted", "listed", "t1 failed", "secret", "secret failed"]
   })
 }
+
+fn closing() -> entries.Closed? {
+  some(:closed(closed)) = entries.parse(try case_file(1).lines().last()) else return none
+  closed
+}
+
+type Cutoff = window | expiry | restart
+
+test "an order that stops after an error gets the whole of that request, and no other" {
+  with_daemon(first => {
+    cutoff = each(Cutoff.all)
+    lifetime = if cutoff is :expiry { "3s" } else { "1h" }
+    options = "--failed-requests request --stop-after-error --window 2s"
+    expect try_place("--for {lifetime} --max-size 10M {options}").exit_code == 0
+    var labels = listening_service("labels"), gateway = listening_service("gateway")
+    for number in 0..140 { labels.send(request_record("good", "{number / 10}")) }
+
+    bad = `"bad"`
+    for number in 1..=10 { labels.send(request_record("{number}", bad)) }
+    failed = date()
+    labels.send(request_record("11", bad, "error"))
+    for number in 12..=14 { labels.send(request_record("{number}", bad)) }
+    for other in ["13", "null"] { labels.send(request_record("another", other, "error")) }
+    labels.send(request_record("another's", "13"))
+    wait(1s)
+    gateway.send(request_record("15", bad))
+    gateway.send(request_record("16", bad, "error"))
+    expect closing() is none
+
+    if cutoff is :restart {
+      first.signal(each(:kill, :term))
+      wait(10ms)
+      _ = start_daemon()
+    } else {
+      expect labels.apply() == [] and gateway.apply() == []
+    }
+
+    expect filed() == List.filled_by(16, at => "{at + 1}")
+    expect closing()?.why == if cutoff is :expiry { :expired } else { :error_seen }
+    if cutoff is :window { expect failed + 2s <= date() <= failed + 3s }
+  })
+}
+
+test "an error with no request stops an order at once" {
+  with_daemon(_ => {
+    place_for_failures("--stop-after-error")
+    service = listening_service("labels")
+    service.send(request_record("held", "7"))
+    service.send(request_record("error", "null", "error"))
+    expect filed() == ["error"] and closing()?.why == :error_seen
+  })
+}
+
+test "a restart or a jump of the date forgets the requests, and ends a wait to stop" {
+  with_daemon(first => {
+    place_for_failures("--stop-after-error")
+    place_for_failures()
+    var service = listening_service("labels")
+    service.send(request_record("forgotten", "7"))
+    service.send(request_record("8 failed", "8", "error"))
+    if each(none, some(3s), -3s) is some(jump) {
+      scenarios.move_clock(jump)
+    } else {
+      first.signal(:kill)
+      _ = start_daemon()
+    }
+
+    wait(1100ms)
+    expect closing()?.why == :error_seen and not listing().contains("held")
+    service = listening_service("labels")
+    service.send(request_record("held", "8"))
+    service.send(request_record("7 failed", "7", "error"))
+    expect filed(2) == ["8 failed", "7 failed"] and listing().contains("(1 held)")
+  })
+}
+
+test "an order that expires before its wait is over has expired, even if the daemon was down" {
+  with_daemon(first => {
+    (window, why) = each(("5s", entries.Outcome.error_seen), ("20s", :expired))
+    options = "--failed-requests request --stop-after-error --window {window}"
+    expect try_place("--for 10s --max-size 10M {options}").exit_code == 0
+    listening_service("labels").send(request_record("error", "7", "error"))
+    first.signal(:kill)
+    wait(1m)
+    _ = start_daemon()
+    wait(1s)
+    expect closing()?.why == why
+  })
+}

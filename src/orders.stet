@@ -62,12 +62,22 @@ pub data Service {
 
 pub fn Order.has_expired(self, now: Moment) -> Bool { now >= @expires }
 
+// Whether the order's wait after an error, which lasts until `stop`, ends it before it expires.
+pub fn Order.has_stopped(self, stop: Moment?, now: Moment) -> Bool {
+  stop is some(at) and at <= now and at < @expires
+}
+
 // How far from an error its request's records are collected. A plain order has no window.
 pub fn Order.window(self) -> Duration { Duration.from_seconds(@window_seconds else return 0s) }
 
 // To a plain order, no record has a request.
 pub fn Order.request_of(self, record: Record) -> RequestId? {
   RequestId(try record.body.first_id_at(try @failed_requests))
+}
+
+// Whether filing that record ends the order, with no request to wait for.
+pub fn Order.stops_at_once(self, record: Record) -> Bool {
+  @stop_after_error and record.level.is_error() and @request_of(record) is none
 }
 
 pub fn Order.names(self, service: Service) -> Bool {
