@@ -50,3 +50,37 @@ test "a record that's too large to hold pushes itself out too" {
   backlog.hold(RequestId("a"), entry(2, (4 << 20) + 1))
   expect backlog.records.is_empty() and backlog.pushed_out == second(2)
 }
+
+type Name = a | b | c
+
+// A record's size, in eighths of the limit.
+type Eighths = Int where 1 <= it <= 4
+type Step = hold(Name, Eighths) | release(Name, age: u8) | drop(age: u8)
+type Steps = List<Step> where it.size <= 16
+
+test "a backlog behaves like a plain list" (steps: Steps) {
+  var backlog = Backlog(), model = List<(Name, Moment, Int)>(), pushed_out: Moment? = none
+  for at, step in steps {
+    now = second(u16(at))
+    match step {
+      :hold(name, size) => {
+        backlog.hold(RequestId(name.name), entry(u16(at), size << 19))
+        model.push((name, now, size))
+        while model.sum(held => held.2) > 8 { pushed_out = model.remove(0).1 }
+      }
+      :release(name, age) => {
+        cutoff = now - 1s * Int(age % 8)
+        expect backlog.release(RequestId(name.name), cutoff).map(released => released.at)
+          == model.filter(held => held.0 == name and held.1 > cutoff).map(held => held.1)
+        model.retain(held => held.0 != name)
+      }
+      :drop(age) => {
+        cutoff = now - 1s * Int(age % 8)
+        backlog.drop_until(cutoff)
+        model.retain(held => held.1 > cutoff)
+      }
+    }
+
+    expect backlog.records.size == model.size and backlog.pushed_out == pushed_out
+  }
+}

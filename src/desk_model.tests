@@ -22,6 +22,15 @@ type Detail = trace | debug | error
 // What an order or a service may declare private. The operator declares "card".
 type Secret = phone | route
 
+// Time passes 20 seconds at a step, and a short order lasts for 60, so these give ties.
+table Window  | seconds: Int {
+  one_step    | 20
+  between     | 30
+  three_steps | 60
+}
+
+type Request = a | b
+
 data Wish {
   is_acme: Bool,
   detail: Detail,
@@ -31,9 +40,10 @@ data Wish {
   stops: Bool,
   is_long: Bool,
   is_small: Bool,
+  window: Window?,  // none for a plain order
 }
 
-data Event { is_acme: Bool, detail: Detail, route: Bool, padding: u8 }
+data Event { is_acme: Bool, detail: Detail, route: Bool, request: Request?, padding: u8 }
 
 type Step =
   | place(Wish)
@@ -66,9 +76,12 @@ fn Wish.request(self) -> Text {
   var conditions = json.object()
   if @route is some(route) { conditions = conditions.put("route", "{route}") }
   rule = json.object().put("customer", customer(@is_acme)).put("level", @detail.name)
-  json.object()
-    .put("type", "place")
-    .object("rule", rule.object("conditions", conditions))
+  var start = json.object().put("type", "place")
+  if @window is some(window) {
+    start = start.put("failed_requests", "request").put("window_seconds", window.seconds)
+  }
+
+  start.object("rule", rule.object("conditions", conditions))
     .put("seconds", if @is_long { 3600 } else { 60 })
     .put("max_bytes", @max_bytes())
     .put("stop_after_error", @stops)
@@ -83,6 +96,7 @@ fn Event.json(self, hidden: [Text]) -> Text {
     fields = fields.put(name, if hidden.has(name) { "[masked]" } else { value })
   }
 
+  if @request is some(request) { fields = fields.put("request", request.name) }
   fields.put("message", "x".repeat(4 * Int(@padding))).finish()
 }
 
@@ -96,6 +110,9 @@ fn Link.entry(self, kind: Str, now: Moment) -> json.Writer {
   start.put("session", @session).put("service", @name.name)
 }
 
+// A record of a request, with the entry that it's waiting to be filed as, if it is.
+data Seen { at: Moment, request: Request, is_error: Bool, waiting: json.Writer? }
+
 // `listening` has the time until which the file says that each service has listened.
 data ModelOrder {
   wish: Wish,
@@ -104,6 +121,7 @@ data ModelOrder {
   is_open: Bool = true,
   listening: Map<Name, Moment> = Map(),
   skipped: Map<Name, Int> = Map(),
+  seen: List<Seen> = [],
 }
 
 fn Wish.names(self, link: Link) -> Bool { @only is none or @only == link.name }
@@ -145,6 +163,50 @@ fn ModelOrder.close(edit self, why: Str, links: [Link], now: Moment) {
   for name in @listening.keys() { @lose(links[Int(name)], "order_ended", now) }
   expect @add(json.object().put("type", "closed").put("at", time.format(now)).put("why", why), 0)
   @is_open = false
+}
+
+fn ModelOrder.window(self) -> Duration { Duration.from_seconds(@wish.window?.seconds else 0) }
+
+// Returns the error after which the order is waiting to stop.
+fn ModelOrder.picked(self) -> Seen? {
+  if @wish.stops { @seen.first_where(seen => seen.is_error) } else { none }
+}
+
+// `entry` is how the record is written now, and `if_held` how it's written later. Returns why the
+// order ends, if it does.
+fn ModelOrder.sift(
+  edit self,
+  event: Event,
+  entry: json.Writer,
+  if_held: json.Writer,
+  now: Moment,
+) -> Text? {
+  is_error = event.detail is :error
+  near = List
+    .filled_by(@seen.size, at => at)
+    .filter(at => @seen[at].request == event.request and now - @seen[at].at < @window())
+  is_filed = (is_error or near.any(at => @seen[at].is_error))
+    and (@picked() is none or @picked()?.request == event.request)
+  if event.request is some(request) {
+    @seen.push(Seen {
+      at: now,
+      request,
+      is_error,
+      waiting: if is_filed or is_error { none } else { if_held },
+    })
+  }
+
+  if not is_filed { return none }
+  var due = if is_error { near.filter_map(at => @seen[at].waiting.take()) } else { [] }
+  due.push(entry)
+  (wanted, endings) = (due.size, @listening.size + 1)
+  while @file.size + due.sum(one => one.finish().size + 1) + 256 * endings > @wish.max_bytes() {
+    _ = due.remove(0)
+  }
+
+  for one in due { expect @add(one, endings) }
+  if due.size < wanted { return "size_limit" }
+  if @wish.stops and is_error and event.request is none { "error_seen" } else { none }
 }
 
 // An order's id is one more than its position in `model`, and `links` is in the order of Name.
@@ -211,8 +273,15 @@ fn World.log(edit self, link: Link, event: Event) {
     }
 
     masked = event.json(names(order.wish.hides) + names(link.hides) + ["card"])
-    entry = entry.put("level", event.detail.name).put("record", json.decode<json.RawJson>(masked))
-    if not order.add(entry, order.listening.size + 1) {
+    body = json.decode<json.RawJson>(masked)
+    entry = entry.put("level", event.detail.name).put("record", body)
+    if order.wish.window is not none {
+      size = order.file.size
+      if_held = link.entry("record", @now).put("level", event.detail.name).put("record", body)
+      outcome = order.sift(event, entry, if_held, @now)
+      if order.file.size > size { order.listening[link.name] = max(noted, link.last_heard) }
+      if outcome is some(why) { order.close(why, @links, @now) }
+    } else if not order.add(entry, order.listening.size + 1) {
       order.close("size_limit", @links, @now)
     } else if order.wish.stops and event.detail is :error {
       order.close("error_seen", @links, @now)
@@ -222,8 +291,20 @@ fn World.log(edit self, link: Link, event: Event) {
   }
 }
 
-fn World.expire_in_model(edit self) {
+fn World.expire_in_model(edit self, is_restart: Bool = false) {
   for edit order in @model {
+    if order.is_open and order.picked() is some(error) {
+      stop = error.at + order.window()
+      has_stopped = if @now >= order.expires {
+        stop < order.expires
+      } else {
+        is_restart or @now >= stop
+      }
+
+      if has_stopped { order.close("error_seen", @links, @now) }
+    }
+
+    if is_restart { order.seen = [] }
     if order.is_open and @now >= order.expires { order.close("expired", @links, @now) }
   }
 }
@@ -238,7 +319,7 @@ fn World.restart(edit self) {
     for name in order.listening.keys() { order.lose(@links[Int(name)], "not_recorded", @now) }
   }
 
-  @expire_in_model()
+  @expire_in_model(is_restart: true)
   @last_session = 0
   for name in Name.all { @links[Int(name)] = @connect(name, @links[Int(name)].hides) }
 }
@@ -262,6 +343,7 @@ fn World.play(edit self, step: Step) {
 
       @now += 20s
       @real.expire(@now)
+      @real.drop_stale(@now)
       @expire_in_model()
     }
     :reconnect(name, hides) => {
@@ -292,6 +374,12 @@ fn World.play(edit self, step: Step) {
 
 fn World.finish_round(edit self) {
   @files.write(edit @real)
+  for open in @real.open {
+    order = @model[Int(open.case.order.id) - 1]
+    expect open.case.backlog.records.size
+      == order.seen.count(seen => seen.waiting is not none and @now - seen.at < order.window())
+  }
+
   for edit link in @links {
     if @real.next_instructions(SessionId(link.session)) is some(instructions) {
       link.told.push(Told { instructions, placed: @model.size })
