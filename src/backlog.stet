@@ -4,6 +4,8 @@ import ./orders { RequestId }
 
 const max_bytes = 4 << 20
 
+type Limit = Int where 0 <= it <= max_bytes
+
 pub data Held { request: RequestId, entry: Captured }
 
 // Records are numbered in the order read. `numbers` finds those of one request, so that an error's
@@ -20,12 +22,13 @@ pub type Backlog {
 
 pub fn Backlog.new() -> Backlog { Backlog {} }
 
-pub fn Backlog.hold(edit self, request: RequestId, take entry: Captured) {
+// Only tests pass a `limit`.
+pub fn Backlog.hold(edit self, request: RequestId, take entry: Captured, limit: Limit = max_bytes) {
   @bytes += entry.record_bytes()
   @records[@next] = Held { request, entry }
   @numbers.get_or_insert(request, Deque()).push_back(@next)
   @next += 1
-  while @bytes > max_bytes {
+  while @bytes > limit {
     if @drop_first() is some(at) { @pushed_out = at }
   }
 }

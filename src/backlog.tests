@@ -56,15 +56,14 @@ type Name = a | b | c
 // A record's size, in eighths of the limit.
 type Eighths = Int where 1 <= it <= 4
 type Step = hold(Name, Eighths) | release(Name, age: u8) | drop(age: u8)
-type Steps = List<Step> where it.size <= 16
 
-test "a backlog behaves like a plain list" (steps: Steps) {
+test "a backlog behaves like a plain list" (steps: List<Step>) {
   var backlog = Backlog(), model = List<(Name, Moment, Int)>(), pushed_out: Moment? = none
   for at, step in steps {
     now = second(u16(at))
     match step {
       :hold(name, size) => {
-        backlog.hold(RequestId(name.name), entry(u16(at), size << 19))
+        backlog.hold(RequestId(name.name), entry(u16(at), size * 100), limit: 800)
         model.push((name, now, size))
         while model.sum(held => held.2) > 8 { pushed_out = model.remove(0).1 }
       }
