@@ -67,9 +67,9 @@ def ask(**request):
     return caller.hear()
 
 
-def place(customer, max_bytes=1 << 20, seconds=600, conditions=None, private=()):
+def place(customer, max_bytes=1 << 20, seconds=600, conditions=None, private=(), **options):
     rule = {"customer": customer, "conditions": conditions or {}}
-    return ask(type="place", rule=rule, seconds=seconds, max_bytes=max_bytes, private=private)["id"]
+    return ask(type="place", rule=rule, seconds=seconds, max_bytes=max_bytes, private=private, **options)["id"]
 
 
 def case_path(order):

@@ -12,6 +12,7 @@ import socket
 import subprocess
 import sys
 import time
+from datetime import datetime
 
 from harness import PROGRAM, Caller, Service, ask, case_path, daemon, entries, eventually, place, running
 
@@ -114,6 +115,46 @@ def a_flood_that_fills_a_case():
     assert "size_limit" in shown, shown
 
 
+def request_line(request, level="debug", **fields):
+    record = {"customer": "acme", "level": level, "request": request, **fields}
+    return json.dumps({"type": "record", "record": record}).encode() + b"\n"
+
+
+def a_failure_after_a_flood_of_good_requests():
+    good = b"".join(request_line(number) * 10 for number in range(20_000))
+    bad, error = request_line("bad"), request_line("bad", "error")
+    with daemon():
+        order = place("acme", 10 << 20, failed_requests="request", window_seconds=2, stop_after_error=True)
+        labels, gateway = Service("labels"), Service("gateway")
+        assert labels.apply() and gateway.apply()
+        labels.socket.sendall(good + bad * 10 + error + bad * 3 + request_line(19_999, "error"))
+        time.sleep(1)
+        gateway.socket.sendall(bad + error)
+        assert labels.apply() == []
+    kept, [closed] = entries(order, "record"), entries(order, "closed")
+    assert [entry["record"]["request"] for entry in kept] == ["bad"] * 16
+    waited = datetime.fromisoformat(closed["at"]) - datetime.fromisoformat(kept[10]["at"])
+    assert closed["why"] == "error_seen" and 2 <= waited.total_seconds() < 3.5, (closed, waited)
+
+
+def the_most_held_records_and_errors():
+    numbers = range(100_000, 300_000)
+    fit = (4 << 20) // len('{"customer":"acme","level":"debug","request":100000}')
+    with daemon():
+        order = place("acme", 1 << 30, failed_requests="request", window_seconds=600)
+        service = Service("labels")
+        service.apply()
+        service.socket.sendall(b"".join(request_line(number) for number in numbers))
+        assert ask(type="list")["orders"][0]["held"] == fit
+        service.socket.sendall(b"".join(request_line(number, "error") for number in numbers))
+        service.socket.shutdown(socket.SHUT_WR)
+        service.lines.read()
+    held = [entry["record"]["request"] for entry in entries(order, "record") if entry["level"] == "debug"]
+    assert held == list(numbers[-fit:])
+    shown = subprocess.check_output([PROGRAM, "show", case_path(order)], text=True)
+    assert f"errors cut short  {len(numbers)}\n" in shown, shown
+
+
 def the_most_skipped_lines():
     with daemon():
         order = place("acme", max_bytes=4096)
@@ -151,6 +192,8 @@ for test in [
     the_longest_record,
     the_most_secrets,
     a_flood_that_fills_a_case,
+    a_failure_after_a_flood_of_good_requests,
+    the_most_held_records_and_errors,
     the_most_skipped_lines,
     the_most_input_before_a_pong,
 ]:
