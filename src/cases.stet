@@ -22,6 +22,9 @@ pub type Case {
   pub readonly failures: Failures,
 }
   claim @private.names == @order.private
+  claim @backlog.bytes <= 4 << 20
+  claim @failures.window == @order.window()
+  claim @failures.stop is none or (@order.stop_after_error and @order.failed_requests is not none)
   claim @handed_over + @lines.size + (@listeners.size + 1) * max_ending_bytes <= @order.max_bytes
 
 // Lines to be written at `offset`. The last batch of a case has its closing line too.
@@ -151,38 +154,54 @@ pub spec fn Case.wants(self, arrival: Arrival) -> Bool {
   @listeners.has(arrival.service.session) and @order.rule.matches(arrival.record)
 }
 
-// Whether this is what `before` becomes when it's offered that record.
-pub spec fn Case.was_offered(self, arrival: Arrival, before: Case) -> Bool {
-  if not before.wants(arrival) { return identical(self, before) }
-  if not (before.line_for(arrival) returns _) { return false }
-  line = before.line_for(arrival)
-  if before.has_room_for(line.size) {
-    identical(@order, before.order)
-      and @listeners.keys() == before.listeners.keys()
-      and @lines == before.lines + line
-      and line.size > 0
-  } else {
-    identical(self, before)
-  }
+// Whether a record that's wanted is to be filed now, and not held or dropped.
+pub spec fn Case.is_due(self, arrival: Arrival) -> Bool {
+  if @order.failed_requests is none { return true }
+  if not (@order.request_of(arrival.record) returns _) { return false }
+  request = @order.request_of(arrival.record)
+  has_failed = request is some(id)
+    and @failures.latest_errors.get(id) is some(at)
+    and arrival.at - at < @order.window()
+  (has_failed or arrival.record.level is :error | :fatal)
+    and if @failures.stop is some(stop) { request == stop.request }
+}
+
+// Whether offering a record would have its request's held records filed before it.
+pub spec fn Case.releases(self, arrival: Arrival) -> Bool {
+  @order.failed_requests is not none and arrival.record.level is :error | :fatal
+}
+
+// What this case becomes when it's offered that record, whatever other orders are open.
+pub spec fn Case.offered(self, arrival: Arrival) -> (Case, Offer) {
+  var case = self
+  answer = case.offer(arrival)
+  (case, answer)
 }
 
 pub fn Case.offer(edit self, arrival: Arrival) -> Offer {
   claim (result is not :unwanted)
     == (@listeners.has(arrival.service.session) and @order.rule.matches(arrival.record))
-  claim if result is :added {
-    @lines == old @lines + (old self).line_for(arrival)
-  } else {
-    @lines == old @lines
+  claim identical(@order, old @order) and @listeners.keys() == old @listeners.keys()
+  claim match result {
+    :unwanted => identical(self, old self)
+    :set_aside => not (old self).is_due(arrival) and @lines == old @lines
+    :added | :no_room => {
+      line = (old self).line_for(arrival)
+      (old self).is_due(arrival)
+        and if not (old self).has_room_for(line.size) {
+          result is :no_room
+            and @lines == old @lines
+            and (@releases(arrival) or identical(self, old self))
+        } else if @releases(arrival) {
+          (old @lines).is_prefix_of(@lines) and @lines.ends_with(line)
+        } else {
+          result is :added and @lines == old @lines + line
+        }
+    }
   }
-
-  claim if result is not :unwanted {
-    (result is :added) == (old self).has_room_for((old self).line_for(arrival).size)
-  }
-
-  claim @was_offered(arrival, old self)
 
   // One customer's records never go in another's file.
-  claim if arrival.record.customer != @order.rule.customer { @lines == old @lines }
+  claim if arrival.record.customer != @order.rule.customer { identical(self, old self) }
 
   if not @order.rule.matches(arrival.record) { return :unwanted }
   if not @listeners.has(arrival.service.session) { return :unwanted }
@@ -190,48 +209,93 @@ pub fn Case.offer(edit self, arrival: Arrival) -> Offer {
 }
 
 fn Case.sift(edit self, arrival: Arrival) -> Offer {
-  Arrival { at, service, record, .. } = arrival
+  // Only an error makes a request fail, and it releases just that request's last window.
+  claim before Failures.note_error(_, id, at, _) {
+    arrival.record.level is :error | :fatal
+      and (old @order).request_of(arrival.record) == id
+      and at == arrival.at
+  }
+
+  claim before Backlog.release(_, id, cutoff) {
+    Failures.note_error(request: id) called and cutoff == arrival.at - (old @order).window()
+  }
+
+  claim before Case.file(_, _, lines) {
+    lines.is_empty()
+      or any Backlog.release(_, _, _) returned held {
+        lines.size == held.size
+          and every at, line in lines { line == Entry.record(held[at]).line() }
+      }
+  }
+
+  // What's held keeps its own time and request, and can't change a span's times.
+  claim before Backlog.hold(_, id, entry, _) {
+    (old @order).request_of(arrival.record) == id
+      and entry.at == arrival.at
+      and entry.last_heard is none
+  }
+
+  Arrival { at, record, .. } = arrival
   request = @order.request_of(record)
   match @failures.fate(request, record.level, at) {
     :drop => :set_aside
     :hold(id) => {
-      // It has no `last_heard`, since its span may have ended by the time that it's filed.
-      @backlog.hold(id, Captured(at, service, none, record.level, @masked(arrival)))
+      @backlog.hold(id, @capture(arrival, last_heard: none))
       :set_aside
     }
     :file => if record.level.is_error() and request is some(id) {
       @failures.note_error(id, at, stops: @order.stop_after_error)
       held = @backlog.release(id, at - @order.window())
-      @file(arrival, held)
+      @file(arrival, held.map(entry => Entry.record(entry).line()))
     } else {
       @file(arrival, [])
     }
   }
 }
 
-// Adds a record if it fits, after as many of the newest of `held` as fit with it.
-fn Case.file(edit self, arrival: Arrival, held: [Captured]) -> Offer {
+// Adds a record if it fits, after as many of the newest of the `held` lines as fit with it.
+fn Case.file(edit self, arrival: Arrival, held: [Text]) -> Offer {
+  claim (result is :no_room and @lines == old @lines)
+    or any newest_that_fit(lines, room) returned kept {
+      line = (old self).line_for(arrival)
+      lines == held
+        and room == (old self).room() - line.size
+        and @lines == old @lines + kept.join("") + line
+        and (result is :added) == (kept.size == held.size)
+    }
+
   line = @line_for(arrival)
   if line.size > @room() { return :no_room }
-  earlier = newest_lines(held, @room() - line.size)
-  for kept in earlier { @lines.add(kept) }
+  kept = newest_that_fit(held, @room() - line.size)
+  for done, earlier in kept {
+    invariant @lines.size == old @lines.size + kept[..done].sum(added => added.size)
+    invariant @lines == old @lines + kept[..done].join("")
+
+    @lines.add(earlier)
+  }
+
   @lines.add(line)
   edit listener = @listeners[arrival.service.session]
   listener.noted = max(listener.noted, arrival.last_heard)
-  if earlier.size == held.size { :added } else { :no_room }
+  if kept.size == held.size { :added } else { :no_room }
 }
 
-fn newest_lines(held: [Captured], room: Int) -> List<Text> {
-  var lines = List<Text>(), left = room
-  for entry in reverse held {
-    line = Entry.record(entry).line()
-    if line.size > left { break }
-    left -= line.size
-    lines.push(line)
+fn newest_that_fit(lines: [Text], room: Size) -> [Text] {
+  claim result.size <= lines.size and result == lines[lines.size - result.size..]
+  claim result.sum(line => line.size) <= room
+  claim if lines.get(lines.size - result.size - 1) is some(left_out) {
+    left_out.size + result.sum(line => line.size) > room
   }
 
-  lines.reverse()
-  lines
+  var first = lines.size, left = room
+  while first > 0 and lines[first - 1].size <= left {
+    invariant left == room - lines[first..].sum(line => line.size)
+
+    first -= 1
+    left -= lines[first].size
+  }
+
+  lines[first..]
 }
 
 // Drops what was read a whole window ago.
@@ -253,16 +317,9 @@ pub fn Case.timed_outcome(self, now: Moment) -> Outcome? {
   if @order.has_expired(now) { :expired } else { none }
 }
 
-fn Case.masked(self, arrival: Arrival) -> Masked {
-  @mask_for(arrival.service).apply(arrival.record)
-}
-
-pub fn Case.line_for(self, arrival: Arrival) -> Text {
-  claim any Captured.new(_, _, _, _, _, _) returned captured {
-    result == Entry.record(captured).line()
-  }
-
-  claim before Captured.new(_, _, heard, _, _, _) { heard is none or heard == arrival.last_heard }
+fn Case.capture(self, arrival: Arrival, last_heard: Moment?) -> Captured {
+  claim any Captured.new(_, _, _, _, _, _) returned made { identical(result, made) }
+  claim result.at == arrival.at and result.last_heard == last_heard
 
   // The record is masked by all that the order and the service declare, and by nothing else.
   claim before Captured.new(_, _, _, _, masked, _) {
@@ -274,11 +331,22 @@ pub fn Case.line_for(self, arrival: Arrival) -> Text {
     }
   }
 
-  Arrival { at, service, last_heard, record } = arrival
+  Arrival { at, service, record, .. } = arrival
+  masked = @mask_for(service).apply(record)
+  Captured(at, service, last_heard, record.level, masked, @lost_until(arrival))
+}
+
+pub fn Case.line_for(self, arrival: Arrival) -> Text {
+  claim any Case.capture(_, _, _) returned captured { result == Entry.record(captured).line() }
+  claim before Case.capture(case, captured, heard) {
+    identical(case, self)
+      and identical(captured, arrival)
+      and (heard is none or heard == arrival.last_heard)
+  }
+
+  Arrival { service, last_heard, .. } = arrival
   is_news = @listeners.get(service.session) is some(listener) and last_heard > listener.noted
-  heard: Moment? = if is_news { last_heard } else { none }
-  captured = Captured(at, service, heard, record.level, @masked(arrival), @lost_until(arrival))
-  Entry.record(captured).line()
+  Entry.record(@capture(arrival, if is_news { last_heard } else { none })).line()
 }
 
 fn Case.lost_until(self, arrival: Arrival) -> Moment? {

@@ -69,6 +69,7 @@ pub fn run(folder: Home, options: Options) {
 
   // A record has no other way into a case file.
   claim never uses entries.Captured.new except [Desk.route]
+  claim never uses entries.Captured.new except [cases.Case.capture]
 
   // Nothing but a service's own lines can begin or extend its span.
   claim never uses Desk.confirm except [Daemon.hear_service]

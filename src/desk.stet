@@ -1,9 +1,9 @@
 // The open orders and the connected services. This uses no port: the daemon says what has happened,
 // and then asks what to send and what to write.
 import json { Json }
-import ./cases { Arrival, Batch, Case }
+import ./cases { Arrival, Batch, Case, Offer }
 import ./entries { Closed, Interruption, NotListening, Outcome }
-import ./orders { OrderId, Service, ServiceName, SessionId }
+import ./orders { Order, OrderId, Service, ServiceName, SessionId }
 import ./presence { Presence }
 import ./privacy { PrivateFields }
 import ./records { Record }
@@ -146,10 +146,14 @@ fn Desk.end_each(edit self, finished: [(OrderId, Outcome)], now: Moment) {
   for (id, why) in finished { _ = @end(id, why, now) }
 }
 
+spec fn is_over(case: Case, now: Moment) -> Bool {
+  case.order.expires <= now or (case.failures.stop is some(stop) and stop.at <= now)
+}
+
 // Ends the orders that have expired, and those whose wait after an error is over.
 pub fn Desk.expire(edit self, now: Moment) {
-  claim every open in @open { now < open.case.order.expires }
-  claim every open in old @open { open.case.order.expires <= now or @holds(open) }
+  claim every open in @open { not is_over(open.case, now) }
+  claim every open in old @open { is_over(open.case, now) or @holds(open) }
   claim @follows(old self)
 
   expired = @open.filter_map(open => (open.case.order.id, try open.case.timed_outcome(now)))
@@ -343,23 +347,14 @@ pub fn Desk.route(edit self, id: SessionId, record: Record, now: Moment) {
   claim @follows(old self)
   claim PrivateFields.new never called
 
-  // Each case that wants the record gets its line, or else is closed for want of room. An error
-  // closes a case only if its order asked for that. Every other case is left as it was.
+  // Each case gets what it would if it were the only one, as `Case.offer` claims. It's closed only
+  // for want of room, or by an error that its order was to stop at.
   claim every was in old @open {
-    order = was.case.order
-    if was.case.listeners.has(id) and order.rule.matches(record) {
-      line = was.case.line_for((old self).session(id).arrival(record, now))
-      if not was.case.has_room_for(line.size) {
-        @has_closed(order.id, was.case.lines)
-      } else if order.stop_after_error and record.level is :error | :fatal {
-        @has_closed(order.id, was.case.lines + line)
-      } else {
-        any open in @open {
-          identical(open.case.order, order) and open.case.lines == was.case.lines + line
-        }
-      }
+    (case, answer) = was.case.offered((old self).session(id).arrival(record, now))
+    if ends(case.order, record, answer) {
+      @has_closed(case.order.id, case.lines)
     } else {
-      @holds(was)
+      @holds(OpenCase { case, since: was.since })
     }
   }
 
@@ -371,12 +366,12 @@ pub fn Desk.route(edit self, id: SessionId, record: Record, now: Moment) {
 // Returns the orders that the record ends.
 fn offer_to_each(edit all: [OpenCase], arrival: Arrival) -> List<(OrderId, Outcome)> {
   claim every at, was in old all {
-    all[at].since == was.since and all[at].case.was_offered(arrival, was.case)
+    all[at].since == was.since and identical(all[at].case, was.case.offered(arrival).0)
   }
 
   claim every id: OrderId {
-    result.any(ending => ending.0 == id) == any at, was in old all {
-      was.case.order.id == id and is_ended_by(arrival, was.case, all[at].case)
+    result.any(ending => ending.0 == id) == any was in old all {
+      was.case.order.id == id and ends(was.case.order, arrival.record, was.case.offered(arrival).1)
     }
   }
 
@@ -394,10 +389,13 @@ fn offer_to_each(edit all: [OpenCase], arrival: Arrival) -> List<(OrderId, Outco
   finished
 }
 
-spec fn is_ended_by(arrival: Arrival, before: Case, after: Case) -> Bool {
-  before.wants(arrival)
-    and (after.lines == before.lines
-      or (before.order.stop_after_error and arrival.record.level is :error | :fatal))
+spec fn ends(order: Order, record: Record, answer: Offer) -> Bool {
+  answer is :no_room
+    or (answer is :added
+      and order.stop_after_error
+      and record.level is :error | :fatal
+      and (order.request_of(record) returns _)
+      and order.request_of(record) is none)
 }
 
 // Nobody can tell whose lines they were, so they count for each span that the service has open.

@@ -18,6 +18,12 @@ pub fn Failures.new(window: Duration) -> Failures { Failures { window } }
 pub type Fate = file | hold(RequestId) | drop
 
 pub fn Failures.fate(self, request: RequestId?, level: Level, now: Moment) -> Fate {
+  claim if result is :file and not level.is_error() {
+    any failed, at in @latest_errors { request == failed and now - at < @window }
+  }
+
+  claim if result is :file and @stop is some(stop) { request == stop.request }
+
   is_eligible = @stop is none or @stop?.request == request
   if level.is_error() {
     return if is_eligible { :file } else { :drop }
@@ -41,8 +47,13 @@ pub fn Failures.forget(edit self, now: Moment) {
 
 // This only saves memory. It visits every request, so it does so once in a window.
 pub fn Failures.sweep(edit self, now: Moment) {
-  cutoff = now - @window
-  if @swept is some(at) and at > cutoff { return }
-  @latest_errors.retain((_, at) => at > cutoff)
+  claim every request: RequestId? {
+    every level: Level {
+      @fate(request, level, now) == (old self).fate(request, level, now)
+    }
+  }
+
+  if @swept is some(at) and now - at < @window { return }
+  @latest_errors.retain((_, at) => now - at < @window)
   @swept = now
 }

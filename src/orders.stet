@@ -70,8 +70,9 @@ pub fn Order.has_stopped(self, stop: Moment?, now: Moment) -> Bool {
 // How far from an error its request's records are collected. A plain order has no window.
 pub fn Order.window(self) -> Duration { Duration.from_seconds(@window_seconds else return 0s) }
 
-// To a plain order, no record has a request.
 pub fn Order.request_of(self, record: Record) -> RequestId? {
+  claim if @failed_requests is none { result is none }
+
   RequestId(try record.body.first_id_at(try @failed_requests))
 }
 
