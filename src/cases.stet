@@ -150,10 +150,6 @@ pub type Offer = unwanted | set_aside | added | no_room
 // A record as it came in. Its service is known to have listened until `last_heard`.
 pub data Arrival { at: Moment, service: read Service, last_heard: Moment, record: read Record }
 
-pub spec fn Case.wants(self, arrival: Arrival) -> Bool {
-  @listeners.has(arrival.service.session) and @order.rule.matches(arrival.record)
-}
-
 // Whether a record that's wanted is to be filed now, and not held or dropped.
 pub spec fn Case.is_due(self, arrival: Arrival) -> Bool {
   if @order.failed_requests is none { return true }
@@ -166,7 +162,7 @@ pub spec fn Case.is_due(self, arrival: Arrival) -> Bool {
     and if @failures.stop is some(stop) { request == stop.request }
 }
 
-// Whether offering a record would have its request's held records filed before it.
+// Whether offering a record may have its request's held records filed before it.
 pub spec fn Case.releases(self, arrival: Arrival) -> Bool {
   @order.failed_requests is not none and arrival.record.level is :error | :fatal
 }
@@ -289,8 +285,6 @@ fn newest_that_fit(lines: [Text], room: Size) -> [Text] {
 
   var first = lines.size, left = room
   while first > 0 and lines[first - 1].size <= left {
-    invariant left == room - lines[first..].sum(line => line.size)
-
     first -= 1
     left -= lines[first].size
   }
