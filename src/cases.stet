@@ -217,11 +217,14 @@ fn Case.sift(edit self, arrival: Arrival) -> Offer {
   }
 
   claim before Case.file(_, _, lines) {
-    lines.is_empty()
-      or any Backlog.release(_, _, _) returned held {
+    if arrival.record.level.is_error() and (old @order).request_of(arrival.record) is not none {
+      any Backlog.release(_, _, _) returned held {
         lines.size == held.size
           and every at, line in lines { line == Entry.record(held[at]).line() }
       }
+    } else {
+      lines.is_empty()
+    }
   }
 
   // What's held keeps its own time and request, and can't change a span's times.

@@ -7,10 +7,12 @@ import streams
 import tasks
 import ./answers
 import ./archive { Archive }
+import ./backlog
 import ./cases
 import ./clocks
 import ./desk { Desk }
 import ./entries { Interruption }
+import ./failures
 import ./history
 import ./home { Home }
 import ./messages { FromService, ToService, max_silence }
@@ -70,6 +72,10 @@ pub fn run(folder: Home, options: Options) {
   // A record has no other way into a case file.
   claim never uses entries.Captured.new except [Desk.route]
   claim never uses entries.Captured.new except [cases.Case.capture]
+
+  // Nothing but a record can make a request fail, or release what's held for it.
+  claim never uses failures.Failures.note_error except [cases.Case.sift]
+  claim never uses backlog.Backlog.release except [cases.Case.sift]
 
   // Nothing but a service's own lines can begin or extend its span.
   claim never uses Desk.confirm except [Daemon.hear_service]
