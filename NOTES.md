@@ -1,13 +1,13 @@
 # Notes
 
 ## Open questions
-All are about `--failed-requests`.
-- An order is waiting to stop, and would expire first. A restart or a jump of the date then takes it
-  past its expiry. Is it `expired` or `error_seen`? It's `expired`, as it would have been without
-  them. In every other case they end the wait as `error_seen`.
-- Should an order that's waiting to stop still hold other requests' records? It does, since the ticket
-  only stops their filing. So they count in `list`, and can cause a `lost_until`.
-- Should an error with no request get `lost_until`? It does, like any other error.
+All are about the `request` of a closing line.
+- What if the request's name has a copy of one of its record's secrets? Rule 4 comes first, so it's
+  named as the filed error spells it, such as `r-[masked]`, and can't be looked up elsewhere.
+- Should a long name take room from the records, or be left out of a full file? It takes room, so near
+  the size limit an error may not be filed because its name wouldn't fit in the closing line too.
+- What if a file has no room for the name, since it's from before room was kept, or a failed write has
+  cut off a later error with a shorter name? Rule 6 comes first, so `request` is left out.
 
 ## Rules that always hold
 1. Ending one order never turns off detail that another still needs.
@@ -24,6 +24,8 @@ All are about `--failed-requests`.
    request was read less than a window from it. Within the limits that README.md gives, it gets every
    one, exactly once. Held records are masked, and fit the size limit, like any others.
 9. What one order holds, files or drops never changes another's file.
+10. A closing line names only a request that has an error in that same file.
+11. A closed order stays closed after a restart.
 
 ## Other rules
 - An order that names no service reaches all of them, including those that connect later.
@@ -40,16 +42,24 @@ All are about `--failed-requests`.
 - Customers and conditions are compared exactly, as text, so `502` matches `"502"` but not `502.0`.
 - A level may be in any case. `warning` is warn, `critical` is fatal, and fatal counts as an error.
 - "The next error" is the next one that matches the order.
-- A line that doesn't fit ends the order, and no record is shortened. 256 bytes are kept for the
-  closing line, and as many for each listening service's ending.
+- A line that doesn't fit ends the order, and no record is shortened. 256 bytes are kept for each
+  listening service's ending. As many are kept for the closing line, or more if its request needs it.
 - A record's request is the first nonempty string or number at the field, before masking. Requests are
   compared as text, across all services. `true`, `false` and `null` aren't requests.
 - An error's held records are filed in the order read, just before it. Each keeps its `at`, so a
   file's times may be out of order. It counts for the span that it came in, even if that has ended, and
   changes no span's times.
+- With `--failed-requests`, the closing line names the request of the file's last error that has one,
+  as a string, however the order ends and across restarts and jumps. The name is never shortened.
+  Masking leaves numbers alone, so a request that's a number is named even if it equals a secret.
+- An error with no request can get `lost_until`, like any other.
+- An order that's waiting to stop still holds other requests' records. They count in `list`, and can
+  cause a `lost_until`.
 - A window goes by the records' `at`, so a jump of the date that's too small to notice stretches or
   shrinks it. A record that's exactly a window from an error is outside it.
-- If an order expires just when its wait after an error ends, it's closed as `expired`.
+- If an order expires just when its wait after an error ends, it's closed as `expired`. So is one that
+  would have expired first, if a restart or a jump of the date takes it past its expiry. In every other
+  case they end the wait as `error_seen`.
 - Expiry goes by the system's date, and runs on while the daemon is down. A record that's read after
   it isn't filed, and services are told within about a second.
 - An entry's `at` is when the daemon read the line, so it's late if the daemon was held up. After 15
