@@ -73,25 +73,35 @@ pub type Interruption =
   | date_changed
   | not_recorded  // The daemon or its disk failed, so later records may have been lost.
 
-pub data Closed { at: Moment, why: Outcome }
+// `request` is that of the file's last error that has one, in an order for failed requests.
+pub data Closed { at: Moment, why: Outcome, request: Text? = none }
 
 pub type Outcome = expired | size_limit | error_seen | canceled | write_failed
 
-// The longest that the line of a `not_listening` or a `closed` can be.
+// The longest that the line of a `not_listening` can be, or of a `closed` with no request.
 pub const max_ending_bytes = 256
+
+// A closing line with the longest outcome, and no request.
+const bare_closing_bytes = 71
+
+// The room to set aside for a closing line that names this request, however the order ends.
+pub fn closing_bytes(request: Text?) -> Size {
+  max(bare_closing_bytes + request_member(request).size, max_ending_bytes)
+}
 
 // The endings are spelled out, since nothing can be proved of the length of what `encode` writes.
 // Their times are in whole milliseconds, as the daemon's are, which leaves room for any count.
 pub fn Entry.line(self) -> Text {
-  claim if self is :not_listening(_) | :closed(_) { result.size <= max_ending_bytes }
+  claim if self is :not_listening(_) { result.size <= max_ending_bytes }
+  claim if self is :closed(closed) { result.size <= closing_bytes(closed.request) }
 
   match self {
     :not_listening(NotListening { at, session, service, last_heard, why, skipped }) =>
       "\{\"type\":\"not_listening\",\"at\":\"{time.format_ms(at)}\",\"session\":{Int(session)},"
         + "\"service\":\"{service}\",\"last_heard\":\"{time.format_ms(last_heard)}\","
         + "\"why\":\"{why.name}\"{skipped_member(skipped)}}\n"
-    :closed(Closed { at, why }) =>
-      "\{\"type\":\"closed\",\"at\":\"{time.format_ms(at)}\",\"why\":\"{why.name}\"}\n"
+    :closed(Closed { at, why, request }) => "\{\"type\":\"closed\",\"at\":\"{time.format_ms(at)}\","
+      + "\"why\":\"{why.name}\"{request_member(request)}}\n"
     :order(_) | :listening(_) | :record(_) => json.encode(self) + "\n"
   }
 }
@@ -101,6 +111,10 @@ fn skipped_member(skipped: Size) -> Text {
 
   prove decimal(skipped).size <= 17 by { unfold decimal(skipped) 17 }
   if skipped == 0 { "" } else { ",\"skipped\":{skipped}" }
+}
+
+fn request_member(request: Text?) -> Text {
+  if request is some(name) { ",\"request\":{json.quote(name)}" } else { "" }
 }
 
 pub fn parse(line: [u8]) -> Entry? { json.try_decode<Entry>(try line.utf8()) }

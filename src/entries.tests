@@ -17,6 +17,12 @@ test "an ending fits the room that's set aside for it" (at: Moment, last_heard: 
   expect Entry.closed(Closed { at, why: each(Outcome.all) }).line().size <= max_ending_bytes
 }
 
+test "a closing line fits the room for its request, which is no more than it needs" (name: Text) {
+  request = name + each("", "x".repeat(172), "\"".repeat(100))
+  sizes = Outcome.all.map(why => Entry.closed(Closed { at: second(9), why, request }).line().size)
+  expect closing_bytes(request) == max(sizes.max() else 0, 256)
+}
+
 // The system's clock never leaves the years 0 to 9999. A time outside them is written as the
 // nearest.
 fn is_in_range(at: Moment) -> Bool { time.parse(time.format(at)) == at }

@@ -964,6 +964,20 @@ fn shown_fact(label: Str) -> Text? {
   row.trim_prefix(label).trim()
 }
 
+test "show gives a closing line's request, if it has one, and no control characters" {
+  with_daemon(_ => {
+    (member, shown) = each(
+      ("", ""),
+      (`,"request":"r503"`, ", request r503"),
+      (`,"request":"a\n\u001b[0m"`, ", request a\u{fffd}\u{fffd}[0m"),
+    )
+    place_for_failures()
+    start = `{"type":"closed","at":"2027-01-08T10:43:58.169Z","why":"error_seen"`
+    scenarios.write_file("run/cases/1.jsonl", case_file(1) + start + member + "}\n")
+    expect shown_fact("closed") == "2027-01-08T10:43:58.169Z, error_seen{shown}"
+  })
+}
+
 fn place_for_failures(options: Str = "") {
   place("acme", "--max-size 10M --failed-requests request {options}")
 }

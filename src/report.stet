@@ -1,12 +1,13 @@
 // Sums up a case file: what was ordered, and which services were listening when.
 import unicode
+import ./entries { Closed }
 import ./history { History, Span }
 import ./orders { Order }
 
 pub fn describe(past: History) -> Text {
   var facts = order_facts(past.order)
   facts.push(["size", "{past.size} of {past.order.max_bytes} bytes"])
-  facts.push(["closed", if past.closed is some(end) { "{end.at}, {end.why}" } else { "not yet" }])
+  facts.push(["closed", if past.closed is some(end) { closing(end) } else { "not yet" }])
   if past.errors_cut_short > 0 { facts.push(["errors cut short", "{past.errors_cut_short}"]) }
   if past.is_damaged {
     facts.push(["warning", "what follows byte {past.size} can't be read"])
@@ -16,6 +17,11 @@ pub fn describe(past: History) -> Text {
   if not absent.is_empty() { facts.push(["never listened", absent.join(" ")]) }
 
   unicode.format_table(facts, []) + "\n" + coverage(past.spans)
+}
+
+fn closing(closed: Closed) -> Text {
+  request = if closed.request is some(name) { ", request {name}" } else { "" }
+  "{closed.at}, {closed.why}{request}"
 }
 
 fn order_facts(order: Order) -> List<List<Text>> {
