@@ -223,10 +223,19 @@ fn leave_alone(name: Str) -> Reopened? {
   none
 }
 
-// This saves reading every finished file at each start.
+// This saves reading every finished file at each start. A closing line with a long request takes
+// more than one try.
 fn ends_closed(file: io.File) -> Bool {
   size = file.size()
-  start = max(size - max_ending_bytes, 0)
-  tail = file.read_exact(start, size - start) else fail file.error(:changed)
-  tail.trim_end().split('\n').last() is some(line) and entries.parse(line) is some(:closed(_))
+  var wanted = max_ending_bytes
+  loop {
+    start = max(size - wanted, 0)
+    tail = file.read_exact(start, size - start) else fail file.error(:changed)
+    if tail.trim_end().cut_last('\n').1 is some(line) {
+      return entries.parse(line) is some(:closed(_))
+    }
+
+    if start == 0 { return false }
+    wanted *= 2
+  }
 }

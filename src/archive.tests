@@ -107,3 +107,19 @@ test "a file that changes while it's being read is closed at a later try" {
   expect saved().closed?.why == :write_failed
   expect saved().spans[0].records == if grows { 21 } else { 19 }
 }
+
+test "a restart knows a closed file by its last line, however long that is" {
+  var files = Archive.open("cases", none), state = Desk.new()
+  _ = fail_large_file(edit files, 20)
+  closed = Closed { at: second(3), why: :canceled, request: "x".repeat(each(1, 176, 177, 100_000)) }
+  whole = io.read_text("cases/1.jsonl") + entries.Entry.closed(closed).line()
+  io.save("cases/1.jsonl", whole)
+
+  // Anyone who may read a file may lock it.
+  _lock = io.lock("cases/1.jsonl", shared: true)
+  before = bytes_read()
+  files = Archive.open("cases", none)
+  files.restore(edit state, second(4))
+  expect state.open.is_empty() and not files.is_broken(OrderId(1))
+  expect bytes_read() - before < 500_000 and io.read_text("cases/1.jsonl") == whole
+}
