@@ -4,7 +4,7 @@ import file_details
 import io
 import ./cases { Batch }
 import ./desk { Desk }
-import ./entries { Closed, max_ending_bytes }
+import ./entries { Outcome, max_ending_bytes }
 import ./history
 import ./orders { OrderId }
 
@@ -148,9 +148,7 @@ fn Archive.repair_step(edit self, id: OrderId, now: Moment) {
         return
       }
 
-      if take reading.reopen(now) is some(found) {
-        found.close(Closed { at: now, why: :write_failed })
-      }
+      if take reading.reopen(now) is some(found) { found.close(:write_failed, now) }
     }
 
     _ = @broken.swap_remove(id)
@@ -175,7 +173,7 @@ fn Archive.restore_order(edit self, edit state: Desk, id: OrderId, now: Moment) 
   var reading = @start_reading(id) else return
   while reading.read_more() {}
   found = reading.reopen(now) else return
-  if found.has_met_its_error { return found.close(Closed { at: now, why: :error_seen }) }
+  if found.has_met_its_error { return found.close(:error_seen, now) }
   Reopened { log, case, .. } = take found
   @files[id] = log
 
@@ -185,7 +183,7 @@ fn Archive.restore_order(edit self, edit state: Desk, id: OrderId, now: Moment) 
 
 type Reopened { log: io.Appender, case: cases.Case, has_met_its_error: Bool }
 
-fn Reopened.close(take self, closed: Closed) { append(edit @log, @case.close(closed)) }
+fn Reopened.close(take self, why: Outcome, now: Moment) { append(edit @log, @case.close(why, now)) }
 
 // A file that's being read back, so that more can be added to it.
 type Reading { id: OrderId, log: io.Appender, reader: history.Reader }

@@ -111,7 +111,12 @@ test "a file that changes while it's being read is closed at a later try" {
 test "a restart knows a closed file by its last line, however long that is" {
   var files = Archive.open("cases", none), state = Desk.new()
   _ = fail_large_file(edit files, 20)
-  closed = Closed { at: second(3), why: :canceled, request: "x".repeat(each(1, 176, 177, 100_000)) }
+  closed = entries.Closed {
+    at: second(3),
+    why: :canceled,
+    request: "x".repeat(each(1, 176, 177, 100_000)),
+  }
+
   whole = io.read_text("cases/1.jsonl") + entries.Entry.closed(closed).line()
   io.save("cases/1.jsonl", whole)
 

@@ -11,7 +11,8 @@ import ./records { Record }
 pub data Listener { noted: Moment, skipped: Size = 0 }
 
 // `handed_over` counts the bytes of earlier batches, and `lines` are those of the next one. Only an
-// order for failed requests has anything in `backlog` or `failures`.
+// order for failed requests has anything in `backlog` or `failures`, or a `last_request` for its
+// closing line to name. `closing_bytes` is the room that's set aside for that line.
 pub type Case {
   pub readonly order: Order,
   private: PrivateFields,
@@ -20,12 +21,16 @@ pub type Case {
   pub readonly lines: Text,
   pub readonly backlog: Backlog = Backlog(),
   pub readonly failures: Failures,
+  pub readonly last_request: Text? = none,
+  closing_bytes: Size = max_ending_bytes,
 }
   claim @private.names == @order.private
   claim @backlog.bytes <= 4 << 20
   claim @failures.window == @order.window()
   claim @failures.stop is none or (@order.stop_after_error and @order.failed_requests is not none)
-  claim @handed_over + @lines.size + (@listeners.size + 1) * max_ending_bytes <= @order.max_bytes
+  claim @closing_bytes == entries.closing_bytes(@last_request)
+  claim @handed_over + @lines.size + @listeners.size * max_ending_bytes + @closing_bytes
+    <= @order.max_bytes
 
 // Lines to be written at `offset`. The last batch of a case has its closing line too.
 pub type Batch {
@@ -68,6 +73,15 @@ pub fn Case.resume(
   }
 }
 
+// Takes up the request of a resumed file's last error. It's left out if the file has no room for
+// it, as one may that was written before that room was set aside.
+pub fn Case.recall(edit self, request: Text) {
+  bytes = entries.closing_bytes(request)
+  if bytes - @closing_bytes > @room() { return }
+  @last_request = request
+  @closing_bytes = bytes
+}
+
 fn Case.mask_for(self, service: Service) -> Mask {
   Mask { order: @private, service: service.private }
 }
@@ -82,11 +96,11 @@ pub fn Case.size(self) -> Int { @handed_over + @lines.size }
 
 // Whether that many more bytes leave room for each listener's ending, and for the closing line.
 pub spec fn Case.has_room_for(self, bytes: Int) -> Bool {
-  @handed_over + @lines.size + bytes + (@listeners.size + 1) * 256 <= @order.max_bytes
+  @handed_over + @lines.size + bytes + @listeners.size * 256 + @closing_bytes <= @order.max_bytes
 }
 
 fn Case.room(self) -> Int {
-  @order.max_bytes - @size() - (@listeners.size + 1) * max_ending_bytes
+  @order.max_bytes - @size() - @listeners.size * max_ending_bytes - @closing_bytes
 }
 
 pub fn listening_line(service: Service, now: Moment) -> Text {
@@ -167,6 +181,12 @@ pub spec fn Case.releases(self, arrival: Arrival) -> Bool {
   @order.failed_requests is not none and arrival.record.level is :error | :fatal
 }
 
+// The room that a record takes: its line, and any change in what's set aside for the closing line.
+pub spec fn Case.cost(self, line: Text, request: Text?) -> Int {
+  if request is none or not (entries.closing_bytes(request) returns _) { return line.size }
+  line.size + entries.closing_bytes(request) - @closing_bytes
+}
+
 // What this case becomes when it's offered that record, whatever other orders are open.
 pub spec fn Case.offered(self, arrival: Arrival) -> (Case, Offer) {
   var case = self
@@ -182,9 +202,10 @@ pub fn Case.offer(edit self, arrival: Arrival) -> Offer {
     :unwanted => identical(self, old self)
     :set_aside => not (old self).is_due(arrival) and @lines == old @lines
     :added | :no_room => {
-      line = (old self).line_for(arrival)
+      entry = (old self).entry_for(arrival)
+      line = Entry.record(entry).line()
       (old self).is_due(arrival)
-        and if not (old self).has_room_for(line.size) {
+        and if not (old self).has_room_for((old self).cost(line, entry.failed_request(@order))) {
           result is :no_room
             and @lines == old @lines
             and (@releases(arrival) or identical(self, old self))
@@ -256,16 +277,21 @@ fn Case.sift(edit self, arrival: Arrival) -> Offer {
 fn Case.file(edit self, arrival: Arrival, held: [Text]) -> Offer {
   claim (result is :no_room and @lines == old @lines)
     or any newest_that_fit(lines, room) returned kept {
-      line = (old self).line_for(arrival)
+      entry = (old self).entry_for(arrival)
+      line = Entry.record(entry).line()
       lines == held
-        and room == (old self).room() - line.size
+        and room == (old self).room() - (old self).cost(line, entry.failed_request(@order))
         and @lines == old @lines + kept.join("") + line
         and (result is :added) == (kept.size == held.size)
     }
 
-  line = @line_for(arrival)
-  if line.size > @room() { return :no_room }
-  kept = newest_that_fit(held, @room() - line.size)
+  entry = @entry_for(arrival)
+  line = Entry.record(entry).line()
+  request = entry.failed_request(@order)
+  closing_bytes = if request is none { @closing_bytes } else { entries.closing_bytes(request) }
+  left = @room() - line.size - (closing_bytes - @closing_bytes)
+  if left < 0 { return :no_room }
+  kept = newest_that_fit(held, left)
   for done, earlier in kept {
     invariant @lines.size == old @lines.size + kept[..done].sum(added => added.size)
     invariant @lines == old @lines + kept[..done].join("")
@@ -274,6 +300,8 @@ fn Case.file(edit self, arrival: Arrival, held: [Text]) -> Offer {
   }
 
   @lines.add(line)
+  @closing_bytes = closing_bytes
+  if request is not none { @last_request = request }
   edit listener = @listeners[arrival.service.session]
   listener.noted = max(listener.noted, arrival.last_heard)
   if kept.size == held.size { :added } else { :no_room }
@@ -333,8 +361,8 @@ fn Case.capture(self, arrival: Arrival, last_heard: Moment?) -> Captured {
   Captured(at, service, last_heard, record.level, masked, @lost_until(arrival))
 }
 
-pub fn Case.line_for(self, arrival: Arrival) -> Text {
-  claim any Case.capture(_, _, _) returned captured { result == Entry.record(captured).line() }
+pub fn Case.entry_for(self, arrival: Arrival) -> Captured {
+  claim any Case.capture(_, _, _) returned captured { identical(result, captured) }
   claim before Case.capture(case, captured, heard) {
     identical(case, self)
       and identical(captured, arrival)
@@ -343,7 +371,7 @@ pub fn Case.line_for(self, arrival: Arrival) -> Text {
 
   Arrival { service, last_heard, .. } = arrival
   is_news = @listeners.get(service.session) is some(listener) and last_heard > listener.noted
-  Entry.record(@capture(arrival, if is_news { last_heard } else { none })).line()
+  @capture(arrival, if is_news { last_heard } else { none })
 }
 
 fn Case.lost_until(self, arrival: Arrival) -> Moment? {
@@ -365,11 +393,12 @@ pub fn Case.next_batch(edit self) -> Batch? {
   Batch { id: @order.id, offset, lines: replace(edit @lines, ""), closing: none }
 }
 
-pub fn Case.close(take self, closed: Closed) -> Batch {
+pub fn Case.close(take self, why: Outcome, now: Moment) -> Batch {
   require @listeners.is_empty()
   claim result.closing is some(line)
     and result.offset == old @handed_over
     and result.offset + result.lines.size + line.size <= old @order.max_bytes
 
-  Batch { id: @order.id, offset: @handed_over, lines: @lines, closing: Entry.closed(closed).line() }
+  closing = Entry.closed(Closed { at: now, why, request: @last_request }).line()
+  Batch { id: @order.id, offset: @handed_over, lines: @lines, closing }
 }

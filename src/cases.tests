@@ -43,7 +43,7 @@ test "a full file still has room to end" (message_size: u8, services: u8) {
   while case.offer_at(second(2), service(0), filler) is :added {}
   for session in 0..=Int(services) { case.stop_listening(ending(session)) }
 
-  batch = case.close(Closed { at: second(9), why: :size_limit })
+  batch = case.close(:size_limit, second(9))
   expect batch.closing is some(line) and batch.lines.size + line.size <= 4096
   expect batch.lines.count(`"listening"`) == batch.lines.count(`"not_listening"`)
 }
@@ -73,7 +73,7 @@ test "a full file has room for the largest total" {
   expect case.count_skipped(SessionId(1), 1) fails CountOverflow {}
   case.stop_listening(ending(1))
 
-  batch = case.close(Closed { at: second(9), why: :size_limit })
+  batch = case.close(:size_limit, second(9))
   expect batch.lines.contains(`"skipped":72057594037927936}`)
   expect batch.closing is some(line) and batch.lines.size + line.size <= 4096
 }

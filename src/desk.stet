@@ -2,7 +2,7 @@
 // and then asks what to send and what to write.
 import json { Json }
 import ./cases { Arrival, Batch, Case, Offer }
-import ./entries { Closed, Interruption, NotListening, Outcome }
+import ./entries { Interruption, NotListening, Outcome }
 import ./orders { Order, OrderId, Service, ServiceName, SessionId }
 import ./presence { Presence }
 import ./privacy { PrivateFields }
@@ -129,7 +129,7 @@ pub fn Desk.end(edit self, id: OrderId, why: Outcome, now: Moment) -> Bool {
     case.stop_listening(@session(listener).ending(:order_ended, now))
   }
 
-  @last_batches.push(case.close(Closed { at: now, why }))
+  @last_batches.push(case.close(why, now))
   true
 }
 

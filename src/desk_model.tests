@@ -29,7 +29,16 @@ table Window  | seconds: Int {
   three_steps | 60
 }
 
-type Request = a | b
+type Request = a | b | long | secret
+
+// A long name needs more than the usual room in a closing line. A secret one quotes the phone.
+fn Request.spelled(self, hidden: [Text]) -> Text {
+  match self {
+    :a | :b => @name
+    :long => "\"".repeat(200)
+    :secret => if hidden.has("phone") { "r-[masked]" } else { "r-555-0100" }
+  }
+}
 
 data Wish {
   is_acme: Bool,
@@ -96,7 +105,7 @@ fn Event.json(self, hidden: [Text]) -> Text {
     fields = fields.put(name, if hidden.has(name) { "[masked]" } else { value })
   }
 
-  if @request is some(request) { fields = fields.put("request", request.name) }
+  if @request is some(request) { fields = fields.put("request", request.spelled(hidden)) }
   fields.put("message", "x".repeat(4 * Int(@padding))).finish()
 }
 
@@ -139,11 +148,26 @@ fn ModelOrder.wants(self, link: Link, event: Event) -> Bool {
     and (@wish.route is none or @wish.route == event.route)
 }
 
-// Returns false if the line would leave no room for `endings` more.
-fn ModelOrder.add(edit self, entry: json.Writer, endings: Int) -> Bool {
-  line = entry.finish() + "\n"
-  if @file.size + line.size + 256 * endings > @wish.max_bytes() { return false }
-  @file.add(line)
+// Names the request of the last error in `file` that has one.
+fn closing_line(wish: Wish, file: Str, why: Str, now: Moment) -> Text {
+  var closing = json.object().put("type", "closed").put("at", time.format(now)).put("why", why)
+  errors = file.lines().filter(line => line.contains(`"level":"error","record"`))
+  if wish.window is not none
+      and errors.last_where(line => line.contains(`"request"`)) is some(line) {
+    entry = json.parse(line) catch e { panic("{e}") }
+    closing =
+      closing.put("request", entry.at("record").at("request").as_text() else panic("it's text"))
+  }
+
+  closing.finish() + "\n"
+}
+
+// Returns false if the entries would leave no room to end that many spans, and to close the file.
+fn ModelOrder.add(edit self, entries: [json.Writer], spans: Int) -> Bool {
+  file = @file + entries.map(entry => entry.finish() + "\n").join("")
+  closing = closing_line(@wish, file, "write_failed", samples.second(0))
+  if file.size + 256 * spans + max(closing.size, 256) > @wish.max_bytes() { return false }
+  @file = file
   true
 }
 
@@ -156,12 +180,13 @@ fn ModelOrder.lose(edit self, link: Link, why: Str, now: Moment) {
     ending = ending.put("skipped", total)
   }
 
-  expect @add(ending, 0)
+  expect @add([ending], 0)
 }
 
 fn ModelOrder.close(edit self, why: Str, links: [Link], now: Moment) {
   for name in @listening.keys() { @lose(links[Int(name)], "order_ended", now) }
-  expect @add(json.object().put("type", "closed").put("at", time.format(now)).put("why", why), 0)
+  @file.add(closing_line(@wish, @file, why, now))
+  expect @file.size <= @wish.max_bytes()
   @is_open = false
 }
 
@@ -199,12 +224,8 @@ fn ModelOrder.sift(
   if not is_filed { return none }
   var due = if is_error { near.filter_map(at => @seen[at].waiting.take()) } else { [] }
   due.push(entry)
-  (wanted, endings) = (due.size, @listening.size + 1)
-  while @file.size + due.sum(one => one.finish().size + 1) + 256 * endings > @wish.max_bytes() {
-    _ = due.remove(0)
-  }
-
-  for one in due { expect @add(one, endings) }
+  wanted = due.size
+  while not due.is_empty() and not @add(due, @listening.size) { _ = due.remove(0) }
   if due.size < wanted { return "size_limit" }
   if @wish.stops and is_error and event.request is none { "error_seen" } else { none }
 }
@@ -246,7 +267,7 @@ fn World.confirm(edit self, link: Link, told: Told) {
   for edit order in @model[..told.placed] {
     if not order.reaches(link) or order.listening.has(link.name) { continue }
     entry = link.entry("listening", @now).put("process", 70).put("user", 33)
-    if order.add(entry, order.listening.size + 2) {
+    if order.add([entry], order.listening.size + 1) {
       order.listening[link.name] = @now
     } else {
       order.close("size_limit", @links, @now)
@@ -281,7 +302,7 @@ fn World.log(edit self, link: Link, event: Event) {
       outcome = order.sift(event, entry, if_held, @now)
       if order.file.size > size { order.listening[link.name] = max(noted, link.last_heard) }
       if outcome is some(why) { order.close(why, @links, @now) }
-    } else if not order.add(entry, order.listening.size + 1) {
+    } else if not order.add([entry], order.listening.size) {
       order.close("size_limit", @links, @now)
     } else if order.wish.stops and event.detail is :error {
       order.close("error_seen", @links, @now)

@@ -50,6 +50,17 @@ pub fn Captured.new(
 
 pub fn Captured.record_bytes(self) -> Size { @record.text().size }
 
+// Returns an error's request as its file spells it. That's read from the masked record, since the
+// name that the service sent may have a secret in it.
+pub fn Captured.failed_request(self, order: Order) -> Text? {
+  path = try order.failed_requests
+  if not @level.is_error() { return none }
+
+  // Only an edit to a file can leave a record that isn't one.
+  record = records.parse(@record.text()) catch _ { return none }
+  copy try record.body.first_id_at(path)
+}
+
 // `at` is when the daemon noticed. The service is only known to have listened until `last_heard`.
 // If that isn't after its `listening`, it isn't known to have listened for any length of time.
 // `skipped` counts the lines that it couldn't pass on, and isn't known if `why` is `not_recorded`.

@@ -28,6 +28,7 @@ pub type History {
   unended: Map<SessionId, Int> = Map(),  // positions in `spans`
   latest: Map<SessionId, Int> = Map(),   // the same, with those that have ended
   first_error: Moment? = none,
+  last_request: Text? = none,  // that of the last error that has one
 }
   claim every session, at in @unended {
     0 <= at < @spans.size and @spans[at].start.session == session
@@ -125,6 +126,7 @@ fn History.follow(edit self, entry: Entry) -> Bool {
       span.records += 1
       if record.lost_until is not none { @errors_cut_short += 1 }
       if record.level.is_error() and @first_error is none { @first_error = record.at }
+      if record.failed_request(@order) is some(request) { @last_request = request }
     }
     :not_listening(ending) => {
       at = @unended.swap_remove(ending.session) else return false
@@ -175,5 +177,6 @@ pub fn History.resume(self, now: Moment) -> Case? {
     })
   }
 
+  if @last_request is some(request) { case.recall(request) }
   case
 }

@@ -1079,7 +1079,8 @@ test "an error that fills the file is filed with the newest of its records" {
     is_small = each(true, false)
     service.send(sized_record(if is_small { 60 } else { 9000 }, "", "7", "error"))
     expect filed() == if is_small { ["8", "9", "10", ""] } else { [] }
-    expect case_file(1).ends_with("\"size_limit\"}\n")
+    expect case_file(1)
+      .ends_with(if is_small { "\"size_limit\",\"request\":\"7\"}\n" } else { "\"size_limit\"}\n" })
   })
 }
 
@@ -1236,5 +1237,104 @@ test "an order that expires before its wait is over has expired, even if the dae
     _ = start_daemon()
     wait(1s)
     expect closing()?.why == why
+  })
+}
+
+// Returns what follows the time in a file's closing line.
+fn closing_members(id: Int = 1) -> Text? {
+  rest = try (try case_file(id).lines().last()).strip_prefix(`{"type":"closed","at":"`)
+  copy try (try rest.cut(',').1).strip_suffix("}")
+}
+
+fn cancel(id: Int = 1) { expect run_command("cancel {id} -d run").exit_code == 0 }
+
+fn Caller.send_error(self, request: Str) { @send(request_record("error", request, "error")) }
+
+test "an order that stops after an error names that error's request" {
+  with_daemon(_ => {
+    place_for_failures("--stop-after-error --window 2s")
+    service = listening_service("labels")
+    for request in [`"r503"`, `"r504"`] { service.send_error(request) }
+    wait(3s)  // The wait ends at the daemon's next tick.
+    expect closing_members() == `"why":"error_seen","request":"r503"`
+    expect shown_fact("closed") is some(row) and row.ends_with("Z, error_seen, request r503")
+  })
+}
+
+test "a closing line names the last error that has a request, as a string" {
+  with_daemon(_ => {
+    place_for_failures()
+    service = listening_service("labels")
+    for request in [`"a"`, "7"] { service.send_error(request) }
+    service.send(`{"customer":"acme","level":"fatal","message":"fatal"}`)
+    service.send(request_record("debug", `"a"`))
+    cancel()
+    expect filed() == ["error", "error", "fatal", "debug"]
+    expect closing_members() == `"why":"canceled","request":"7"`
+  })
+}
+
+test "a closing line has no request if no error has one" {
+  with_daemon(_ => {
+    expect try_place("--for 2s --max-size 10M --failed-requests request").exit_code == 0
+    service = listening_service("labels")
+    service.send(request_record("debug", `"a"`))
+    service.send_error("null")
+    wait(3s)
+    expect filed() == ["error"] and closing_members() == `"why":"expired"`
+    expect shown_fact("closed") is some(row) and row.ends_with("Z, expired")
+  })
+}
+
+test "an error that didn't fit isn't named" {
+  with_daemon(_ => {
+    place("acme", "--max-size 8K --failed-requests request")
+    service = listening_service("labels")
+    service.send(sized_record(60, "", `"a"`, "error"))
+    service.send(sized_record(9000, "", `"b"`, "error"))
+    expect closing_members() == `"why":"size_limit","request":"a"`
+  })
+}
+
+test "an error from before a restart or a jump is named, and its order stays closed" {
+  with_daemon(first => {
+    place_for_failures()
+    place_for_failures("--stop-after-error")
+    service = listening_service("labels")
+    for request in [`"a"`, `"b"`] { service.send_error(request) }
+    var daemon = first
+    if each(none, some(3s), -3s) is some(jump) {
+      scenarios.move_clock(jump)
+      wait(1100ms)
+    } else {
+      first.signal(:kill)
+      daemon = start_daemon()
+    }
+
+    expect closing_members(2) == `"why":"error_seen","request":"a"`
+    cancel(1)
+    expect closing_members(1) == `"why":"canceled","request":"b"`
+
+    files = [1, 2].map(id => case_file(id))
+    daemon.signal(:kill)
+    _ = start_daemon()
+    wait(2s)
+    expect listing() == "no orders are open\n" and [1, 2].map(id => case_file(id)) == files
+  })
+}
+
+test "each order names the request at its own field, and a plain one names none" {
+  with_daemon(_ => {
+    place_for_failures()
+    place("acme", "--max-size 10M --failed-requests trace.id")
+    place("acme")
+    listening_service("labels").send(
+      `{"customer":"acme","level":"error","request":"a\"b",`
+        + `"trace":[{"id":""},{"id":"t1"},{"id":"t2"}]}`
+    )
+    for id in 1..=3 { cancel(id) }
+    expect closing_members(1) == `"why":"canceled","request":"a\"b"`
+    expect closing_members(2) == `"why":"canceled","request":"t1"`
+    expect closing_members(3) == `"why":"canceled"`
   })
 }
