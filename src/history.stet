@@ -28,7 +28,8 @@ pub type History {
   unended: Map<SessionId, Int> = Map(),  // positions in `spans`
   latest: Map<SessionId, Int> = Map(),   // the same, with those that have ended
   first_error: Moment? = none,
-  last_request: Text? = none,  // that of the last error that has one
+  last_request: Text? = none,  // that of the last error that has one, apart from `new_errors`
+  new_errors: List<Captured> = [],
 }
   claim every session, at in @unended {
     0 <= at < @spans.size and @spans[at].start.session == session
@@ -77,7 +78,16 @@ fn Reader.take_in(edit self, take chunk: List<u8>?) -> Bool {
     }
   }
 
+  if edit @history is some(history) { history.find_last_request() }
   not is_last
+}
+
+// Finding a request means parsing its record, so each chunk's errors are tried from the last.
+fn History.find_last_request(edit self) {
+  while @new_errors.pop() is some(error) {
+    @last_request = error.failed_request(@order) else continue
+    @new_errors.clear()
+  }
 }
 
 // `entry` is none if the line that ends at `end` isn't one.
@@ -126,7 +136,7 @@ fn History.follow(edit self, entry: Entry) -> Bool {
       span.records += 1
       if record.lost_until is not none { @errors_cut_short += 1 }
       if record.level.is_error() and @first_error is none { @first_error = record.at }
-      if record.failed_request(@order) is some(request) { @last_request = request }
+      if record.level.is_error() and @order.failed_requests is not none { @new_errors.push(record) }
     }
     :not_listening(ending) => {
       at = @unended.swap_remove(ending.session) else return false

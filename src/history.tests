@@ -96,3 +96,34 @@ test "only a record that may have been held can follow the end of its span" {
   expect history.spans.map(found => found.records) == [0, if is_sound { 1 } else { 0 }]
   expect history.spans.all(found => found.until == at)
 }
+
+fn for_failures() -> Order {
+  Order { ..samples.order(), failed_requests: "request", window_seconds: 30 }
+}
+
+// `request` is JSON.
+fn line_with(request: Str, level: Level = :error) -> Text {
+  logged =
+    records.parse(`{"customer":"acme","level":"` + level.name + `","request":` + request + "}")
+  masked = Mask { order: service().private, service: service().private }.apply(logged)
+  Entry.record(Captured(second(2), service(), none, level, masked)).line()
+}
+
+fn begun() -> Text {
+  Entry.order(for_failures()).line() + cases.listening_line(service(), second(1))
+}
+
+test "the last request is found wherever a chunk ends, and not after damage" {
+  whole = begun()
+    + line_with("1")
+    + line_with("2")
+    + line_with("null")
+    + line_with("3", :debug)
+    + each("", "damage\n" + line_with("4"), line_with("4").trim_end())
+  for at in 0..=whole.size {
+    var reader = Reader()
+    for chunk in [whole[..at], whole[at..]] { expect reader.take_in(copy chunk.bytes) }
+    expect not reader.take_in(none)
+    expect reader.history?.resume(second(9))?.last_request == "2"
+  }
+}
