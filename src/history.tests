@@ -127,3 +127,25 @@ test "the last request is found wherever a chunk ends, and not after damage" {
     expect reader.history?.resume(second(9))?.last_request == "2"
   }
 }
+
+test "a file that kept only 256 bytes for its closing line names its request if that fits" {
+  (name_bytes, free, is_named) = each((172, 256, true), (173, 256, false), (173, 257, true))
+  name = "x".repeat(name_bytes)
+  at = second(3)
+  ending = NotListening {
+    at,
+    session: SessionId(1),
+    service: "labels",
+    last_heard: at,
+    why: :disconnected,
+  }
+
+  start = begun() + line_with("1") + line_with("\"{name}\"") + Entry.not_listening(ending).line()
+  file = start.trim_end().pad_end(4096 - free - 1) + "\n"
+
+  case = read_text(file)?.resume(second(9)) else panic("it resumes")
+  line = case.close(:write_failed, second(9)).closing else panic("it's the last batch")
+  expect file.size + line.size <= 4096
+  expect entries.parse(line) is some(:closed(closed))
+    and closed.request == if is_named { name } else { none }
+}

@@ -1338,3 +1338,89 @@ test "each order names the request at its own field, and a plain one names none"
     expect closing_members(3) == `"why":"canceled"`
   })
 }
+
+test "a request is named as it's masked, with or without a restart" {
+  with_daemon(first => {
+    place_for_failures("--private payer")
+    (request, field, named) = each(
+      (`"555-0100"`, `"phone":"555-0100"`, `"[masked]"`),
+      (`"r-555-0100"`, `"card":"555-0100"`, `"r-[masked]"`),
+      (`["555-0100","b"]`, `"payer":["555-0100"]`, `"[masked]"`),
+    )
+    service = listening_service("labels")
+    service.send_error(`"a"`)
+    service.send(request_record("error", request, "error").replace("}", ",{field}}"))
+    if each(true, false) {
+      first.signal(:kill)
+      _ = start_daemon()
+    }
+
+    cancel()
+    expect closing_members() == `"why":"canceled","request":` + named
+    expect scenarios.count_writes_containing("555-0100") == 0
+  })
+}
+
+test "a full file still names a long request, and has no error that it couldn't name" {
+  with_daemon(first => {
+    place("acme", "--max-size 8K --failed-requests request")
+    var service = listening_service("labels")
+    long = json.quote("\"é\n".repeat(400))
+    service.send_error(long)
+    if each(true, false) {
+      first.signal(:kill)
+      _ = start_daemon()
+      service = listening_service("labels")
+    }
+
+    if each(true, false) {
+      for _ in 0..40 { service.send_error("null") }
+    } else {
+      service.send_error(json.quote("x".repeat(3000)))
+      expect filed() == ["error"]
+    }
+
+    expect closing_members() == `"why":"size_limit","request":` + long
+    expect case_file(1).size <= 8192
+  })
+}
+
+test "an error that couldn't be written isn't named" {
+  with_daemon(_ => {
+    place_for_failures()
+    var service = listening_service("labels")
+    service.send_error(`"a"`)
+    wait(2s)
+    scenarios.set_disk_fault(each(:full, :error))
+    service.send_error(`"b"`)
+    expect service.apply() == []
+    scenarios.set_disk_fault(:ok)
+    wait(62s)
+    expect closing_members() == `"why":"write_failed","request":"a"`
+  })
+}
+
+test "whatever fails, a closing line names the last error that its file has" {
+  with_daemon(_ => {
+    place("acme", "--max-size 4K --failed-requests request")
+    service = listening_service("labels")
+    canceled = simulate(() => {
+      for letter in ["a", "b", "c"] {
+        name = letter.repeat(300)
+        error = request_record(name, json.quote(name), "error")
+        _ = Net.write(service.connection, `{"type":"record","record":` + error + "}\n")
+        wait(600ms)
+      }
+
+      run_command("cancel 1 -d run").exit_code == 0
+    })
+
+    scenarios.power_loss()
+    _ = start_daemon()
+    if canceled { expect not is_listed("acme") }
+    scenarios.move_clock(2h)
+    wait(2s)
+    expect_finished(case_file(1))
+    expect closing()?.request == filed().last()
+  })
+}
