@@ -76,6 +76,13 @@ pub fn Case.resume(
 // Takes up the request of a resumed file's last error. It's left out if the file has no room for
 // it, as one may that was written before that room was set aside.
 pub fn Case.recall(edit self, request: Text) {
+  claim @last_request
+    == if (old self).has_room_for((old self).cost("", request)) {
+      request
+    } else {
+      old @last_request
+    }
+
   bytes = entries.closing_bytes(request)
   if bytes - @closing_bytes > @room() { return }
   @last_request = request
@@ -216,6 +223,14 @@ pub fn Case.offer(edit self, arrival: Arrival) -> Offer {
         }
     }
   }
+
+  // A filed error's request is the one to name, and a record that isn't filed changes nothing.
+  claim @last_request
+    == if @lines.size > old @lines.size {
+      (old self).entry_for(arrival).failed_request(@order) else old @last_request
+    } else {
+      old @last_request
+    }
 
   // One customer's records never go in another's file.
   claim if arrival.record.customer != @order.rule.customer { identical(self, old self) }
@@ -395,6 +410,7 @@ pub fn Case.next_batch(edit self) -> Batch? {
 
 pub fn Case.close(take self, why: Outcome, now: Moment) -> Batch {
   require @listeners.is_empty()
+  claim result.closing == Entry.closed(Closed { at: now, why, request: old @last_request }).line()
   claim result.closing is some(line)
     and result.offset == old @handed_over
     and result.offset + result.lines.size + line.size <= old @order.max_bytes

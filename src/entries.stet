@@ -53,6 +53,10 @@ pub fn Captured.record_bytes(self) -> Size { @record.text().size }
 // Returns an error's request as its file spells it. That's read from the masked record, since the
 // name that the service sent may have a secret in it.
 pub fn Captured.failed_request(self, order: Order) -> Text? {
+  claim if result is not none {
+    order.failed_requests is not none and @level is :error | :fatal
+  }
+
   path = try order.failed_requests
   if not @level.is_error() { return none }
 
