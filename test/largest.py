@@ -155,6 +155,30 @@ def the_most_held_records_and_errors():
     assert f"errors cut short  {len(numbers)}\n" in shown, shown
 
 
+def the_longest_request():
+    # Masking makes this name half as long again, and its record is nested as deeply as one may be.
+    nested = json.loads("[" * 99 + "]" * 99)
+    error = request_line("12345 " * 174_000, "error", phone="12345", nested=nested)
+    named = "[masked] " * 174_000
+    with daemon("--private", "phone"):
+        full, resumed = [place("acme", size, failed_requests="request") for size in (4 << 20, 1 << 30)]
+        service = Service("labels")
+        service.apply()
+        service.socket.sendall(error * 2)
+        service.socket.shutdown(socket.SHUT_WR)
+        service.lines.read()
+    with daemon():
+        assert ask(type="cancel", id=resumed) == {"type": "canceled"}
+    with daemon():
+        assert ask(type="list")["orders"] == []
+    assert len(entries(full, "record")) == 1 and os.path.getsize(case_path(full)) <= 4 << 20
+    for order, why in [(full, "size_limit"), (resumed, "canceled")]:
+        [closed] = entries(order, "closed")
+        assert (closed["why"], closed["request"]) == (why, named)
+        shown = subprocess.check_output([PROGRAM, "show", case_path(order)], text=True)
+        assert f", {why}, request {named.rstrip()}" in shown
+
+
 def the_most_skipped_lines():
     with daemon():
         order = place("acme", max_bytes=4096)
@@ -194,6 +218,7 @@ for test in [
     a_flood_that_fills_a_case,
     a_failure_after_a_flood_of_good_requests,
     the_most_held_records_and_errors,
+    the_longest_request,
     the_most_skipped_lines,
     the_most_input_before_a_pong,
 ]:
