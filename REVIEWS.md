@@ -54,3 +54,75 @@ These follow README.md and NOTES.md, or aren't covered by them, but could hurt a
    Under it, a `cancel` waited 15 seconds, until silent services were dropped. README.md gives no such limit.
 7. **`show` ignores what follows a closing line.** For two case files joined by `cat`, it gives only the
    first, with no warning.
+
+## 2027-01-08, of d6e7938
+A second review of the same code, which looked where the first didn't. One more small bug was found.
+The bug above is still there.
+
+### Tried, on the built program
+- 2,652 random orders against a new model in Python, with conditions, private names, failed requests,
+  stops, small limits, kills and restarts. All 56,150 filed records and every closing request agreed.
+- Open and closed files from three earlier versions, and their `attach` and `list` with today's daemon.
+- `attach` on a pipe, a file, a terminal and two kinds of socket, and with large instructions behind a ping.
+- Odd options and folder names, closed standard streams, `nohup`, a removed lock file, and 576 callers
+  who never hang up. `chmod`, `touch` and backups of an open file.
+- A restart and `show` with a million spans, and a restart with the deepest records and with one that
+  masking doubles to 2 MiB.
+- 500 services flooding four orders. Expiry was told within about a second, and `cancel` took 3 seconds.
+  With 100 flooding `attach` processes crowding the same four cores, those rose to 8 and 13 seconds.
+- Only on the simulated machine: a jump of the date while the daemon is down, a jump and back, and
+  power failures around a cancel.
+- Not tried: callers who are other users, and a real jump of the date or power failure.
+
+### Bug: on a terminal, `attach` lets a span cover lines that it hasn't sent
+It takes a backlog on a standard input that's a terminal or a `SOCK_SEQPACKET` socket. With
+`serve --dir run` running:
+
+```sh
+tmp/main place --dir run --customer acme --for 1h --max-size 4K
+python3 - <<'END'
+import datetime, os, pty, signal, subprocess, time
+write, read = pty.openpty()
+attach = subprocess.Popen("tmp/main attach labels --dir run".split(), stdin=read)
+time.sleep(2)
+attach.send_signal(signal.SIGSTOP)
+time.sleep(0.1)
+for n in range(50):
+    os.write(write, b'{"customer":"acme","level":"debug","n":%d}\n' % n)
+print("all logged by", datetime.datetime.now(datetime.timezone.utc))
+time.sleep(4)
+attach.send_signal(signal.SIGCONT)
+time.sleep(1)
+attach.kill()
+END
+tmp/main show run/cases/1.jsonl
+```
+
+**Right:** only 21 of the 50 records fit, so the span ends before they were logged, as it does when the
+input is a pipe. README.md says that `attach` "has to send or count what's been logged before it answers
+a ping", and NOTES.md that a record is logged when it reaches standard input.
+
+**Seen:** the span ends most of a second after all 50 were logged, with 21 records and 0 skipped. So 29
+are missing from a time that the file says it covers. With a stand-in for the daemon, the pong came
+after 2 of the 50 waiting lines, every time.
+
+### For the owner to decide
+These follow README.md and NOTES.md, or aren't covered by them, but could hurt a user. The numbers go on
+from the list above.
+
+8. **`--private card,phone` masks neither field.** It's accepted as one name, and both values reach the
+   disk with no warning. `--service labels,rates` is refused, and so is a private name with a dot.
+9. **A condition can give a secret away.** With `--private phone`, `--where contact=555-0100` is
+   accepted. A record with that value in both fields is filed with both masked, below an order that spells it out.
+10. **Two common shapes aren't masked.** With a private `"phone":"555-0100"`, both `"seen":{"555-0100":1}`
+    and `"params":[{"name":"phone","value":"555-0777"}]` are filed as they are.
+11. **One damaged byte can lose an open file's records for good.** With one in the third of 1,003 lines, a
+    restart cut off all 1,000 records and kept no copy. Only the daemon's log says so. `show` gives 0
+    records and `not_recorded`, as after any crash.
+12. **Nothing says why a private name keeps an order from a service.** An order with `--where route=/x`
+    and no `--service` leaves out a service that later connects with `--private route`, and neither `list`
+    nor `show` mentions it. After a restart with `serve --private route`, it stays open and reaches nobody.
+13. **One service can block most orders.** While `attach crm --private customer` is connected, an order
+    with no `--service` is refused as `customer is private`, which doesn't name the service.
+14. **`touch` can end an order.** On an open file, between a restart and its next write, it closes the order
+    as `write_failed`. On the file of an order that was just placed, it does no harm.
