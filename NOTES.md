@@ -1,13 +1,7 @@
 # Notes
 
 ## Open questions
-All are about the `request` of a closing line.
-- What if the request's name has a copy of one of its record's secrets? Rule 4 comes first, so it's
-  named as the filed error spells it, such as `r-[masked]`, and can't be looked up elsewhere.
-- Should a long name take room from the records, or be left out of a full file? It takes room, so near
-  the size limit an error may not be filed because its name wouldn't fit in the closing line too.
-- What if a file has no room for the name, since it's from before room was kept, or a failed write has
-  cut off a later error with a shorter name? Rule 6 comes first, so `request` is left out.
+None.
 
 ## Rules that always hold
 1. Ending one order never turns off detail that another still needs.
