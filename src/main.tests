@@ -220,6 +220,46 @@ test "a private value is masked where its record quotes it" {
   })
 }
 
+test "a private field is masked in a logged body, at any depth, and if it's held first" {
+  with_daemon(_ => {
+    (body, expected) = each(
+      (`{"card":"4111111111111111","zip":"0"}`, `{"card":"[masked]","zip":"0"}`),
+      (
+        `POST /labels {"To.Phone" : 5550100, "card":{"cvv":"123"}} failed`,
+        `POST /labels {"To.Phone" : "[masked]", "card":"[masked]"} failed`,
+      ),
+      (`{"card":"41\"11","zip":"0"}`, `{"card":"[masked]","zip":"0"}`),
+      (`{"zip":"0","card":"41111`, `{"zip":"0","card":"[masked]"`),
+      (`{"cards":2,"kind":"card"}`, `{"cards":2,"kind":"card"}`),
+      ("card=4111111111111111", "card=4111111111111111"),
+    )
+    place("acme")
+    place_for_failures()
+    service = listening_service("labels")
+    service.send(record_with_body(body))
+    service.send_error("7")
+    for id in [1, 2] { expect case_file(id).contains(record_with_body(expected)) }
+    for value in ["41111", "5550100", "cvv"] {
+      expect expected.contains(value) or scenarios.count_writes_containing(value) == 0
+    }
+  })
+}
+
+fn record_with_body(body: Str) -> Text {
+  request_record(body, "7").trim_suffix("}") + `,"calls":[{"body":` + json.quote(body) + "}]}"
+}
+
+test "a name in a body is found even if it's one of the record's secrets" {
+  with_daemon(_ => {
+    place("acme")
+    send_record(
+      `{"customer":"acme","level":"info","card":{"holder":"Ann Lee","contact":"phone"},`
+        + `"message":"{\"name\":\"Ann Lee\",\"phone\":\"555-0100\"}"}`
+    )
+    expect filed() == [`{"name":"[masked]","[masked]":"[masked]"}`]
+  })
+}
+
 test "an order's secrets are masked only in its own file" {
   with_daemon(_ => {
     place("acme", "--max-size 1M --private to")
