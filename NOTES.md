@@ -8,8 +8,8 @@ None.
 2. Detail doesn't stay on once the orders for it have expired, filled up, met their error or been
    canceled. An order for failed requests may wait one window after its error.
 3. My case file gets the records that match my order, and no others. Rule 8 may narrow that.
-4. Private fields, and a record's copies of its own secrets, are masked before they reach the disk.
-   Masking changes nothing else.
+4. Private fields, also in a body that's logged as a string, and a record's copies of its own secrets,
+   are masked before they reach the disk. Masking changes nothing else.
 5. A service that connects, or connects again, gets the current instructions.
 6. No case file is ever larger than its order's size limit, whatever its counts of skipped lines.
 7. A case file never says that a service was listening when it wasn't, even after a crash or across a
@@ -30,6 +30,10 @@ None.
   the same customer gets that field unmasked.
 - Masking doesn't find values of under five characters, other spellings, or copies in other records.
   A character is a Unicode code point, and strings are compared once their JSON escapes are read.
+- In a logged body, a value has to be strict JSON to be complete. A number or a literal runs on through
+  letters, digits, dots and signs, so `"phone":555-0100` loses the rest of its string.
+- A body's names and values are found before any secret is masked. A value inside a longer copy of a
+  secret gets just that copy's mask, and where the two only overlap, each gets its own.
 - An order can't test a private field, since its file would give the value away. It's refused, or if
   a service declares the field later, the order doesn't reach that service. The tested value then
   stays in the file. The field of `--failed-requests` counts as tested.

@@ -58,22 +58,10 @@ fn Finder.step(self, from: Int, byte: u8) -> Int {
 }
 
 // Offsets in bytes.
-data Run { start: Int, end: Int }
+pub data Run { start: Int, end: Int }
 
-// Copies that overlap or touch get one replacement between them.
-pub fn Finder.replace(self, text: Str, replacement: Str) -> Text {
-  var replaced = "", done = 0
-  for run in @runs(text) {
-    replaced.add(text[done..run.start])
-    replaced.add(replacement)
-    done = run.end
-  }
-
-  replaced.add(text[done..])
-  replaced
-}
-
-fn Finder.runs(self, text: [u8]) -> List<Run> {
+// Copies that overlap or touch make one run between them.
+pub fn Finder.runs(self, text: [u8]) -> List<Run> {
   if @states.size == 1 { return [] }  // With nothing to find, the text needn't be read.
 
   var found = List<Run>(), state = 0

@@ -1,4 +1,10 @@
-fn starred(strings: [Text], text: Str) -> Text { Finder(strings).replace(text, "*") }
+fn Finder.star(self, text: Str) -> Text {
+  var marked = copy text
+  for _, run in reverse @runs(text) { marked = "{marked[..run.start]}*{marked[run.end..]}" }
+  marked
+}
+
+fn starred(strings: [Text], text: Str) -> Text { Finder(strings).star(text) }
 
 test starred {
   [], "abc"                         => "abc"
@@ -34,6 +40,6 @@ test "each run of copies is replaced, in every text of eight letters" (words: Wo
       }
     }
 
-    expect finder.replace(text, "*") == expected
+    expect finder.star(text) == expected
   }
 }

@@ -1,10 +1,13 @@
-// Masks private fields, and the copies of their values in the same record. A case file's entry can
-// only be made from a Masked, and only this module can make one of those.
+// Masks private fields, even in a body that's logged as a string, and the copies of their values in
+// the same record. A case file's entry can only be made from a Masked, and only this module can
+// make one of those.
 import json
+import ./bodies
 import ./copies { Finder }
 import ./records { Field, Record, Value }
 
 const mask_text = "[masked]"
+const quoted_mask = `"[masked]"`
 const min_secret_chars = 5
 
 // A path would look as if it protected something, and match no field.
@@ -77,8 +80,8 @@ spec fn is_secret(secret: Str, value: Value, private: Mask, is_inside: Bool) -> 
   }
 }
 
-// Whether `masked` is `original` with the mask in each private field and in place of what `secrets`
-// finds, and no other change. A whole record keeps its customer and its level.
+// Whether `masked` is `original` with the mask in each private field, every other string put
+// through `mask_string`, and no other change. A whole record keeps its customer and its level.
 spec fn is_masked_copy(
   masked: Value,
   original: Value,
@@ -88,8 +91,8 @@ spec fn is_masked_copy(
 ) -> Bool {
   match original {
     :text(text) => masked is :text(kept)
-      and (secrets.replace(text, mask_text) returns _)
-      and kept == secrets.replace(text, mask_text)
+      and (private.mask_string(text, secrets) returns _)
+      and kept == private.mask_string(text, secrets)
     :literal(text) => masked is :literal(kept) and kept == text
     :list(items) => masked is :list(kept)
       and kept.size == items.size
@@ -151,7 +154,7 @@ fn Mask.mask_value(self, value: Value, secrets: Finder, is_whole: Bool = false) 
   claim is_masked_copy(result, value, self, secrets, is_whole)
 
   match value {
-    :text(text) => :text(secrets.replace(text, mask_text))
+    :text(text) => :text(@mask_string(text, secrets))
     :literal(_) => value
     :list(items) => :list(items.map(item => @mask_value(item, secrets)))
     :object(fields) => :object(fields.map(field => Field {
@@ -165,6 +168,25 @@ fn Mask.mask_value(self, value: Value, secrets: Finder, is_whole: Bool = false) 
       },
     }))
   }
+}
+
+// Both searches read the text as it came, since either's masks could hide what the other looks for.
+// What lies wholly inside one mask gets no other.
+fn Mask.mask_string(self, text: Str, secrets: Finder) -> Text {
+  var masks = bodies.find_values(text, name => @covers(name)).map(run => (run, quoted_mask))
+  for run in secrets.runs(text) { masks.push((run, mask_text)) }
+  masks.sort_by(((run, _)) => run.start)
+
+  var masked = "", done = 0
+  for (run, mask) in masks {
+    if run.start < done and run.end <= done { continue }
+    if run.start > done { masked.add(text[done..run.start]) }
+    masked.add(mask)
+    done = run.end
+  }
+
+  masked.add(text[done..])
+  masked
 }
 
 pub fn Masked.json(self) -> json.RawJson { @body.json() }

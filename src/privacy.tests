@@ -41,6 +41,36 @@ test quoting {
   `["masked","12345"]`, "12345 masked"               => "[masked] [masked]"
 }
 
+fn in_body(phone: Str, body: Str) -> Text {
+  fields = masked(`"phone":` + json.quote(phone) + `,"body":` + json.quote(body))
+  json.unquote(fields.trim_prefix(`"phone":"[masked]","body":`)) else panic("it's a string")
+}
+
+test in_body {
+  "", `"phone":555-0100, "zip":0`               => `"phone":"[masked]"`
+  "", `"phone":0123, "zip":0`                   => `"phone":"[masked]"`
+  "", `"phone":{"a":[1}}, "zip":0`              => `"phone":"[masked]"`
+  "", `"phone":{"a":1,"a":2}, "zip":-1.5e+3`    => `"phone":"[masked]", "zip":-1.5e+3`
+  "", `("phone":-1.5E+3) "phone": `             => `("phone":"[masked]") "phone": "[masked]"`
+  "", `{"phone":"55... {"address":"Lee Road"}`  => `{"phone":"[masked]"address":"[masked]"}`
+  "", `{"phone":"555-0100","fax":"555-0100"}`   => `{"phone":"[masked]","fax":"555-0100"}`
+  "", `"{\"phone\":\"555-0100\"}"`              => `"{\"phone\":\"555-0100\"}"`
+  "5550100", `{"phone":5550100}`                => `{"phone":"[masked]"}`
+  `{"phone":1,"a":2}`, `bad {"phone":1,"a":2}!` => "bad [masked]!"
+  `55,"a"`, `{"phone":555,"a":2}`               => `{"phone":"[masked]"[masked]:2}`
+}
+
+test "a body's value is masked however deeply it nests" {
+  value = "[".repeat(20_000) + "]".repeat(20_000)
+  expect in_body("", `"phone":` + value + " sent") == `"phone":"[masked]" sent`
+}
+
+test "a body isn't looked for in the record's own customer, or in a field's name" {
+  fields = `{"customer":"\"phone\":1","level":"info","\"phone\":2":3}`
+  mask = Mask { order: PrivateFields([]), service: PrivateFields(["phone"]) }
+  expect mask.apply(records.parse(fields)).json().text() == fields
+}
+
 test "only the record's own customer and level keep a secret, and field names do" {
   own = `{"customer":"error","level":"error",`
   record = records.parse(own + `"phone":"error","error":{"customer":"error","level":"error"}}`)

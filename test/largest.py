@@ -103,6 +103,26 @@ def the_most_secrets():
             ask(type="cancel", id=order)
 
 
+def the_longest_bodies():
+    with daemon("--private", "a"):
+        for body, expected in [
+            ('"a":1' * 149_000, '"a":"[masked]"' * 149_000),
+            ('"b":' * 174_000, None),
+            ('"' + "b" * 500_000 + '"' + " :" * 250_000, None),
+            ('{"a":' * 149_000, '{"a":"[masked]"'),
+            ('"a":' + "[" * 500_000 + "]" * 500_000 + "!", '"a":"[masked]"!'),
+        ]:
+            order = place("acme", max_bytes=8 << 20, failed_requests="request")
+            service = Service("labels")
+            service.apply()
+            service.socket.sendall(request_line(7, body=body) + request_line(7, "error"))
+            start = time.monotonic()
+            eventually(lambda: ask(type="list")["orders"] and entries(order, "record"))
+            assert time.monotonic() - start < 1
+            assert entries(order, "record")[0]["record"]["body"] == (expected or body)
+            ask(type="cancel", id=order)
+
+
 def a_flood_that_fills_a_case():
     record = json.dumps({"customer": "acme", "level": "debug", "message": "x" * 100, "to": {"phone": 1}})
     with daemon(), running("attach", "labels", "--private", "phone", stdin=subprocess.PIPE) as service:
@@ -215,6 +235,7 @@ for test in [
     the_most_private_names,
     the_longest_record,
     the_most_secrets,
+    the_longest_bodies,
     a_flood_that_fills_a_case,
     a_failure_after_a_flood_of_good_requests,
     the_most_held_records_and_errors,
