@@ -129,6 +129,41 @@ test "a mistake on the command line places nothing" {
   })
 }
 
+test "a private name with a comma is refused, with what to do instead" {
+  with_daemon(_ => {
+    for command in [
+      "place -d run --customer acme --for 1h --max-size 1M",
+      "attach labels -d run",
+      "serve -d other",
+    ] {
+      refused = run_command("{command} --private card,phone")
+      expect refused.exit_code == 2 and refused.stderr.contains("give each name separately")
+    }
+
+    var service = Caller("run/services.sock")
+    service.say(`{"type":"hello","service":"labels","private":["card,phone"]}`)
+    placed = ask(order_line.replace("4096", `4096,"private":["card,phone"]`))
+    for reply in [service.hear() else "", placed] {
+      expect reply.starts_with(`{"type":"refused"`) and reply.contains("give each name separately")
+    }
+
+    expect read_file("run/cases/1.jsonl") is none
+    place("acme", `--max-size 1M --private "Card Number"`)
+  })
+}
+
+test "an order that was placed when a name could have a comma still resumes and shows" {
+  with_daemon(first => {
+    place("acme", "--max-size 1M --private card-phone")
+    first.signal(:kill)
+    scenarios.write_file("run/cases/1.jsonl", case_file(1).replace("card-phone", "card,phone"))
+    _ = start_daemon()
+    send_record(`{"customer":"acme","level":"info","card,phone":1}`)
+    expect listing().contains("acme") and case_file(1).contains(`"card,phone":"[masked]"`)
+    expect shown_fact("customer") == "acme" and shown_fact("warning") is none
+  })
+}
+
 // Answers pings until instructions come, confirms those, and returns their customers.
 fn Caller.apply(edit self) -> List<Text> {
   loop {
