@@ -152,6 +152,38 @@ test "a private name with a comma is refused, with what to do instead" {
   })
 }
 
+table NamePart | text: Str | separates: Bool {
+  word         | "Card"    | false
+  space        | " "       | false
+  dash         | "-"       | false
+  comma        | ","       | true
+  dot          | "."       | true
+}
+
+type NameParts = List<NamePart> where it.size <= 4
+
+test "wherever a private name is declared, it's accepted only if it's one name" (parts: NameParts) {
+  with_daemon(_ => {
+    name = json.quote(parts.map(part => part.text).join(""))
+    is_one_name = not parts.is_empty() and not parts.any(part => part.separates)
+    for command in [
+      "place -d run --customer acme --for 1h --max-size 1M",
+      "attach labels -d run",
+      "serve -d other",
+    ] {
+      process = start_command("{command} --private zip --private={name}")
+      expect (process.wait_for_exit(1s) == 2) == not is_one_name
+    }
+
+    var service = Caller("run/services.sock")
+    service.say(`{"type":"hello","service":"labels","private":["zip",` + name + "]}")
+    placed = ask(order_line.replace("4096", `4096,"private":["zip",` + name + "]"))
+    for reply in [service.hear() else "", placed] {
+      expect reply.starts_with(`{"type":"refused"`) == not is_one_name
+    }
+  })
+}
+
 test "an order that was placed when a name could have a comma still resumes and shows" {
   with_daemon(first => {
     place("acme", "--max-size 1M --private card-phone")
