@@ -28,6 +28,8 @@ None.
 - A private name matches at any depth, in any ASCII case, and as any part of a dotted name. A
   service's names cover only its own records, and an order's only its own file, so a second order for
   the same customer gets that field unmasked.
+- A private name can't have a dot or a comma. An older order whose name has a comma keeps it as one
+  name, so `card,phone` still masks neither field there.
 - Masking doesn't find values of under five characters, other spellings, or copies in other records.
   A character is a Unicode code point, and strings are compared once their JSON escapes are read.
 - In a logged body, a value has to be strict JSON to be complete. A number or a literal runs on through

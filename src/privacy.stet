@@ -14,8 +14,12 @@ const min_secret_chars = 5
 pub type FieldName = Text
   where not it.is_empty() and not it.contains("."), "must be one field's name, with no dot"
 
+// So would a list. This isn't FieldName's rule, since older case files have such names.
+pub type DeclaredName = FieldName
+  where not it.contains(","), "can't have a comma, so give each name separately"
+
 // What one order or one service may declare.
-pub type FieldNames = List<FieldName> where it.size <= 256, "can have at most 256 names"
+pub type FieldNames = List<DeclaredName> where it.size <= 256, "can have at most 256 names"
 
 // Whether one of the names is a part of the path, in any ASCII case. So declaring "phone" covers
 // "Phone", "recipient.phone" and "phone.mobile" too.
