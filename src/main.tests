@@ -581,6 +581,64 @@ test "an order whose file is locked at a restart doesn't come back at the next o
   })
 }
 
+// Returns the names in the cases' folder, apart from the first case and the counter.
+fn other_files() -> List<Text> {
+  names = main_host().run_function(() => io.list_names("run/cases") catch e { panic("{e}") })
+  names.filter(name => name is not "1.jsonl" | ".last-order")
+}
+
+fn stop(daemon: HostProcess) {
+  daemon.signal(:term)
+  expect daemon.wait_for_exit(1s) == 0
+}
+
+// Changes the first byte of the third line, and returns the file from there on.
+fn damage_case() -> Text {
+  file = case_file(1)
+  at = file.lines()[..2].sum(line => line.size + 1)
+  damaged = "x{file[at + 1..]}"
+  scenarios.write_file("run/cases/1.jsonl", "{file[..at]}{damaged}")
+  damaged
+}
+
+test "the lines that a restart cuts off are kept in a new file, which the log and show name" {
+  with_daemon(first => {
+    place("acme", "--max-size 10M")
+    _ = run_command("attach labels -d run", input: log_line("acme", "hello").repeat(1000))
+    wait(1s)
+    stop(first)
+    expect case_file(1).lines().size == 1003
+
+    var cuts = List<Text>()
+    for _ in 0..2 {
+      cuts.push(damage_case())
+      daemon = start_daemon()
+      expect is_listed("acme") and other_files().size == cuts.size
+      expect daemon.stderr().contains(other_files().last() else panic("there's a copy"))
+      stop(daemon)
+      stop(start_daemon())
+      expect other_files().map(name => read_file("run/cases/{name}") else "") == cuts
+    }
+
+    _ = start_daemon()
+    if each(true, false) { cancel() }
+    shown = run_command("show run/cases/1.jsonl").stdout.lines().map(line => copy line)
+    for name in other_files() {
+      expect shown.any(line => line.starts_with("warning") and line.ends_with(name))
+    }
+  })
+}
+
+test "half a last line gets no copy and no warning" {
+  with_daemon(first => {
+    place("acme")
+    stop(first)
+    scenarios.write_file("run/cases/1.jsonl", case_file(1) + `{"type":"liste`)
+    _ = start_daemon()
+    expect is_listed("acme") and other_files() == [] and shown_fact("warning") is none
+  })
+}
+
 type Mishap = full_disk | failing_disk | denied_file | restart | record | mend | minute
 
 type Mishaps = List<Mishap> where it.size <= 6
