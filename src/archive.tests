@@ -128,3 +128,49 @@ test "a restart knows a closed file by its last line, however long that is" {
   expect state.open.is_empty() and not files.is_broken(OrderId(1))
   expect bytes_read() - before < 500_000 and io.read_text("cases/1.jsonl") == whole
 }
+
+// Returns the contents of every file but the case and the counter.
+fn other_files() -> List<List<u8>> {
+  names = io.list_names("cases").filter(name => name is not "1.jsonl" | ".last-order")
+  names.map(name => io.read("cases/{name}"))
+}
+
+type Damage = overwrite(u8) | line_break | cut | repeat_the_rest
+type Damages = List<(u16, Damage)> where it.size <= 3
+
+test "however a case is damaged, each whole line stays in it or is kept beside it" (
+  damages: Damages,
+  is_restart: Bool,
+) {
+  first_run(samples.order())
+  var damaged = io.read("cases/1.jsonl")
+  for (place, damage) in damages {
+    at = damaged.size - 1 - Int(place) % damaged.size
+    match damage {
+      :overwrite(byte) => damaged[at] = byte
+      :line_break => damaged[at] = '\n'
+      :cut => damaged.truncate(at + 1)
+      :repeat_the_rest => damaged.append(copy damaged[at..])
+    }
+  }
+
+  io.save("cases/1.jsonl", damaged)
+  if is_restart {
+    _ = restart(second(3))
+  } else {
+    var files = Archive.open("cases", none), state = Desk.new()
+    files.abandon(edit state, OrderId(1), io.error("cases/1.jsonl", :full))
+    files.repair_all(second(3))
+  }
+
+  case = io.read("cases/1.jsonl")
+  match other_files() {
+    [] => expect case.starts_with(damaged.cut_last('\n').0) or not damaged.has('\n')
+    [kept] => {
+      sound = damaged.strip_suffix(kept) else panic("it's exactly the end of the case")
+      expect kept.has('\n') and sound.ends_with("\n") and case.starts_with(sound)
+      expect not saved().is_damaged
+    }
+    else => panic("one cut has one copy")
+  }
+}

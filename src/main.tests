@@ -629,6 +629,25 @@ test "the lines that a restart cuts off are kept in a new file, which the log an
   })
 }
 
+test "whatever fails in a restart, no line is lost and no copy is partial" {
+  with_daemon(first => {
+    place("acme")
+    send_record(`{"customer":"acme","level":"info"}`)
+    stop(first)
+    cut = damage_case()
+    main_host().run_function(() => io.sync_tree("run") catch e { panic("{e}") })
+    simulate(() => {
+      _ = start_command("serve -d run")
+      wait(2s)
+    })
+
+    scenarios.power_loss()
+    _ = start_daemon()
+    expect not other_files().is_empty()
+    for name in other_files() { expect read_file("run/cases/{name}") == cut }
+  })
+}
+
 test "half a last line gets no copy and no warning" {
   with_daemon(first => {
     place("acme")
