@@ -20,6 +20,7 @@ None.
 9. What one order holds, files or drops never changes another's file.
 10. A closing line names only a request that has an error in that same file.
 11. A closed order stays closed after a restart.
+12. A restart never destroys a whole line of a case, and nor does closing a file that has failed.
 
 ## Other rules
 - An order that names no service reaches all of them, including those that connect later.
@@ -78,8 +79,12 @@ None.
 - Pongs answer pings in order. One that comes when no ping is unanswered is ignored.
 - A service that's silent for 15 seconds is dropped.
 - Placing and canceling are on the disk before they're confirmed. Records are synced every second.
-- A restart cuts an open file at its first damaged line, so don't edit one. Closed files are never
-  changed or removed.
+- A restart cuts an open file at its first damaged line, so don't edit one. Closed files, and copies of
+  what was cut, are never changed or removed.
+- A copy takes the lowest number that's free, and doesn't count toward the size limit. It's only larger
+  than that if someone else had made the case larger. A crash just before the cut can leave two the same.
+- `show` finds copies by the order's id, and warns if it can't list the folder.
+- A line is whole if a line break ends it. Closing a failed file makes a copy just as a restart does.
 - A failed write ends that order, and so does a file that a restart can't read or finds locked. A
   file that's moved or removed fails at its next write, and the order stays open until then.
 - Closing a failed file is tried at once, every minute and at shutdown. Until that works, the next

@@ -5,4 +5,6 @@ limits src/main.stet
   may listen on $--dir
   may edit $--dir
   may connect to $--dir
-  may read $1
+  // `show` lists the folder that its file is in, and no narrower line can name that.
+  may read anything
+  only src/main, src/archive, src/history, src/home, src/offcuts may use files

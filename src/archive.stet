@@ -6,6 +6,7 @@ import ./cases { Batch }
 import ./desk { Desk }
 import ./entries { Outcome, max_ending_bytes }
 import ./history
+import ./offcuts { Offcut }
 import ./orders { OrderId }
 
 // Holds the latest id, so that none is used again once its file has been moved away.
@@ -143,7 +144,7 @@ fn Archive.repair_step(edit self, id: OrderId, now: Moment) {
   {
     if take (@repairing.take() else @start_reading(id)) is some(started) {
       var reading = started
-      if reading.read_more() {
+      if reading.step(@folder, now) {
         @repairing = reading
         return
       }
@@ -171,7 +172,7 @@ pub fn Archive.restore(edit self, edit state: Desk, now: Moment) {
 
 fn Archive.restore_order(edit self, edit state: Desk, id: OrderId, now: Moment) {
   var reading = @start_reading(id) else return
-  while reading.read_more() {}
+  while reading.step(@folder, now) {}
   found = reading.reopen(now) else return
   if found.has_met_its_error { return found.close(:error_seen, now) }
   Reopened { log, case, .. } = take found
@@ -185,8 +186,15 @@ type Reopened { log: io.Appender, case: cases.Case, has_met_its_error: Bool }
 
 fn Reopened.close(take self, why: Outcome, now: Moment) { append(edit @log, @case.close(why, now)) }
 
-// A file that's being read back, so that more can be added to it.
-type Reading { id: OrderId, log: io.Appender, reader: history.Reader }
+// A file that's being read back, so that more can be added to it. Once it has been read, `case`
+// carries on from its sound lines, and `offcut` copies the rest if that has a whole line in it.
+type Reading {
+  id: OrderId,
+  log: io.Appender,
+  reader: history.Reader,
+  case: cases.Case? = none,
+  offcut: Offcut? = none,
+}
 
 // Returns none if the file is gone or is closed.
 fn Archive.start_reading(self, id: OrderId) -> Reading? {
@@ -196,27 +204,47 @@ fn Archive.start_reading(self, id: OrderId) -> Reading? {
   Reading { id, log: @folder.open_appender(name, wait: 0s), reader: history.Reader() }
 }
 
-fn Reading.read_more(edit self) -> Bool { @reader.read_more(@log.file) }
+// Returns false once the file is ready for `reopen`.
+fn Reading.step(edit self, folder: io.Folder, now: Moment) -> Bool {
+  if edit @offcut is some(offcut) { return offcut.copy_more(folder, @log.file) }
+  if @reader.read_more(@log.file) { return true }
+  @case = @resume(now)
+  if @case is not none and @reader.history is some(past) and past.size < @reader.lines_end {
+    if @reader.lines_end > @log.size { fail @log.file.error(:changed) }
+    @offcut = Offcut.begin(folder, file_name(@id), past.size, @log.size)
+  }
 
-// Cuts off what a crash has left at the end of the file. Returns none if the file is closed, or
-// isn't one that the daemon could have written.
-fn Reading.reopen(take self, now: Moment) -> Reopened? {
+  @offcut is not none
+}
+
+// Returns none if the file is closed, or isn't one that the daemon could have written.
+fn Reading.resume(self, now: Moment) -> cases.Case? {
   name = file_name(@id)
   past = @reader.history else return leave_alone(name)
   if past.closed is not none { return none }
   if past.order.id != @id { return leave_alone(name) }
-  case = past.resume(now) else return leave_alone(name)
+  past.resume(now) else leave_alone(name)
+}
+
+// Cuts off what follows the sound lines. Returns none if there's no case to carry on with.
+fn Reading.reopen(take self, now: Moment) -> Reopened? {
+  name = file_name(@id)
+  past = try @reader.history
+  case = try take @case
 
   // The cut fails if someone else has changed the file's size while it was being read.
   if past.size != @log.size {
     Log.line("{name}: cutting off a damaged end of {@log.size - past.size} bytes")
     @log.cut_to(past.size)
+
+    // Otherwise a power failure could mix the old end with the lines that replace it.
+    @log.sync()
   }
 
   Reopened { log: take @log, case, has_met_its_error: past.has_met_its_error(now) }
 }
 
-fn leave_alone(name: Str) -> Reopened? {
+fn leave_alone(name: Str) -> cases.Case? {
   Log.line("{name} isn't that order's case file, so it's left alone")
   none
 }

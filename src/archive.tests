@@ -92,6 +92,30 @@ test "closing a large file that has failed reads only a little at a time" {
   expect saved().closed?.why == :write_failed and saved().spans[0].records == 51
 }
 
+test "so does keeping its damaged end" {
+  var files = Archive.open("cases", none)
+  _ = fail_large_file(edit files, 51)
+  damaged = io.read_text("cases/1.jsonl").replace(`"listening"`, "damage")
+  io.save("cases/1.jsonl", damaged)
+  while files.is_broken(OrderId(1)) {
+    before = bytes_read()
+    files.repair(second(3))
+    expect 0 < bytes_read() - before <= 2 << 20
+  }
+
+  expect saved().closed?.why == :write_failed
+  expect io.read_text("cases/1.jsonl.cut-1") == damaged.cut('\n').1
+}
+
+test "if the copy can't be saved, nothing is cut and the order doesn't resume" {
+  first_run(samples.order())
+  damaged = io.read_text("cases/1.jsonl").replace(`"listening"`, "damage")
+  io.save("cases/1.jsonl", damaged)
+  Disk.free_bytes = each(0, 100)
+  expect restart(second(3)) == 0
+  expect io.read_text("cases/1.jsonl") == damaged and other_files() == []
+}
+
 test "a file that changes while it's being read is closed at a later try" {
   var files = Archive.open("cases", none)
   line = fail_large_file(edit files, 20)

@@ -49,7 +49,13 @@ pub fn read(file: io.File) -> History? {
 const step_bytes = 1 << 20
 
 // Reads a file a step at a time. `history` stays none if the file doesn't begin with an order.
-pub type Reader { pub readonly history: History? = none, lines: streams.LineReader, at: Size = 0 }
+// `lines_end` is where the last whole line ends, sound or not.
+pub type Reader {
+  pub readonly history: History? = none,
+  pub readonly lines_end: Size = 0,
+  lines: streams.LineReader,
+  at: Size = 0,
+}
 
 pub fn Reader.new() -> Reader { Reader { lines: streams.LineReader.new(system.no_limit) } }
 
@@ -68,7 +74,9 @@ fn Reader.take_in(edit self, take chunk: List<u8>?) -> Bool {
   is_last = chunk is none
   var bytes: List<u8> = chunk else []
   while @lines.next_from_buffer(edit bytes, is_last) catch _ { panic("the lines have no limit") } {
-    entry = whole_entry(@lines)
+    is_whole = @lines.line_with_ending().ends_with("\n")
+    if is_whole { @lines_end = @lines.at }
+    entry = if is_whole { entries.parse(@lines.line()) } else { none }
     if edit @history is some(history) {
       history.add_line(entry, @lines.at)
       if history.closed is not none { return false }
@@ -100,10 +108,6 @@ fn History.add_line(edit self, entry: Entry?, end: Size) {
 
   // This counts even after damage, so that editing a finished file can't revive its order.
   if entry is some(:closed(closed)) { @closed = closed }
-}
-
-fn whole_entry(lines: streams.LineReader) -> Entry? {
-  if lines.line_with_ending().ends_with("\n") { entries.parse(lines.line()) } else { none }
 }
 
 // Returns false if the entry can't come next.

@@ -2,6 +2,7 @@
 import cli
 import error
 import io
+import ./archive
 import ./arguments { Command }
 import ./attach
 import ./client
@@ -9,14 +10,18 @@ import ./daemon
 import ./history
 import ./home { Home }
 import ./messages { Hello }
+import ./offcuts
 import ./orders { OrderId }
 import ./report
 
 fn home_at(dir: cli.File) -> Home { Home { path: dir.path() } }
 
-fn show(path: Path) {
+fn show(file: cli.File) {
+  path = file.path()
   past = history.read(io.open(path)) else fail error.other("{path.display()} isn't a case file")
-  Console.print(report.describe(past).trim_end())
+  folder: Path = "{file.setting().parent_folder()}"
+  cuts = offcuts.names_in(folder, archive.file_name(past.order.id)) catch _ { none }
+  Console.print(report.describe(past, cuts).trim_end())
 }
 
 fn run(command: Command) {
@@ -28,7 +33,7 @@ fn run(command: Command) {
     :place(options) => client.place(home_at(options.dir), options.request())
     :list(options) => client.list(home_at(options.dir))
     :cancel(order, options) => client.cancel(home_at(options.dir), OrderId(order))
-    :show(file) => show(file.path())
+    :show(file) => show(file)
     :attach(service, options) => {
       attach.run(home_at(options.dir), Hello { service, private: options.private })
     }

@@ -1,4 +1,5 @@
 // These run the real main on a simulated machine, and talk to it over its sockets.
+import file_details
 import io
 import json
 import net
@@ -645,6 +646,17 @@ test "whatever fails in a restart, no line is lost and no copy is partial" {
     _ = start_daemon()
     expect not other_files().is_empty()
     for name in other_files() { expect read_file("run/cases/{name}") == cut }
+  })
+}
+
+test "show warns only of its own case's copies, or that it couldn't look for them" {
+  with_daemon(_ => {
+    place("acme")
+    scenarios.write_file("run/cases/11.jsonl.cut-1", "x\n")
+    expect shown_fact("warning") is none
+
+    main_host().run_function(() => file_details.chmod("run/cases", 0o300) catch e { panic("{e}") })
+    expect shown_fact("warning") == "its folder can't be listed, so lines may have been cut off"
   })
 }
 

@@ -4,13 +4,23 @@ import ./entries { Closed }
 import ./history { History, Span }
 import ./orders { Order }
 
-pub fn describe(past: History) -> Text {
+// `cuts` names the files that keep what was cut off the case, or is none if they couldn't be
+// listed.
+pub fn describe(past: History, cuts: List<Text>?) -> Text {
   var facts = order_facts(past.order)
   facts.push(["size", "{past.size} of {past.order.max_bytes} bytes"])
   facts.push(["closed", if past.closed is some(end) { closing(end) } else { "not yet" }])
   if past.errors_cut_short > 0 { facts.push(["errors cut short", "{past.errors_cut_short}"]) }
   if past.is_damaged {
     facts.push(["warning", "what follows byte {past.size} can't be read"])
+  }
+
+  if cuts is some(names) {
+    for name in names {
+      facts.push(["warning", "damaged lines were cut off, and kept in {name}"])
+    }
+  } else {
+    facts.push(["warning", "its folder can't be listed, so lines may have been cut off"])
   }
 
   absent = past.order.services.filter(name => past.spans.all(span => span.start.service != name))

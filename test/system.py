@@ -5,7 +5,7 @@ import resource
 import signal
 import subprocess
 
-from harness import Service, ask, case_path, daemon, entries, eventually, place, running
+from harness import PROGRAM, Service, ask, case_path, daemon, entries, eventually, place, running
 
 RECORD = {"customer": "acme", "level": "debug", "phone": "555-0100"}
 PATHS = ["run/orders.sock", "run/services.sock", "run/cases", case_path(1)]
@@ -92,6 +92,42 @@ def a_write_that_the_kernel_refuses_ends_the_order():
     assert [e["why"] for e in entries(order, "closed")] == ["write_failed"]
 
 
+def damage(order):
+    """Changes the first byte of the second line, and returns the file from there on."""
+    with open(case_path(order), "r+b") as file:
+        file.readline()
+        rest = b"x" + file.read()[1:]
+        file.seek(-len(rest), os.SEEK_END)
+        file.write(rest)
+    return rest
+
+
+def damaged_lines_are_cut_only_once_they_are_kept_with_the_same_access():
+    with daemon():
+        order = place("acme")
+        service = Service("labels")
+        service.apply()
+        service.say(type="record", record={**RECORD, "body": "x" * 10_000})
+        eventually(lambda: entries(order, "record"))
+    cut = damage(order)
+    group = 1 if os.getuid() == 0 else max(os.getgroups(), default=os.getgid())
+    os.chown(case_path(order), -1, group)
+    os.chmod(case_path(order), 0o640)
+
+    with daemon(preexec_fn=lambda: resource.setrlimit(resource.RLIMIT_FSIZE, (8192, 8192))):
+        assert ask(type="list")["orders"] == []
+    assert open(case_path(order), "rb").read().endswith(cut)
+
+    with daemon(umask=0o077):
+        assert len(ask(type="list")["orders"]) == 1
+    assert sorted(os.listdir("run/cases")) == [".last-order", "1.jsonl", "1.jsonl.cut-1"]
+    kept = os.stat("run/cases/1.jsonl.cut-1")
+    assert (kept.st_mode & 0o777, kept.st_gid) == (0o640, group)
+    assert open("run/cases/1.jsonl.cut-1", "rb").read() == cut
+    for folder, path in [("run/cases", "1.jsonl"), ("/", os.path.abspath(case_path(order)))]:
+        assert b"kept in 1.jsonl.cut-1\n" in subprocess.check_output([PROGRAM, "show", path], cwd=folder)
+
+
 for test in [
     everything_is_private_whatever_the_umask,
     each_group_gets_only_its_own_access,
@@ -100,6 +136,7 @@ for test in [
     an_order_expires_on_the_real_clock,
     removing_a_file_ends_only_its_order,
     a_write_that_the_kernel_refuses_ends_the_order,
+    damaged_lines_are_cut_only_once_they_are_kept_with_the_same_access,
 ]:
     os.mkdir(test.__name__)
     os.chdir(test.__name__)
