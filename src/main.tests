@@ -582,6 +582,37 @@ test "an order whose file is locked at a restart doesn't come back at the next o
   })
 }
 
+fn move_file(from: Path, to: Path) {
+  main_host().run_function(() => io.rename(from, to) catch e { panic("{e}") })
+}
+
+fn cancel_warns() -> Bool {
+  run_command("cancel 1 -d run").stderr.contains("a restart may undo")
+}
+
+test "an order whose file was away for a write is closed once the file is back" {
+  with_daemon(daemon => {
+    place("acme")
+    service = listening_service("labels")
+    move_file("run/cases/1.jsonl", "away")
+    service.send(request_record("lost", "7"))
+    expect cancel_warns()
+
+    if each(true, false) {
+      scenarios.write_file("run/cases/1.jsonl", "hello")
+      wait(2m)
+      expect case_file(1) == "hello" and cancel_warns()
+    }
+
+    move_file("away", "run/cases/1.jsonl")
+    if each(true, false) { stop(daemon) } else { wait(1m) }
+    expect closing_members() == `"why":"write_failed"`
+    daemon.signal(:kill)
+    _ = start_daemon()
+    expect listing() == "no orders are open\n"
+  })
+}
+
 // Returns the names in the cases' folder, apart from the first case and the counter.
 fn other_files() -> List<Text> {
   names = main_host().run_function(() => io.list_names("run/cases") catch e { panic("{e}") })
