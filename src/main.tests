@@ -613,6 +613,59 @@ test "an order whose file was away for a write is closed once the file is back" 
   })
 }
 
+// A namesake is order 1 of another daemon.
+type StandIn = text | empty | other_order(is_closed: Bool) | namesake(is_closed: Bool)
+
+fn StandIn.contents(self, own: Str) -> Text {
+  closed = `{"type":"closed","at":"2027-03-01T09:00:00.000Z","why":"canceled"}` + "\n"
+  match self {
+    :text => "hello"
+    :empty => ""
+    :other_order(is_closed) => own.replace(`"id":1`, `"id":2`) + if is_closed { closed } else { "" }
+    :namesake(is_closed) => own.replace("acme", "bolt") + if is_closed { closed } else { "" }
+  }
+}
+
+type Shuffle = remove | replace(StandIn) | put_back | record | cancel | minute
+type Shuffles = List<Shuffle> where it.size <= 5
+
+test "wherever a file goes, its order is open, or closed, or cancel warns, and no other is changed" (
+  shuffles: Shuffles,
+) {
+  with_daemon(_ => {
+    place("acme")
+    own = case_file(1)
+    move_file("run/cases/1.jsonl", "away")
+    var is_away = true, stand_in: Text? = none
+    for shuffle in shuffles + [Shuffle.put_back, :minute] {
+      if shuffle is :remove | :replace(_) | :put_back {
+        if is_away {
+          scenarios.remove_file("run/cases/1.jsonl")
+        } else {
+          move_file("run/cases/1.jsonl", "away")
+        }
+
+        is_away = shuffle is not :put_back
+        stand_in = if shuffle is :replace(kind) { kind.contents(own) } else { none }
+      }
+
+      match shuffle {
+        :remove => {}
+        :replace(kind) => scenarios.write_file("run/cases/1.jsonl", kind.contents(own))
+        :put_back => move_file("away", "run/cases/1.jsonl")
+        :record => _ = run_command("attach labels -d run", input: log_line("acme", "hello"))
+        :cancel => _ = run_command("cancel 1 -d run")
+        :minute => wait(1m)
+      }
+
+      file = read_file(if is_away { "away" } else { "run/cases/1.jsonl" }) else panic("it's there")
+      is_settled = is_listed("acme") or file.contains(`"type":"closed"`)
+      expect is_settled or (cancel_warns() and (is_away or shuffle is not :minute))
+      if is_away { expect read_file("run/cases/1.jsonl") == stand_in }
+    }
+  })
+}
+
 // Returns the names in the cases' folder, apart from the first case and the counter.
 fn other_files() -> List<Text> {
   names = main_host().run_function(() => io.list_names("run/cases") catch e { panic("{e}") })
