@@ -87,8 +87,10 @@ None.
 - A line is whole if a line break ends it. Closing a failed file makes a copy just as a restart does.
 - A failed write ends that order, and so does a file that a restart can't read or finds locked. A
   file that's moved or removed fails at its next write, and the order stays open until then.
-- Closing a failed file is tried at once, every minute and at shutdown. Until that works, the next
-  start would resume the order, and `cancel` says so.
+- Closing a failed file is tried at once, every 30 seconds and at shutdown, even if it's missing. Until
+  that works, the next start would resume the order, and `cancel` says so.
+- A file is a failed order's own if its first line gives that very order, so another daemon's order with
+  the same id is left alone. If a restart couldn't take the order up, only the id is compared.
 - A case file keeps the group that it was made with. Anyone who may place orders may cancel any.
 - `attach` skips a line that the daemon would refuse, and says so on standard error within a minute.
   It gives up on a daemon that takes no input for 2 seconds. It drops its input whenever it has no

@@ -60,7 +60,7 @@ fn place(order: Order, edit state: Desk, edit files: Archive) {
   }
 
   var case = Case.open(order) else fail Refused { reason: "the order alone would fill its file" }
-  files.create(case.next_batch() else panic("a new case has its order")) catch e {
+  files.create(order, case.next_batch() else panic("a new case has its order")) catch e {
     fail Refused { reason: "the case file can't be made: {e}" }
   }
 

@@ -7,21 +7,27 @@ import ./desk { Desk }
 import ./entries { Outcome, max_ending_bytes }
 import ./history
 import ./offcuts { Offcut }
-import ./orders { OrderId }
+import ./orders { Order, OrderId }
 
 // Holds the latest id, so that none is used again once its file has been moved away.
 const counter_name = ".last-order"
 
-const repair_interval = 1m
+// A file that's put back has to be closed within a minute, which includes reading it.
+const repair_interval = 30s
 
-// `broken` has the orders that were ended because their files failed, and whose files don't say so
-// yet. It gives when to try closing each, and `repairing` is the one that's being read for that.
+type OpenFile { order: Order, log: io.Appender }
+
+// `order` is none if a restart couldn't read it. `due` is when to try closing its file.
+data Broken { order: Order?, due: MonotonicTime }
+
+// `broken` has the orders that were ended because their files failed, until their own files say so.
+// `repairing` is the one that's being read for that.
 pub type Archive {
   folder: io.Folder,
   readers: Int?,
   last_id: Int,
-  files: Map<OrderId, io.Appender> = Map(),
-  broken: Map<OrderId, MonotonicTime> = Map(),
+  files: Map<OrderId, OpenFile> = Map(),
+  broken: Map<OrderId, Broken> = Map(),
   repairing: Reading? = none,
 }
 
@@ -53,7 +59,7 @@ pub fn Archive.open(path: Path, readers: Int?) -> Archive {
 pub fn Archive.next_id(self) -> OrderId { OrderId(@last_id + 1) }
 
 // Makes the file for `next_id`. Once this returns, the order outlasts a power failure.
-pub fn Archive.create(edit self, first: Batch) {
+pub fn Archive.create(edit self, order: Order, first: Batch) {
   require first.id == @next_id()
 
   @last_id += 1
@@ -65,9 +71,9 @@ pub fn Archive.create(edit self, first: Batch) {
     var log = @folder.open_appender(name, wait: 0s)
     append(edit log, first)
     log.sync()
-    @files[first.id] = log
+    @files[first.id] = OpenFile { order, log }
   } catch e {
-    @folder.remove(name) catch _ { @broken[first.id] = Clock.monotonic() }
+    @folder.remove(name) catch _ { @broken[first.id] = Broken { order, due: Clock.monotonic() } }
     fail e
   }
 }
@@ -88,17 +94,17 @@ fn append(edit log: io.Appender, batch: Batch) {
 // Writes what the desk has gathered. That outlasts a kill, but not a power failure until `sync`.
 pub fn Archive.write(edit self, edit state: Desk) {
   for batch in state.next_batches() {
-    edit log = @files.get(batch.id) else panic("each open order has a file")
-    append(edit log, batch) catch e { @abandon(edit state, batch.id, e) }
+    edit file = @files.get(batch.id) else panic("each open order has a file")
+    append(edit file.log, batch) catch e { @abandon(edit state, batch.id, e) }
     if batch.closing is not none { _ = @files.swap_remove(batch.id) }
   }
 }
 
 pub fn Archive.sync(edit self, edit state: Desk) {
   var failures = List<(OrderId, io.Error)>()
-  for id, edit log in @files {
-    if log.synced_size < log.size {
-      log.sync() catch e { failures.push((id, e)) }
+  for id, edit file in @files {
+    if file.log.synced_size < file.log.size {
+      file.log.sync() catch e { failures.push((id, e)) }
     }
   }
 
@@ -109,8 +115,7 @@ pub fn Archive.sync(edit self, edit state: Desk) {
 fn Archive.abandon(edit self, edit state: Desk, id: OrderId, cause: io.Error) {
   Log.line("order {Int(id)} is ended, since its file can't be written: {cause}")
   _ = state.remove(id)
-  _ = @files.swap_remove(id)
-  @broken[id] = Clock.monotonic()
+  @broken[id] = Broken { order: @files.swap_remove(id)?.order, due: Clock.monotonic() }
 }
 
 pub fn Archive.is_broken(self, id: OrderId) -> Bool { @broken.has(id) }
@@ -119,8 +124,8 @@ pub fn Archive.is_broken(self, id: OrderId) -> Bool { @broken.has(id) }
 pub fn Archive.due_repair(self) -> OrderId? {
   if @repairing is some(reading) { return reading.id }
   now = Clock.monotonic()
-  for id, due in @broken {
-    if due <= now { return id }
+  for id, broken in @broken {
+    if broken.due <= now { return id }
   }
 
   none
@@ -141,22 +146,44 @@ pub fn Archive.repair_all(edit self, now: Moment) {
 }
 
 fn Archive.repair_step(edit self, id: OrderId, now: Moment) {
-  {
-    if take (@repairing.take() else @start_reading(id)) is some(started) {
-      var reading = started
-      if reading.step(@folder, now) {
-        @repairing = reading
-        return
-      }
-
-      if take reading.reopen(now) is some(found) { found.close(:write_failed, now) }
+  is_closed = @close_more(id, now) catch e {
+    // A file that's missing may have been removed for good, which isn't news at each try.
+    if e is not io.Error { reason: :missing, .. } {
+      Log.line("the file of order {Int(id)} can't be closed yet: {e}")
     }
 
-    _ = @broken.swap_remove(id)
-  } catch e {
-    Log.line("the file of order {Int(id)} can't be closed yet: {e}")
-    @broken[id] = Clock.monotonic() + repair_interval
+    @broken[id].due = Clock.monotonic() + repair_interval
+    return
   }
+
+  if is_closed { _ = @broken.swap_remove(id) }
+}
+
+// Returns true once the order's own file is closed. Fails if that isn't there, since it could be
+// put back, and a restart would then resume it.
+fn Archive.close_more(edit self, id: OrderId, now: Moment) -> Bool {
+  if @repairing is none {
+    file = @folder.open(file_name(id))
+    is_its_own = history.first_order(file) is some(found)
+      and found.id == id
+      and (@broken[id].order is none or @broken[id].order == found)
+    if not is_its_own {
+      fail error.other("another file has its name, and is left alone")
+    }
+
+    if ends_closed(file) { return true }
+  }
+
+  var reading = @repairing.take() else @start_reading(id)
+  if reading.step(@folder, now) {
+    @repairing = reading
+    return false
+  }
+
+  if reading.reader.history?.closed is not none { return true }
+  found = reading.reopen(now) else fail error.other("someone else has changed it")
+  found.close(:write_failed, now)
+  true
 }
 
 // Adds the orders that an earlier run left open. One whose file fails is ended, since a later start
@@ -171,12 +198,14 @@ pub fn Archive.restore(edit self, edit state: Desk, now: Moment) {
 }
 
 fn Archive.restore_order(edit self, edit state: Desk, id: OrderId, now: Moment) {
-  var reading = @start_reading(id) else return
+  file = @folder.open(file_name(id)) catch io.Error { reason: :missing, .. } { return }
+  if ends_closed(file) { return }
+  var reading = @start_reading(id)
   while reading.step(@folder, now) {}
   found = reading.reopen(now) else return
   if found.has_met_its_error { return found.close(:error_seen, now) }
   Reopened { log, case, .. } = take found
-  @files[id] = log
+  @files[id] = OpenFile { order: case.order, log }
 
   // allow(slow-guard): it compares the id with those of at most 256 orders.
   state.add(case)
@@ -196,12 +225,8 @@ type Reading {
   offcut: Offcut? = none,
 }
 
-// Returns none if the file is gone or is closed.
-fn Archive.start_reading(self, id: OrderId) -> Reading? {
-  name = file_name(id)
-  file = @folder.open(name) catch io.Error { reason: :missing, .. } { return none }
-  if ends_closed(file) { return none }
-  Reading { id, log: @folder.open_appender(name, wait: 0s), reader: history.Reader() }
+fn Archive.start_reading(self, id: OrderId) -> Reading {
+  Reading { id, log: @folder.open_appender(file_name(id), wait: 0s), reader: history.Reader() }
 }
 
 // Returns false once the file is ready for `reopen`.

@@ -10,7 +10,7 @@ const session = SessionId(1)
 fn first_run(order: Order) {
   var files = Archive.open("cases", none), state = Desk.new()
   var case = cases.Case.open(order) else panic("the order is small")
-  files.create(case.next_batch() else panic("a new case has its order"))
+  files.create(order, case.next_batch() else panic("a new case has its order"))
   state.add(case)
   state.connect(service(), second(1))
   state.confirm(session, state.next_instructions(session)?.revision else 0, second(1))

@@ -48,6 +48,13 @@ pub fn read(file: io.File) -> History? {
 // This takes a few milliseconds to read.
 const step_bytes = 1 << 20
 
+// Returns the order that a file begins with, if it does. No order's line is as long as a step.
+pub fn first_order(file: io.File) -> Order? {
+  var lines = streams.LineReader.new_fail_fast(step_bytes)
+  if not file.next_line(edit lines) { return none }
+  if entries.parse(lines.line()) is some(:order(order)) { order } else { none }
+}
+
 // Reads a file a step at a time. `history` stays none if the file doesn't begin with an order.
 // `lines_end` is where the last whole line ends, sound or not.
 pub type Reader {
