@@ -13,7 +13,8 @@ None.
 5. A service that connects, or connects again, gets the current instructions.
 6. No case file is ever larger than its order's size limit, whatever its counts of skipped lines.
 7. A case file never says that a service was listening when it wasn't, even after a crash or across a
-   jump of the date. README.md gives the limit for jumps of two seconds or less.
+   jump of the date. README.md gives the limit for jumps of two seconds or less. A span never covers a
+   matching line that `attach` hadn't yet sent or counted, whatever its standard input is.
 8. With `--failed-requests`, a file gets a record only if it's an error, or an error of the same
    request was read less than a window from it. Within the limits that README.md gives, it gets every
    one, exactly once. Held records are masked, and fit the size limit, like any others.
@@ -75,7 +76,8 @@ None.
 - A quiet service's listening is written only at its ending. So while its span is open, and after a
   crash, `show` gives its end as `unknown`.
 - For `attach`, a record is logged when it reaches standard input, where up to 16 MiB may be waiting.
-  It can't see what the service or another program in the pipeline is still holding back.
+  It can't see what the service or another program in the pipeline is still holding back. On a socket
+  that keeps packets apart, each may have up to 1 MiB, and a line still needs its line break.
 - Pongs answer pings in order. One that comes when no ping is unanswered is ignored.
 - A service that's silent for 15 seconds is dropped.
 - Placing and canceling are on the disk before they're confirmed. Records are synced every second.

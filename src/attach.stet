@@ -92,25 +92,52 @@ pub fn run(folder: Home, hello: Hello) {
   now = Clock.monotonic()
   var relay = Relay { folder, hello, input, next_attempt: now, next_report: now }
   relay.await_instructions()
+
+  // A read drops the part of a packet that doesn't fit, so there's room for the longest line.
+  var buffer = List.filled(messages.max_line_bytes, u8(0))
   loop {
     // A read says nothing about a ping that came after it began.
     earlier_pings = relay.link?.unanswered_pings.size else 0
-    (_, chunk) = tasks.race(() => relay.wait(), () => Stdin.read(chunk_bytes))
-    bytes_read = if chunk is :ok(bytes) { bytes.size } else { 0 }
-    relay.keep_in_touch()
-    match take chunk {
-      :ok(bytes) => relay.forward(bytes, is_last: false)
-      :closed => break
-      :timed_out | :canceled => {}
-      :failed(_) | :malformed => fail error.other("standard input can't be read")
+    var bytes = List<u8>()
+    var found = read_input(edit buffer, edit bytes, () => relay.wait())
+
+    // A short read doesn't show that nothing is left, since a terminal gives one line at a time,
+    // and some sockets one packet. These reads don't wait, as a busy service's log may never pause.
+    while earlier_pings > 0 and found is :input and bytes.size < chunk_bytes {
+      found = read_input(edit buffer, edit bytes, () => { _ = tasks.sleep(0s) })
     }
 
-    relay.answer_pings(earlier_pings, bytes_read)
+    bytes_read = bytes.size
+    relay.keep_in_touch()
+    relay.forward(bytes, is_last: false)
+    match found {
+      :input | :nothing => relay.answer_pings(earlier_pings, bytes_read, found is :nothing)
+      :end => break
+      :failure => fail error.other("standard input can't be read")
+    }
+
     if Clock.monotonic() >= relay.next_report { relay.report_skipped() }
   }
 
   relay.forward([], is_last: true)
   relay.report_skipped()
+}
+
+// What a read of standard input found.
+type Found = input | nothing | end | failure
+
+// Adds to `bytes` whatever comes before `wait` is over.
+fn read_input(edit buffer: [u8], edit bytes: List<u8>, wait: concurrent fn()) -> Found {
+  (answer, _) = tasks.race(() => Stdin.read_into(edit buffer), wait)
+  match answer {
+    :ok(size) => {
+      bytes.extend(buffer[..size])
+      :input
+    }
+    :timed_out | :canceled => :nothing
+    :closed => :end
+    :failed(_) | :malformed => :failure
+  }
 }
 
 fn Relay.report_skipped(edit self) {
@@ -153,11 +180,11 @@ fn Relay.keep_in_touch(edit self) {
 }
 
 // A pong tells the daemon that it has all that was logged before the ping. That's so once a read
-// has emptied the input, or in a flood, once more has been read than could have been waiting.
-fn Relay.answer_pings(edit self, earlier_pings: Size, bytes_read: Size) {
+// has found nothing left, or in a flood, once more has been read than could have been waiting.
+fn Relay.answer_pings(edit self, earlier_pings: Size, bytes_read: Size, is_emptied: Bool) {
   edit link = @link else return
   for edit since in link.unanswered_pings[..earlier_pings] { since += bytes_read }
-  count = if bytes_read < chunk_bytes {
+  count = if is_emptied {
     earlier_pings
   } else {
     link.unanswered_pings.count(since => since >= max_waiting_bytes)
@@ -202,7 +229,7 @@ fn is_nobodys(line: [u8]) -> Bool {
   doc.root().as_object() is not none and doc.root().get("customer") is none
 }
 
-// A chunk has fewer lines than one message may count.
+// What's read in one round has fewer lines that aren't blank than one message may count.
 fn count_message(lines: Int) -> Text {
   if lines == 0 { "" } else { line_of(:skipped(Skipped { lines })) }
 }
