@@ -107,11 +107,12 @@ pub fn run(folder: Home, hello: Hello) {
       found = read_input(edit buffer, edit bytes, () => { _ = tasks.sleep(0s) })
     }
 
-    bytes_read = bytes.size
     relay.keep_in_touch()
-    relay.forward(bytes, is_last: false)
+
+    // The daemon works on one chunk while this prepares the next.
+    for chunk in bytes.chunks(chunk_bytes) { relay.forward(chunk, is_last: false) }
     match found {
-      :input | :nothing => relay.answer_pings(earlier_pings, bytes_read, found is :nothing)
+      :input | :nothing => relay.answer_pings(earlier_pings, bytes.size, found is :nothing)
       :end => break
       :failure => fail error.other("standard input can't be read")
     }
@@ -229,7 +230,7 @@ fn is_nobodys(line: [u8]) -> Bool {
   doc.root().as_object() is not none and doc.root().get("customer") is none
 }
 
-// What's read in one round has fewer lines that aren't blank than one message may count.
+// A chunk has fewer lines than one message may count.
 fn count_message(lines: Int) -> Text {
   if lines == 0 { "" } else { line_of(:skipped(Skipped { lines })) }
 }
