@@ -135,6 +135,19 @@ def a_flood_that_fills_a_case():
     assert "size_limit" in shown, shown
 
 
+def the_most_damage():
+    with daemon():
+        order = place("acme", max_bytes=CASE_BYTES)
+    damaged = b"x" * 1023 + b"\n"
+    lines = (CASE_BYTES >> 10) - 1
+    with open(case_path(order), "ab") as file:
+        file.writelines(damaged for _ in range(lines))
+    with daemon():
+        assert len(ask(type="list")["orders"]) == 1
+    assert sum(line == damaged for line in open(f"{case_path(order)}.cut-1", "rb")) == lines
+    assert os.path.getsize(f"{case_path(order)}.cut-1") == lines << 10
+
+
 def request_line(request, level="debug", **fields):
     record = {"customer": "acme", "level": level, "request": request, **fields}
     return json.dumps({"type": "record", "record": record}).encode() + b"\n"
@@ -237,6 +250,7 @@ for test in [
     the_most_secrets,
     the_longest_bodies,
     a_flood_that_fills_a_case,
+    the_most_damage,
     a_failure_after_a_flood_of_good_requests,
     the_most_held_records_and_errors,
     the_longest_request,
