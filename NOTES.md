@@ -1,7 +1,10 @@
 # Notes
 
 ## Open questions
-None.
+- Should an order that was placed with `--private card,phone`, before that was refused, now mask both?
+  It resumes with that as one name, so it masks neither until it's canceled and placed again.
+- Is a name that a logged body writes with an escape, such as `"t\u00e9l"` for `tél`, another spelling?
+  It's taken to be, so its value isn't masked. Some JSON libraries write all accents that way.
 
 ## Rules that always hold
 1. Ending one order never turns off detail that another still needs.
@@ -30,8 +33,6 @@ None.
 - A private name matches at any depth, in any ASCII case, and as any part of a dotted name. A
   service's names cover only its own records, and an order's only its own file, so a second order for
   the same customer gets that field unmasked.
-- A private name can't have a dot or a comma. An older order whose name has a comma keeps it as one
-  name, so `card,phone` still masks neither field there.
 - Masking doesn't find values of under five characters, other spellings, or copies in other records.
   A character is a Unicode code point, and strings are compared once their JSON escapes are read.
 - In a logged body, a value has to be strict JSON to be complete. A number or a literal runs on through
