@@ -2,60 +2,27 @@
 import file_details
 import io
 import json
-import net
 import streams
 import tasks
 import unix
 import server/scenarios {
   HostProcess, becomes_true, main_host, read_file, run_command, start_command, wait,
 }
-import ./messages
 import ./entries
 import ./history
+import ./home
+import ./scenes/helpers/callers {
+  Caller, ask, connect_service, is_listed, listening_service, log_line, order_line, record_line,
+  request_record, send_record, sized_record,
+}
+import ./scenes/helpers/case_files { case_file, closing, closing_members, expect_finished, filed }
+import ./scenes/helpers/commands {
+  cancel, listing, place, place_for_failures, shown_fact, shown_span, try_place,
+  without_milliseconds,
+}
+import ./scenes/helpers/machine { date, start_daemon, stop, with_daemon }
 
 with scenarios
-
-fn start_daemon() -> HostProcess {
-  process = start_command("serve -d run --private card")
-  expect becomes_true(5s, () => process.stderr().contains("ready"))
-  process
-}
-
-fn with_daemon(scene: fn(HostProcess)) {
-  scenarios.run(main, autostart: false, () => scene(start_daemon()))
-}
-
-type Caller { connection: net.Conn, lines: streams.LineReader }
-
-fn Caller.new(socket: Path) -> Caller {
-  connection = main_host().run_function(() => net.connect_at(socket) catch e { panic("{e}") })
-  Caller { connection, lines: streams.LineReader.new(1 << 20) }
-}
-
-fn Caller.say(self, line: Str) {
-  @connection.add("{line}\n") catch e { panic("{e}") }
-}
-
-// Returns none once the daemon has hung up.
-fn Caller.hear(edit self) -> Text? {
-  has_line = tasks.limit_waits(1m, () => @connection.next_line(edit @lines)) catch e {
-    panic("{e}")
-  }
-
-  if has_line { @lines.line().utf8_lossy() } else { none }
-}
-
-fn ask(line: Str) -> Text {
-  var caller = Caller("run/orders.sock")
-  caller.say(line)
-  caller.hear() else panic("there was no reply")
-}
-
-fn case_file(id: Int) -> Text {
-  read_file("run/cases/{id}.jsonl") else panic("there's no file")
-}
-
-const order_line = `{"type":"place","rule":{"customer":"acme"},"seconds":60,"max_bytes":4096}`
 
 test "an order outlasts a power failure, and then expires by itself" {
   with_daemon(_ => {
@@ -86,10 +53,6 @@ test "a caller that says nothing, or too much, holds nobody up and is dropped" {
     expect silent.hear() == `{"type":"refused","reason":"nothing came for 15s"}`
     expect silent.hear() is none
   })
-}
-
-fn try_place(options: Str) -> scenarios.CommandResult {
-  run_command("place -d run --customer acme {options}")
 }
 
 test "the commands place, list and cancel an order" {
@@ -197,44 +160,6 @@ test "an order that was placed when a name could have a comma still resumes and 
   })
 }
 
-// Answers pings until instructions come, confirms those, and returns their customers.
-fn Caller.apply(edit self) -> List<Text> {
-  loop {
-    match json.try_decode<messages.ToService>(@hear() else panic("the daemon hung up")) {
-      some(:ping) => @say(`{"type":"pong"}`)
-      some(:instructions(told)) => {
-        @say(json.object().put("type", "applied").put("revision", told.revision).finish())
-        return told.rules.map(rule => rule.customer)
-      }
-      else => panic("the daemon refused the service")
-    }
-  }
-}
-
-fn Caller.log(self, customer: Str, message: Str, level: Str = "debug") {
-  record = json.object().put("customer", customer).put("level", level).put("message", message)
-  secrets = record.put("phone", "555-0100").put("card", "4111-1111")
-  @say(json.object().put("type", "record").object("record", secrets).finish())
-}
-
-// Answers that many pings, which come a second apart.
-fn Caller.answer_pings(edit self, count: Int) {
-  for _ in 0..count {
-    expect @hear() == `{"type":"ping"}`
-    @say(`{"type":"pong"}`)
-  }
-}
-
-fn connect_service(name: Str) -> Caller {
-  caller = Caller("run/services.sock")
-  caller.say(`{"type":"hello","private":["phone"],"service":` + json.quote(name) + "}")
-  caller
-}
-
-fn place(customer: Str, options: Str = "--max-size 1M") {
-  expect run_command("place -d run --customer {customer} --for 1h {options}").exit_code == 0
-}
-
 test "services that log at once fill each customer's file, and no secret is written" {
   with_daemon(_ => {
     since = scenarios.checkpoint()
@@ -263,14 +188,6 @@ test "services that log at once fill each customer's file, and no secret is writ
       expect scenarios.count_writes_containing(secret) == 0 and not since.was_logged(secret)
     }
   })
-}
-
-// Sends one record from a service that declares "phone" private.
-fn send_record(record: Str) {
-  var service = connect_service("labels")
-  _ = service.apply()
-  service.say(`{"type":"record","record":` + record + "}")
-  wait(1s)
 }
 
 test "a private value is masked where its record quotes it" {
@@ -452,11 +369,6 @@ test "a service has to begin with a sound hello" {
   })
 }
 
-fn without_milliseconds(text: Str) -> Text {
-  parts = text.split('.').list()
-  parts[0] + parts[1..].map(part => part[3..]).join("")
-}
-
 test "show says who listened and when, and who never did" {
   with_daemon(_ => {
     place("acme", "--max-size 1M --service labels --service rates --stop-after-error")
@@ -490,19 +402,6 @@ test "show says who listened and when, and who never did" {
     expect run_command("show run/cases/.last-order").exit_code == 1
   })
 }
-
-// Every line is an entry, each span has ended, and the last line closes the case.
-fn expect_finished(file: Str) {
-  found = file.lines().map(line => entries.parse(line) else panic("not an entry: {line}"))
-  expect file.size <= 4096
-  expect found.count(entry => entry is :listening(_))
-    == found.count(entry => entry is :not_listening(_))
-  expect found.count(entry => entry is :closed(_)) == 1 and found.last() is some(:closed(_))
-}
-
-fn is_listed(customer: Str) -> Bool { ask(`{"type":"list"}`).contains(customer) }
-
-const record_line = `{"type":"record","record":{"customer":"acme","level":"debug"}}`
 
 test "whatever fails, a cancel that was confirmed stays, and every file is finished" {
   with_daemon(_ => {
@@ -672,11 +571,6 @@ fn other_files() -> List<Text> {
   names.filter(name => name is not "1.jsonl" | ".last-order")
 }
 
-fn stop(daemon: HostProcess) {
-  daemon.signal(:term)
-  expect daemon.wait_for_exit(1s) == 0
-}
-
 // Changes the first byte of the third line, and returns the file from there on.
 fn damage_case() -> Text {
   file = case_file(1)
@@ -807,11 +701,6 @@ test "a daemon that stalled doesn't count that time as listening" {
   })
 }
 
-fn shown_span() -> List<Text> {
-  row = run_command("show run/cases/1.jsonl").stdout.trim_end().lines().last() else ""
-  without_milliseconds(row).words().map(word => word.trim_prefix("2027-03-01T"))
-}
-
 test "lines that waited out a stall don't show that their service did" {
   with_daemon(_ => {
     place("acme")
@@ -933,8 +822,6 @@ table Jump      | size: Duration {
 type Happening = jump(Jump) | stall | record | order | rejoin | crash
 type Happenings = List<(Happening, u8)> where it.size <= 6
 
-fn date() -> Moment { main_host().run_function(() => Clock.now()) }
-
 fn spans_of(id: Int) -> List<history.Span> {
   main_host().run_function(() => {
     past = history.read(io.open("run/cases/{id}.jsonl")) catch e { panic("{e}") }
@@ -992,11 +879,6 @@ test "each span lies in a time when its service was running and the date wasn't 
       }
     }
   })
-}
-
-fn log_line(customer: Str, message: Str) -> Text {
-  record = json.object().put("customer", customer).put("level", "debug")
-  record.put("message", message).put("phone", "555-0100").finish() + "\n"
 }
 
 test "attach passes on what's ordered, from the first line to the last" {
@@ -1237,13 +1119,6 @@ test "attach stays connected while it's idle, and follows a daemon that's restar
   })
 }
 
-// Returns the rest of the row of `show` that begins with `label`.
-fn shown_fact(label: Str) -> Text? {
-  shown = run_command("show run/cases/1.jsonl").stdout
-  row = try shown.lines().first_where(line => line.starts_with(label))
-  row.trim_prefix(label).trim()
-}
-
 test "show gives a closing line's request, if it has one, and no control characters" {
   with_daemon(_ => {
     (member, shown) = each(
@@ -1256,10 +1131,6 @@ test "show gives a closing line's request, if it has one, and no control charact
     scenarios.write_file("run/cases/1.jsonl", case_file(1) + start + member + "}\n")
     expect shown_fact("closed") == "2027-01-08T10:43:58.169Z, error_seen{shown}"
   })
-}
-
-fn place_for_failures(options: Str = "") {
-  place("acme", "--max-size 10M --failed-requests request {options}")
 }
 
 test "show gives an order's field for failed requests, and its window in seconds" {
@@ -1283,34 +1154,6 @@ test "the field for failed requests counts as tested" {
     expect service.apply() == []
   })
 }
-
-fn listening_service(name: Str) -> Caller {
-  var service = connect_service(name)
-  expect service.apply() == ["acme"]
-  service
-}
-
-// `request` is JSON.
-fn request_record(message: Str, request: Str, level: Str = "debug") -> Text {
-  start = json.object().put("customer", "acme").put("level", level).put("message", message)
-  start.put("request", json.RawJson.read_json(request) else panic("it's JSON")).finish()
-}
-
-// Waits a moment, so that different services' records are read in the order sent.
-fn Caller.send(self, record: Str) {
-  @say(`{"type":"record","record":` + record + "}")
-  wait(10ms)
-}
-
-// Returns the message of each record in a case file, without its padding.
-fn filed(id: Int = 1) -> List<Text> {
-  case_file(id).lines().filter_map(line => {
-    entry = json.parse(line) catch e { panic("{e}") }
-    copy (try entry.at("record").at("message").as_text()).trim_end()
-  })
-}
-
-fn listing() -> Text { run_command("list -d run").stdout }
 
 test "an error files its request from every service, and a plain order still gets all" {
   with_daemon(_ => {
@@ -1343,10 +1186,6 @@ test "a held record is dropped after a window, with no further input" {
     wait(100ms)
     expect not listing().contains("held")
   })
-}
-
-fn sized_record(bytes: Int, message: Str, request: Str, level: Str = "debug") -> Text {
-  request_record(message.pad_end(bytes - request_record("", request, level).size), request, level)
 }
 
 test "an error that fills the file is filed with the newest of its records" {
@@ -1429,11 +1268,6 @@ test "a request is found by a path, and before it's masked" {
     expect filed()
       == ["t2 failed", "nested", "dotted", "listed", "t1 failed", "secret", "secret failed"]
   })
-}
-
-fn closing() -> entries.Closed? {
-  some(:closed(closed)) = entries.parse(try case_file(1).lines().last()) else return none
-  closed
 }
 
 type Cutoff = window | expiry | restart
@@ -1519,16 +1353,6 @@ test "an order that expires before its wait is over has expired, even if the dae
     expect closing()?.why == why
   })
 }
-
-// Returns what follows the time in a file's closing line.
-fn closing_members(id: Int = 1) -> Text? {
-  rest = try (try case_file(id).lines().last()).strip_prefix(`{"type":"closed","at":"`)
-  copy try (try rest.cut(',').1).strip_suffix("}")
-}
-
-fn cancel(id: Int = 1) { expect run_command("cancel {id} -d run").exit_code == 0 }
-
-fn Caller.send_error(self, request: Str) { @send(request_record("error", request, "error")) }
 
 test "an order that stops after an error names that error's request" {
   with_daemon(_ => {

@@ -1,0 +1,20 @@
+// The scenes run the real main on a simulated machine. These start and stop the daemon there.
+import server/scenarios { HostProcess, becomes_true, main_host, start_command }
+import /src/main
+
+pub fn with_daemon(scene: fn(HostProcess)) {
+  scenarios.run(main.main, autostart: false, () => scene(start_daemon()))
+}
+
+pub fn start_daemon() -> HostProcess {
+  process = start_command("serve -d run --private card")
+  expect becomes_true(5s, () => process.stderr().contains("ready"))
+  process
+}
+
+pub fn stop(daemon: HostProcess) {
+  daemon.signal(:term)
+  expect daemon.wait_for_exit(1s) == 0
+}
+
+pub fn date() -> Moment { main_host().run_function(() => Clock.now()) }
