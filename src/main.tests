@@ -12,14 +12,14 @@ import ./entries
 import ./history
 import ./home
 import ./scenes/helpers/callers {
-  Caller, ask, connect_service, is_listed, listening_service, log_line, order_line, record_line,
-  request_record, send_record, sized_record,
+  Caller, ask, connect_service, is_listed, listening_service, order_line, record_message,
 }
 import ./scenes/helpers/case_files { case_file, closing, closing_members, expect_finished, filed }
 import ./scenes/helpers/commands {
-  cancel, listing, place, place_for_failures, shown_fact, shown_span, try_place,
+  cancel, listing, place, place_for_failures, shown_fact, shown_span, try_place, type_lines,
   without_milliseconds,
 }
+import ./scenes/helpers/logs { error_in, record, sized_record }
 import ./scenes/helpers/machine { date, start_daemon, stop, with_daemon }
 
 with scenarios
@@ -154,7 +154,7 @@ test "an order that was placed when a name could have a comma still resumes and 
     first.signal(:kill)
     scenarios.write_file("run/cases/1.jsonl", case_file(1).replace("card-phone", "card,phone"))
     _ = start_daemon()
-    send_record(`{"customer":"acme","level":"info","card,phone":1}`)
+    listening_service("labels").send(`{"customer":"acme","level":"info","card,phone":1}`)
     expect listing().contains("acme") and case_file(1).contains(`"card,phone":"[masked]"`)
     expect shown_fact("customer") == "acme" and shown_fact("warning") is none
   })
@@ -165,12 +165,15 @@ test "services that log at once fill each customer's file, and no secret is writ
     since = scenarios.checkpoint()
     place("acme")
     place("bolt", "--max-size 4K")
+    secrets = `"phone":"555-0100","card":"4111-1111"`
     simulate(only: [], () => {
       _ = tasks.map(["labels", "rates", "customs"], name => {
         var service = connect_service(name)
         expect service.apply().has("acme")
         for _ in 0..10 {
-          for customer in ["acme", "bolt", "cobb"] { service.log(customer, "for {customer}") }
+          for customer in ["acme", "bolt", "cobb"] {
+            service.say(record_message(record("for {customer}", customer: customer, more: secrets)))
+          }
         }
 
         wait(1s)
@@ -193,7 +196,7 @@ test "services that log at once fill each customer's file, and no secret is writ
 test "a private value is masked where its record quotes it" {
   with_daemon(_ => {
     place("acme")
-    send_record(
+    listening_service("labels").send(
       `{"customer":"acme","level":"error","to":{"phone":"555-0100"},`
         + `"message":"bad phone 555-0100 (555 0100)","body":"{\"phone\":\"555-0100\"}"}`
     )
@@ -222,7 +225,7 @@ test "a private field is masked in a logged body, at any depth, and if it's held
     place_for_failures()
     service = listening_service("labels")
     service.send(record_with_body(body))
-    service.send_error("7")
+    service.send(error_in("7"))
     for id in [1, 2] { expect case_file(id).contains(record_with_body(expected)) }
     for value in ["41111", "5550100", "cvv"] {
       expect expected.contains(value) or scenarios.count_writes_containing(value) == 0
@@ -231,13 +234,13 @@ test "a private field is masked in a logged body, at any depth, and if it's held
 }
 
 fn record_with_body(body: Str) -> Text {
-  request_record(body, "7").trim_suffix("}") + `,"calls":[{"body":` + json.quote(body) + "}]}"
+  record(body, request: "7", more: `"calls":[{"body":` + json.quote(body) + "}]")
 }
 
 test "a name in a body is found even if it's one of the record's secrets" {
   with_daemon(_ => {
     place("acme")
-    send_record(
+    listening_service("labels").send(
       `{"customer":"acme","level":"info","card":{"holder":"Ann Lee","contact":"phone"},`
         + `"message":"{\"name\":\"Ann Lee\",\"phone\":\"555-0100\"}"}`
     )
@@ -249,13 +252,13 @@ test "an order's secrets are masked only in its own file" {
   with_daemon(_ => {
     place("acme", "--max-size 1M --private to")
     place("acme")
-    record = `{"customer":"acme","level":"info",`
+    logged = `{"customer":"acme","level":"info",`
       + `"to":{"zip":90210,"unit":"12B","names":["Ann Lee","Lee Road"]},`
       + `"notes":["Ann Lee Road 12B, 9021090210"],"weight":90210}`
-    send_record(record)
+    listening_service("labels").send(logged)
     expect case_file(1)
       .contains(`"to":"[masked]","notes":["[masked] 12B, [masked]"],"weight":90210}`)
-    expect case_file(2).contains(record)
+    expect case_file(2).contains(logged)
   })
 }
 
@@ -263,7 +266,8 @@ test "a record is matched before it's masked, and keeps its customer" {
   with_daemon(_ => {
     place("acme-freight", "--max-size 1M --private payer --where account=acme-freight")
     start = `{"customer":"acme-freight","level":"debug",`
-    send_record(start + `"payer":"acme-freight","account":"acme-freight"}`)
+    service = listening_service("labels", ["acme-freight"])
+    service.send(start + `"payer":"acme-freight","account":"acme-freight"}`)
     expect case_file(1).contains(start + `"payer":"[masked]","account":"[masked]"}`)
   })
 }
@@ -281,7 +285,7 @@ test "a service is told of each change, and of those that it missed while it was
     expect run_command("cancel 1 -d run").exit_code == 0
     service = connect_service("labels")
     expect service.apply() == ["bolt"]
-    service.log("bolt", "no such zone", "error")
+    service.send(record("no such zone", level: "error", customer: "bolt"))
     expect service.apply() == ["bolt"]
     expect case_file(3).ends_with("\"error_seen\"}\n")
     expect run_command("cancel 2 -d run").exit_code == 0
@@ -292,8 +296,7 @@ test "a service is told of each change, and of those that it missed while it was
 test "a service that hangs or breaks the protocol is dropped, and the file says so" {
   with_daemon(_ => {
     place("acme")
-    var service = connect_service("labels")
-    _ = service.apply()
+    var service = listening_service("labels")
     mistake: Str? = each(
       none,
       `{"type":"hello","service":"rates"}`,
@@ -319,8 +322,7 @@ fn Caller.skip(self, lines: Int) {
 test "skipped lines count for each span that's open" {
   with_daemon(_ => {
     place("acme")
-    var service = connect_service("labels")
-    _ = service.apply()
+    var service = listening_service("labels")
     service.skip(2)
     place("bolt")
     service.skip(1)
@@ -374,16 +376,14 @@ test "show says who listened and when, and who never did" {
     place("acme", "--max-size 1M --service labels --service rates --stop-after-error")
     expect run_command("show run/cases/1.jsonl").stdout.ends_with("No service has listened.\n")
 
-    var hung = connect_service("labels")
-    _ = hung.apply()
+    var hung = listening_service("labels")
     hung.answer_pings(5)
-    hung.log("acme", "its last word")
+    hung.say(record_message(record("its last word")))
     wait(1m)
 
-    var service = connect_service("labels")
-    _ = service.apply()
+    var service = listening_service("labels")
     service.answer_pings(3)
-    service.log("acme", "no such zone", "error")
+    service.send(record("no such zone", level: "error"))
     expect service.apply() == []
     expect without_milliseconds(run_command("show run/cases/1.jsonl").stdout.trim_end()) == """
       order           1
@@ -407,13 +407,13 @@ test "whatever fails, a cancel that was confirmed stays, and every file is finis
   with_daemon(_ => {
     place("acme", "--max-size 4K")
     place("acme", "--max-size 4K --reason second")
-    var service = connect_service("labels")
-    _ = service.apply()
+    var service = listening_service("labels")
+    line = record_message(record()) + "\n"
     canceled = simulate(() => {
-      _ = Net.write(service.connection, "{record_line}\n")
+      _ = Net.write(service.connection, line)
       wait(1s)
       code = run_command("cancel 2 -d run").exit_code
-      _ = Net.write(service.connection, "{record_line}\n".repeat(40))
+      _ = Net.write(service.connection, line.repeat(40))
       wait(1s)
       code == 0
     })
@@ -446,7 +446,7 @@ test "a full disk switches the detail off, and the file says so once there's roo
     wait(2s)
 
     scenarios.set_disk_fault(each(:full, :error))
-    service.log("acme", "lost")
+    service.send(record("lost"))
     expect service.apply() == ["bolt"]
     expect try_place("--for 1h --max-size 4K").stderr.contains("the case file can't be made")
 
@@ -494,7 +494,7 @@ test "an order whose file was away for a write is closed once the file is back" 
     place("acme")
     service = listening_service("labels")
     move_file("run/cases/1.jsonl", "away")
-    service.send(request_record("lost", "7"))
+    service.send(record("lost", request: "7"))
     expect cancel_warns()
 
     if each(true, false) {
@@ -552,7 +552,7 @@ test "wherever a file goes, its order is open, or closed, or cancel warns, and n
         :remove => {}
         :replace(kind) => scenarios.write_file("run/cases/1.jsonl", kind.contents(own))
         :put_back => move_file("away", "run/cases/1.jsonl")
-        :record => _ = run_command("attach labels -d run", input: log_line("acme", "hello"))
+        :record => _ = run_command("attach labels -d run", input: "{record()}\n")
         :cancel => _ = run_command("cancel 1 -d run")
         :minute => wait(1m)
       }
@@ -583,7 +583,7 @@ fn damage_case() -> Text {
 test "the lines that a restart cuts off are kept in a new file, which the log and show name" {
   with_daemon(first => {
     place("acme", "--max-size 10M")
-    _ = run_command("attach labels -d run", input: log_line("acme", "hello").repeat(1000))
+    _ = run_command("attach labels -d run", input: "{record()}\n".repeat(1000))
     wait(1s)
     stop(first)
     expect case_file(1).lines().size == 1003
@@ -611,7 +611,7 @@ test "the lines that a restart cuts off are kept in a new file, which the log an
 test "whatever fails in a restart, no line is lost and no copy is partial" {
   with_daemon(first => {
     place("acme")
-    send_record(`{"customer":"acme","level":"info"}`)
+    listening_service("labels").send(`{"customer":"acme","level":"info"}`)
     stop(first)
     cut = damage_case()
     main_host().run_function(() => io.sync_tree("run") catch e { panic("{e}") })
@@ -670,7 +670,7 @@ test "an order that cancel calls over never comes back" (mishaps: Mishaps) {
           daemon.signal(:kill)
           daemon = start_command("serve -d run")
         }
-        :record => _ = run_command("attach labels -d run", input: log_line("acme", "hello"))
+        :record => _ = run_command("attach labels -d run", input: "{record()}\n")
         :mend => mend_disk()
         :minute => wait(1m)
       }
@@ -691,8 +691,7 @@ test "an order that cancel calls over never comes back" (mishaps: Mishaps) {
 test "a daemon that stalled doesn't count that time as listening" {
   with_daemon(_ => {
     place("acme")
-    var service = connect_service("labels")
-    _ = service.apply()
+    var service = listening_service("labels")
     wait(1s)
     main_host().pause(5m)
     service.say(`{"type":"pong"}`)
@@ -704,14 +703,13 @@ test "a daemon that stalled doesn't count that time as listening" {
 test "lines that waited out a stall don't show that their service did" {
   with_daemon(_ => {
     place("acme")
-    var service = connect_service("labels")
-    _ = service.apply()
+    var service = listening_service("labels")
     service.answer_pings(2)
     expect service.hear() == `{"type":"ping"}`
     stall = each(1s, 4s, 13s)
     main_host().pause(stall)
     service.say(`{"type":"pong"}`)
-    service.log("acme", "before it gave up")
+    service.send(record("before it gave up"))
     Net.close(service.connection)
     wait(stall + 1s)
     expect shown_span()[2..] == ["09:00:00Z", "09:00:03Z", "1", "0", "disconnected"]
@@ -721,11 +719,10 @@ test "lines that waited out a stall don't show that their service did" {
 test "nor do they if the daemon is killed before it has ended the span" {
   with_daemon(first => {
     place("acme")
-    var service = connect_service("labels")
-    _ = service.apply()
+    var service = listening_service("labels")
     service.answer_pings(3)
     main_host().pause(4s)
-    service.log("acme", "read late")
+    service.send(record("read late"))
     wait(5s)
     expect shown_span()[2..] == ["09:00:00Z", "09:00:03Z", "1", "unknown", "-"]
 
@@ -751,8 +748,7 @@ test "a confirmation that waited out a stall begins no time of listening" {
 
 test "a service that listens briefly after the date goes back isn't shown for an hour" {
   with_daemon(_ => {
-    var service = connect_service("labels")
-    _ = service.apply()
+    var service = listening_service("labels", [])
     service.answer_pings(1)
     place("acme")
     expect service.hear() is some(line) and line.contains(`"revision":1`)
@@ -768,8 +764,7 @@ test "a service that listens briefly after the date goes back isn't shown for an
 test "a jump of the date ends a span at its last ping, and the service begins another" {
   with_daemon(_ => {
     expect try_place("--for 2h --max-size 1M").exit_code == 0
-    var service = connect_service("labels")
-    _ = service.apply()
+    var service = listening_service("labels")
     service.answer_pings(5)
     wait(500ms)
     (jump, restart) = each((-1h, "08:00:06Z"), (1h, "10:00:06Z"))
@@ -848,7 +843,7 @@ test "each span lies in a time when its service was running and the date wasn't 
           main_host().pause(4s)
           wait(4s)
         }
-        :record => service.type_text(log_line("acme", "hello"))
+        :record => type_lines(service, record())
         :order => {
           place("acme")
           orders += 1
@@ -884,10 +879,13 @@ test "each span lies in a time when its service was running and the date wasn't 
 test "attach passes on what's ordered, from the first line to the last" {
   with_daemon(_ => {
     place("acme")
-    input = log_line("acme", "first")
-      + "starting up\n"
-      + log_line("bolt", "other")
-      + log_line("acme", "last").trim_end()
+    phone = `"phone":"555-0100"`
+    input = [
+      record("first", more: phone),
+      "starting up",
+      record("other", customer: "bolt", more: phone),
+      record("last", more: phone),
+    ].join("\n")
     attached = run_command("attach labels -d run --private phone", input: input)
     expect attached.exit_code == 0 and attached.stderr.contains("aren't records, such as 2")
     wait(1s)
@@ -916,7 +914,7 @@ fn with_attach(scene: fn(HostProcess, edit Caller)) {
 test "attach answers a ping only after the input that was waiting" {
   with_attach((service, edit link) => {
     if each(true, false) { main_host().pause(1s) }
-    service.type_text(log_line("acme", "waiting"))
+    type_lines(service, record("waiting"))
     for _ in 0..2 { link.say(`{"type":"ping"}`) }
     expect link.hear() is some(line) and line.contains("waiting")
     for _ in 0..2 { expect link.hear() == `{"type":"pong"}` }
@@ -927,7 +925,7 @@ test "attach answers a ping only after the input that was waiting" {
 test "that's so even if more was waiting than it reads at once" {
   with_attach((service, edit link) => {
     main_host().pause(1s)
-    service.type_text(log_line("acme", "x".repeat(4000)).repeat(50))
+    type_lines(service, record("x".repeat(4000)), times: 50)
     link.say(`{"type":"ping"}`)
     for _ in 0..50 {
       expect link.hear() is some(line) and line.starts_with(`{"type":"record"`)
@@ -947,7 +945,7 @@ test "each pong comes after all that was logged before its ping" (bursts: Bursts
   with_attach((service, edit link) => {
     for burst in bursts {
       main_host().pause(Duration.from_ms(burst.pause_ms))
-      service.type_text(log_line("acme", "x".repeat(4000)).repeat(burst.records))
+      type_lines(service, record("x".repeat(4000)), times: burst.records)
       link.say(`{"type":"ping"}`)
     }
 
@@ -963,7 +961,7 @@ test "each pong comes after all that was logged before its ping" (bursts: Bursts
 test "attach gives up on a daemon that takes nothing, but not on one that's slow" {
   with_attach((service, edit link) => {
     is_stuck = each(true, false)
-    service.type_text(log_line("acme", "x".repeat(1_000_000)))
+    type_lines(service, record("x".repeat(1_000_000)))
     if is_stuck { wait(3s) }
 
     var heard = List<u8>()
@@ -981,7 +979,7 @@ test "attach says so if it has to start without instructions" {
     place("acme")
     daemon.signal(each(:term, :stop))
     wait(1s)
-    attached = run_command("attach labels -d run", input: log_line("acme", "dropped"))
+    attached = run_command("attach labels -d run", input: record("dropped") + "\n")
     expect attached.stderr.contains("the daemon can't be reached yet")
   })
 }
@@ -990,9 +988,9 @@ test "attach says within a minute that it has skipped a line, and no more often"
   with_daemon(_ => {
     place("acme")
     service = start_command("attach labels -d run")
-    service.type_text("starting up\n")
+    type_lines(service, "starting up")
     wait(5s)
-    service.type_text((`{"customer":"acme","level":"error","id":1,"id":2}` + "\n").repeat(100))
+    type_lines(service, `{"customer":"acme","level":"error","id":1,"id":2}`, times: 100)
     wait(1m)
     expect service.stderr().contains("such as 2: has a duplicate key")
     wait(5m)
@@ -1012,7 +1010,7 @@ test "a file says how many lines attach has skipped" {
       `{"customer":"acme","level":"error","id":1,"id":2}`,
       `{"customer":"acme","level":"info"}`,
     ] {
-      service.type_text("{line}\n")
+      type_lines(service, line)
     }
 
     wait(2s)
@@ -1068,20 +1066,16 @@ test "each line that might be wanted is sent or counted, in order and before the
   })
 }
 
-fn nested_line(depth: Size) -> Text {
-  `{"customer":"acme","level":"info","a":` + "[".repeat(depth - 1) + "]".repeat(depth - 1) + "}\n"
+fn nested_record(depth: Size) -> Text {
+  record(more: `"a":` + "[".repeat(depth - 1) + "]".repeat(depth - 1))
 }
 
 test "attach counts a line that's too long or too deep, even as it exits" {
   with_daemon(_ => {
     place("acme")
-    longest = (1 << 20) - log_line("acme", "").size
-    lost = each(
-      log_line("acme", "x".repeat(longest)),
-      log_line("acme", "x".repeat(longest + 2)),
-      nested_line(101),
-    )
-    input = "\n" + lost + nested_line(100) + lost.trim_end()
+    longest = (1 << 20) - record("").size - "\n".size
+    lost = each(record("x".repeat(longest)), record("x".repeat(longest + 2)), nested_record(101))
+    input = "\n{lost}\n{nested_record(100)}\n{lost}"
     expect run_command("attach labels -d run", input: input).exit_code == 0
     wait(1s)
     expect shown_span()[4..] == ["1", "2", "disconnected"]
@@ -1108,11 +1102,14 @@ test "attach stays connected while it's idle, and follows a daemon that's restar
     (signal, why) = each((unix.SignalKind.term, "daemon_stopped"), (:kill, "not_recorded"))
     first.signal(signal)
     wait(3s)
-    service.type_text(log_line("acme", "in the gap"))
+    type_lines(service, record("in the gap"))
     _ = start_daemon()
     place("bolt")
     wait(2s)
-    service.type_text(log_line("acme", "afterward") + log_line("bolt", "afterward"))
+    for customer in ["acme", "bolt"] {
+      type_lines(service, record("afterward", customer: customer))
+    }
+
     wait(1s)
     expect case_file(1).contains(why) and not case_file(1).contains("in the gap")
     for id in [1, 2] { expect case_file(id).count("afterward") == 1 }
@@ -1161,17 +1158,17 @@ test "an error files its request from every service, and a plain order still get
     place("acme")
     (labels, rates) = (listening_service("labels"), listening_service("rates"))
     expect not listing().contains("held")
-    labels.send(request_record("A1", "7"))
-    labels.send(request_record("B1", `"8"`))
-    rates.send(request_record("A2", `"7"`))
-    rates.send(request_record("nobody's", "null"))
-    labels.send(request_record("bolt's", "7", "error").replace("acme", "bolt"))
+    labels.send(record("A1", request: "7"))
+    labels.send(record("B1", request: `"8"`))
+    rates.send(record("A2", request: `"7"`))
+    rates.send(record("nobody's", request: "null"))
+    labels.send(record("bolt's", level: "error", customer: "bolt", request: "7"))
     expect listing().contains("/10485760 (3 held)  labels rates") and filed() == []
 
-    labels.send(request_record("error", "7", "error"))
-    rates.send(request_record("A3", "7"))
+    labels.send(error_in("7"))
+    rates.send(record("A3", request: "7"))
     expect filed() == ["A1", "A2", "error", "A3"] and listing().contains("(1 held)")
-    labels.send(request_record("fatal", "null", "fatal"))
+    labels.send(record("fatal", level: "fatal", request: "null"))
     expect filed() == ["A1", "A2", "error", "A3", "fatal"]
     expect filed(2) == ["A1", "B1", "A2", "nobody's", "error", "A3", "fatal"]
   })
@@ -1180,7 +1177,7 @@ test "an error files its request from every service, and a plain order still get
 test "a held record is dropped after a window, with no further input" {
   with_daemon(_ => {
     place_for_failures("--window 5s")
-    listening_service("labels").send(request_record("A1", "7"))
+    listening_service("labels").send(record("A1", request: "7"))
     wait(4900ms)
     expect listing().contains("(1 held)")
     wait(100ms)
@@ -1208,13 +1205,13 @@ test "a held record outlasts its service, masked, and a restart keeps it in the 
     place_for_failures()
     var rates = listening_service("rates")
     rates.answer_pings(2)
-    rates.send(request_record("calling 555-0100", `"a"`).replace("}", `,"phone":"555-0100"}`))
+    rates.send(record("calling 555-0100", request: `"a"`, more: `"phone":"555-0100"`))
     rates.answer_pings(1)
     Net.close(rates.connection)
     wait(1s)
     span = shown_fact("rates") else panic("it listened")
 
-    _ = run_command("attach labels -d run", input: request_record("error", `"a"`, "error"))
+    _ = run_command("attach labels -d run", input: error_in(`"a"`))
     wait(1s)
     expect case_file(1).cut_text("not_listening").1 is some(rest)
       and rest.contains(`"message":"calling [masked]","request":"a","phone":"[masked]"`)
@@ -1224,7 +1221,7 @@ test "a held record outlasts its service, masked, and a restart keeps it in the 
 
     first.signal(:kill)
     _ = start_daemon()
-    listening_service("labels").send(request_record("later", `"a"`))
+    listening_service("labels").send(record("later", request: `"a"`))
     expect filed() == ["calling [masked]", "error"] and listing().contains("(1 held)")
   })
 }
@@ -1240,7 +1237,7 @@ test "show counts the errors whose records may have been pushed out" {
     }
 
     expect listing().contains("(4 held)") and shown_fact("errors cut short") is none
-    service.send(request_record("error", `"a"`, "error"))
+    service.send(error_in(`"a"`))
     expect filed() == ["2", "4", "5", "error"] and shown_fact("errors cut short") == "1"
     expect entries.parse(case_file(2).lines()[2]) is some(:record(first))
       and entries.parse(case_file(1).lines()[5]) is some(:record(failure))
@@ -1262,7 +1259,7 @@ test "a request is found by a path, and before it's masked" {
       ("t1 failed", "error", `"trace.id":"t1"`),
       ("secret failed", "error", `"trace.id":"555-0100","phone":"555-0100"`),
     ] {
-      service.send(request_record(message, "0", level).replace(`"request":0`, fields))
+      service.send(record(message, level, more: fields))
     }
 
     expect filed()
@@ -1279,18 +1276,21 @@ test "an order that stops after an error gets the whole of that request, and no 
     options = "--failed-requests request --stop-after-error --window 2s"
     expect try_place("--for {lifetime} --max-size 10M {options}").exit_code == 0
     var labels = listening_service("labels"), gateway = listening_service("gateway")
-    for number in 0..140 { labels.send(request_record("good", "{number / 10}")) }
+    for number in 0..140 { labels.send(record("good", request: "{number / 10}")) }
 
     bad = `"bad"`
-    for number in 1..=10 { labels.send(request_record("{number}", bad)) }
+    for number in 1..=10 { labels.send(record("{number}", request: bad)) }
     failed = date()
-    labels.send(request_record("11", bad, "error"))
-    for number in 12..=14 { labels.send(request_record("{number}", bad)) }
-    for other in ["13", "null"] { labels.send(request_record("another", other, "error")) }
-    labels.send(request_record("another's", "13"))
+    labels.send(record("11", level: "error", request: bad))
+    for number in 12..=14 { labels.send(record("{number}", request: bad)) }
+    for other in ["13", "null"] {
+      labels.send(record("another", level: "error", request: other))
+    }
+
+    labels.send(record("another's", request: "13"))
     wait(1s)
-    gateway.send(request_record("15", bad))
-    gateway.send(request_record("16", bad, "error"))
+    gateway.send(record("15", request: bad))
+    gateway.send(record("16", level: "error", request: bad))
     expect closing() is none
 
     if cutoff is :restart {
@@ -1311,8 +1311,8 @@ test "an error with no request stops an order at once" {
   with_daemon(_ => {
     place_for_failures("--stop-after-error")
     service = listening_service("labels")
-    service.send(request_record("held", "7"))
-    service.send(request_record("error", "null", "error"))
+    service.send(record("held", request: "7"))
+    service.send(error_in("null"))
     expect filed() == ["error"] and closing()?.why == :error_seen
   })
 }
@@ -1322,8 +1322,8 @@ test "a restart or a jump of the date forgets the requests, and ends a wait to s
     place_for_failures("--stop-after-error")
     place_for_failures()
     var service = listening_service("labels")
-    service.send(request_record("forgotten", "7"))
-    service.send(request_record("8 failed", "8", "error"))
+    service.send(record("forgotten", request: "7"))
+    service.send(record("8 failed", level: "error", request: "8"))
     if each(none, some(3s), -3s) is some(jump) {
       scenarios.move_clock(jump)
     } else {
@@ -1334,8 +1334,8 @@ test "a restart or a jump of the date forgets the requests, and ends a wait to s
     wait(1100ms)
     expect closing()?.why == :error_seen and not listing().contains("held")
     service = listening_service("labels")
-    service.send(request_record("held", "8"))
-    service.send(request_record("7 failed", "7", "error"))
+    service.send(record("held", request: "8"))
+    service.send(record("7 failed", level: "error", request: "7"))
     expect filed(2) == ["8 failed", "7 failed"] and listing().contains("(1 held)")
   })
 }
@@ -1345,7 +1345,7 @@ test "an order that expires before its wait is over has expired, even if the dae
     (window, why) = each(("5s", entries.Outcome.error_seen), ("20s", :expired))
     options = "--failed-requests request --stop-after-error --window {window}"
     expect try_place("--for 10s --max-size 10M {options}").exit_code == 0
-    listening_service("labels").send(request_record("error", "7", "error"))
+    listening_service("labels").send(error_in("7"))
     first.signal(:kill)
     wait(1m)
     _ = start_daemon()
@@ -1358,7 +1358,7 @@ test "an order that stops after an error names that error's request" {
   with_daemon(_ => {
     place_for_failures("--stop-after-error --window 2s")
     service = listening_service("labels")
-    for request in [`"r503"`, `"r504"`] { service.send_error(request) }
+    for request in [`"r503"`, `"r504"`] { service.send(error_in(request)) }
     wait(3s)  // The wait ends at the daemon's next tick.
     expect closing_members() == `"why":"error_seen","request":"r503"`
     expect shown_fact("closed") is some(row) and row.ends_with("Z, error_seen, request r503")
@@ -1369,9 +1369,9 @@ test "a closing line names the last error that has a request, as a string" {
   with_daemon(_ => {
     place_for_failures()
     service = listening_service("labels")
-    for request in [`"a"`, "7"] { service.send_error(request) }
-    service.send(`{"customer":"acme","level":"fatal","message":"fatal"}`)
-    service.send(request_record("debug", `"a"`))
+    for request in [`"a"`, "7"] { service.send(error_in(request)) }
+    service.send(record("fatal", level: "fatal"))
+    service.send(record("debug", request: `"a"`))
     cancel()
     expect filed() == ["error", "error", "fatal", "debug"]
     expect closing_members() == `"why":"canceled","request":"7"`
@@ -1382,8 +1382,8 @@ test "a closing line has no request if no error has one" {
   with_daemon(_ => {
     expect try_place("--for 2s --max-size 10M --failed-requests request").exit_code == 0
     service = listening_service("labels")
-    service.send(request_record("debug", `"a"`))
-    service.send_error("null")
+    service.send(record("debug", request: `"a"`))
+    service.send(error_in("null"))
     wait(3s)
     expect filed() == ["error"] and closing_members() == `"why":"expired"`
     expect shown_fact("closed") is some(row) and row.ends_with("Z, expired")
@@ -1405,7 +1405,7 @@ test "an error from before a restart or a jump is named, and its order stays clo
     place_for_failures()
     place_for_failures("--stop-after-error")
     service = listening_service("labels")
-    for request in [`"a"`, `"b"`] { service.send_error(request) }
+    for request in [`"a"`, `"b"`] { service.send(error_in(request)) }
     var daemon = first
     if each(none, some(3s), -3s) is some(jump) {
       scenarios.move_clock(jump)
@@ -1452,8 +1452,8 @@ test "a request is named as it's masked, with or without a restart" {
       (`["555-0100","b"]`, `"payer":["555-0100"]`, `"[masked]"`),
     )
     service = listening_service("labels")
-    service.send_error(`"a"`)
-    service.send(request_record("error", request, "error").replace("}", ",{field}}"))
+    service.send(error_in(`"a"`))
+    service.send(record("error", level: "error", request: request, more: field))
     if each(true, false) {
       first.signal(:kill)
       _ = start_daemon()
@@ -1470,7 +1470,7 @@ test "a full file still names a long request, and has no error that it couldn't 
     place("acme", "--max-size 8K --failed-requests request")
     var service = listening_service("labels")
     long = json.quote("\"é\n".repeat(400))
-    service.send_error(long)
+    service.send(error_in(long))
     if each(true, false) {
       first.signal(:kill)
       _ = start_daemon()
@@ -1478,9 +1478,9 @@ test "a full file still names a long request, and has no error that it couldn't 
     }
 
     if each(true, false) {
-      for _ in 0..40 { service.send_error("null") }
+      for _ in 0..40 { service.send(error_in("null")) }
     } else {
-      service.send_error(json.quote("x".repeat(3000)))
+      service.send(error_in(json.quote("x".repeat(3000))))
       expect filed() == ["error"]
     }
 
@@ -1493,10 +1493,10 @@ test "an error that couldn't be written isn't named" {
   with_daemon(_ => {
     place_for_failures()
     var service = listening_service("labels")
-    service.send_error(`"a"`)
+    service.send(error_in(`"a"`))
     wait(2s)
     scenarios.set_disk_fault(each(:full, :error))
-    service.send_error(`"b"`)
+    service.send(error_in(`"b"`))
     expect service.apply() == []
     scenarios.set_disk_fault(:ok)
     wait(62s)
@@ -1511,8 +1511,8 @@ test "whatever fails, a closing line names the last error that its file has" {
     canceled = simulate(() => {
       for letter in ["a", "b", "c"] {
         name = letter.repeat(300)
-        error = request_record(name, json.quote(name), "error")
-        _ = Net.write(service.connection, `{"type":"record","record":` + error + "}\n")
+        error = record(name, level: "error", request: json.quote(name))
+        _ = Net.write(service.connection, "{record_message(error)}\n")
         wait(600ms)
       }
 

@@ -42,9 +42,10 @@ pub fn connect_service(name: Str) -> Caller {
   caller
 }
 
-pub fn listening_service(name: Str) -> Caller {
+// `customers` are those that its first instructions have to ask for.
+pub fn listening_service(name: Str, customers: [Text] = ["acme"]) -> Caller {
   var service = connect_service(name)
-  expect service.apply() == ["acme"]
+  expect service.apply() == customers
   service
 }
 
@@ -70,41 +71,10 @@ pub fn Caller.answer_pings(edit self, count: Int) {
   }
 }
 
-pub fn Caller.log(self, customer: Str, message: Str, level: Str = "debug") {
-  record = json.object().put("customer", customer).put("level", level).put("message", message)
-  secrets = record.put("phone", "555-0100").put("card", "4111-1111")
-  @say(json.object().put("type", "record").object("record", secrets).finish())
-}
+pub fn record_message(logged: Str) -> Text { `{"type":"record","record":` + logged + "}" }
 
 // Waits a moment, so that different services' records are read in the order sent.
-pub fn Caller.send(self, record: Str) {
-  @say(`{"type":"record","record":` + record + "}")
+pub fn Caller.send(self, logged: Str) {
+  @say(record_message(logged))
   wait(10ms)
-}
-
-pub fn Caller.send_error(self, request: Str) { @send(request_record("error", request, "error")) }
-
-// Sends one record from a service that declares "phone" private.
-pub fn send_record(record: Str) {
-  var service = connect_service("labels")
-  _ = service.apply()
-  service.say(`{"type":"record","record":` + record + "}")
-  wait(1s)
-}
-
-pub fn log_line(customer: Str, message: Str) -> Text {
-  record = json.object().put("customer", customer).put("level", "debug")
-  record.put("message", message).put("phone", "555-0100").finish() + "\n"
-}
-
-// `request` is JSON.
-pub fn request_record(message: Str, request: Str, level: Str = "debug") -> Text {
-  start = json.object().put("customer", "acme").put("level", level).put("message", message)
-  start.put("request", json.RawJson.read_json(request) else panic("it's JSON")).finish()
-}
-
-pub const record_line = `{"type":"record","record":{"customer":"acme","level":"debug"}}`
-
-pub fn sized_record(bytes: Int, message: Str, request: Str, level: Str = "debug") -> Text {
-  request_record(message.pad_end(bytes - request_record("", request, level).size), request, level)
 }

@@ -1,5 +1,5 @@
 // Runs the program's commands, and reads what they print.
-import server/scenarios { run_command }
+import server/scenarios { HostProcess, run_command }
 
 pub fn try_place(options: Str) -> scenarios.CommandResult {
   run_command("place -d run --customer acme {options}")
@@ -32,4 +32,9 @@ pub fn shown_span() -> List<Text> {
 pub fn without_milliseconds(text: Str) -> Text {
   parts = text.split('.').list()
   parts[0] + parts[1..].map(part => part[3..]).join("")
+}
+
+// Gives a running command that line on its standard input, all the times in one write.
+pub fn type_lines(process: HostProcess, line: Str, times: Size = 1) {
+  process.type_text("{line}\n".repeat(times))
 }
