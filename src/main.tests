@@ -16,11 +16,11 @@ import ./scenes/helpers/callers {
 }
 import ./scenes/helpers/case_files { case_file, closing, closing_members, expect_finished, filed }
 import ./scenes/helpers/commands {
-  cancel, listing, place, place_for_failures, shown_fact, shown_span, try_place, type_lines,
-  without_milliseconds,
+  cancel, listing, place, place_for_failures, run_attach, shown_fact, shown_span, start_attach,
+  summary, try_cancel, try_place, type_lines, without_milliseconds,
 }
 import ./scenes/helpers/logs { error_in, record, sized_record }
-import ./scenes/helpers/machine { date, start_daemon, stop, with_daemon }
+import ./scenes/helpers/machine { date, restart, start_daemon, stop, with_daemon }
 
 with scenarios
 
@@ -57,16 +57,16 @@ test "a caller that says nothing, or too much, holds nobody up and is dropped" {
 
 test "the commands place, list and cancel an order" {
   with_daemon(_ => {
-    placed = try_place("--for 1h --max-size 1M --where query=a=b --service labels --level trace")
+    placed = try_place("--where query=a=b --service labels --level trace")
     expect placed.stdout.starts_with("order 1 is open until 2027-03-01T10:00")
     expect case_file(1)
       .contains(`"level":"trace","conditions":{"query":"a=b"}},"services":["labels"]`)
-    expect run_command("list -d run").stdout.ends_with("{case_file(1).size}/1048576  (nobody)\n")
+    expect listing().ends_with("{case_file(1).size}/1048576  (nobody)\n")
 
-    expect run_command("cancel 1 -d run").stdout == "order 1 is canceled\n"
-    expect run_command("cancel 1 -d run")
+    expect try_cancel().stdout == "order 1 is canceled\n"
+    expect try_cancel()
       == scenarios.CommandResult { exit_code: 1, stderr: "debug-orders: order 1 isn't open\n" }
-    expect run_command("list -d run").stdout == "no orders are open\n"
+    expect listing() == "no orders are open\n"
   })
 }
 
@@ -86,7 +86,7 @@ test "a mistake on the command line places nothing" {
       "--for 1h --max-size 1M --failed-requests request --window 1500ms",
       "--for 1h --max-size 1M --failed-requests request --window 601s",
     ] {
-      expect try_place(options).exit_code == 2
+      expect run_command("place -d run --customer acme {options}").exit_code == 2
     }
 
     expect read_file("run/cases/1.jsonl") is none
@@ -112,7 +112,7 @@ test "a private name with a comma is refused, with what to do instead" {
     }
 
     expect read_file("run/cases/1.jsonl") is none
-    place("acme", `--max-size 1M --private "Card Number"`)
+    place(`--private "Card Number"`)
   })
 }
 
@@ -150,7 +150,7 @@ test "wherever a private name is declared, it's accepted only if it's one name" 
 
 test "an order that was placed when a name could have a comma still resumes and shows" {
   with_daemon(first => {
-    place("acme", "--max-size 1M --private card-phone")
+    place("--private card-phone")
     first.signal(:kill)
     scenarios.write_file("run/cases/1.jsonl", case_file(1).replace("card-phone", "card,phone"))
     _ = start_daemon()
@@ -163,8 +163,8 @@ test "an order that was placed when a name could have a comma still resumes and 
 test "services that log at once fill each customer's file, and no secret is written" {
   with_daemon(_ => {
     since = scenarios.checkpoint()
-    place("acme")
-    place("bolt", "--max-size 4K")
+    place()
+    place(customer: "bolt", size: "4K")
     secrets = `"phone":"555-0100","card":"4111-1111"`
     simulate(only: [], () => {
       _ = tasks.map(["labels", "rates", "customs"], name => {
@@ -195,7 +195,7 @@ test "services that log at once fill each customer's file, and no secret is writ
 
 test "a private value is masked where its record quotes it" {
   with_daemon(_ => {
-    place("acme")
+    place()
     listening_service("labels").send(
       `{"customer":"acme","level":"error","to":{"phone":"555-0100"},`
         + `"message":"bad phone 555-0100 (555 0100)","body":"{\"phone\":\"555-0100\"}"}`
@@ -221,7 +221,7 @@ test "a private field is masked in a logged body, at any depth, and if it's held
       (`{"cards":2,"kind":"card"}`, `{"cards":2,"kind":"card"}`),
       ("card=4111111111111111", "card=4111111111111111"),
     )
-    place("acme")
+    place()
     place_for_failures()
     service = listening_service("labels")
     service.send(record_with_body(body))
@@ -239,7 +239,7 @@ fn record_with_body(body: Str) -> Text {
 
 test "a name in a body is found even if it's one of the record's secrets" {
   with_daemon(_ => {
-    place("acme")
+    place()
     listening_service("labels").send(
       `{"customer":"acme","level":"info","card":{"holder":"Ann Lee","contact":"phone"},`
         + `"message":"{\"name\":\"Ann Lee\",\"phone\":\"555-0100\"}"}`
@@ -250,8 +250,8 @@ test "a name in a body is found even if it's one of the record's secrets" {
 
 test "an order's secrets are masked only in its own file" {
   with_daemon(_ => {
-    place("acme", "--max-size 1M --private to")
-    place("acme")
+    place("--private to")
+    place()
     logged = `{"customer":"acme","level":"info",`
       + `"to":{"zip":90210,"unit":"12B","names":["Ann Lee","Lee Road"]},`
       + `"notes":["Ann Lee Road 12B, 9021090210"],"weight":90210}`
@@ -264,7 +264,7 @@ test "an order's secrets are masked only in its own file" {
 
 test "a record is matched before it's masked, and keeps its customer" {
   with_daemon(_ => {
-    place("acme-freight", "--max-size 1M --private payer --where account=acme-freight")
+    place("--private payer --where account=acme-freight", customer: "acme-freight")
     start = `{"customer":"acme-freight","level":"debug",`
     service = listening_service("labels", ["acme-freight"])
     service.send(start + `"payer":"acme-freight","account":"acme-freight"}`)
@@ -276,26 +276,26 @@ test "a service is told of each change, and of those that it missed while it was
   with_daemon(_ => {
     var service = connect_service("labels")
     expect service.apply() == []
-    place("acme")
+    place()
     expect service.apply() == ["acme"]
     Net.close(service.connection)
 
-    place("bolt")
-    place("bolt", "--max-size 1M --stop-after-error")
-    expect run_command("cancel 1 -d run").exit_code == 0
+    place(customer: "bolt")
+    place("--stop-after-error", customer: "bolt")
+    cancel(1)
     service = connect_service("labels")
     expect service.apply() == ["bolt"]
     service.send(record("no such zone", level: "error", customer: "bolt"))
     expect service.apply() == ["bolt"]
     expect case_file(3).ends_with("\"error_seen\"}\n")
-    expect run_command("cancel 2 -d run").exit_code == 0
+    cancel(2)
     expect service.apply() == []
   })
 }
 
 test "a service that hangs or breaks the protocol is dropped, and the file says so" {
   with_daemon(_ => {
-    place("acme")
+    place()
     var service = listening_service("labels")
     mistake: Str? = each(
       none,
@@ -321,10 +321,10 @@ fn Caller.skip(self, lines: Int) {
 
 test "skipped lines count for each span that's open" {
   with_daemon(_ => {
-    place("acme")
+    place()
     var service = listening_service("labels")
     service.skip(2)
-    place("bolt")
+    place(customer: "bolt")
     service.skip(1)
     expect service.apply() == ["acme", "bolt"]
     service.skip(4)
@@ -338,7 +338,7 @@ test "skipped lines count for each span that's open" {
 
 test "list gives each service's total for its open spans" {
   with_daemon(_ => {
-    place("acme")
+    place()
     var services = ["labels", "rates", "labels"].map(name => connect_service(name))
     for edit service in services { _ = service.apply() }
     wait(1s)
@@ -348,11 +348,11 @@ test "list gives each service's total for its open spans" {
     services[2].skip(2)
     wait(1s)
     expect ask(`{"type":"list"}`).ends_with(`"rates"],"skipped":{"labels":1000002}}]}`)
-    expect run_command("list -d run").stdout.ends_with("  labels labels (1000002 skipped) rates\n")
+    expect listing().ends_with("  labels labels (1000002 skipped) rates\n")
 
     Net.close(services[0].connection)
     wait(1s)
-    expect run_command("list -d run").stdout.ends_with("  labels (2 skipped) rates\n")
+    expect listing().ends_with("  labels (2 skipped) rates\n")
   })
 }
 
@@ -373,8 +373,8 @@ test "a service has to begin with a sound hello" {
 
 test "show says who listened and when, and who never did" {
   with_daemon(_ => {
-    place("acme", "--max-size 1M --service labels --service rates --stop-after-error")
-    expect run_command("show run/cases/1.jsonl").stdout.ends_with("No service has listened.\n")
+    place("--service labels --service rates --stop-after-error")
+    expect summary().ends_with("No service has listened.\n")
 
     var hung = listening_service("labels")
     hung.answer_pings(5)
@@ -385,7 +385,7 @@ test "show says who listened and when, and who never did" {
     service.answer_pings(3)
     service.send(record("no such zone", level: "error"))
     expect service.apply() == []
-    expect without_milliseconds(run_command("show run/cases/1.jsonl").stdout.trim_end()) == """
+    expect without_milliseconds(summary().trim_end()) == """
       order           1
       customer        acme
       level           debug
@@ -405,14 +405,14 @@ test "show says who listened and when, and who never did" {
 
 test "whatever fails, a cancel that was confirmed stays, and every file is finished" {
   with_daemon(_ => {
-    place("acme", "--max-size 4K")
-    place("acme", "--max-size 4K --reason second")
+    place(size: "4K")
+    place("--reason second", size: "4K")
     var service = listening_service("labels")
     line = record_message(record()) + "\n"
     canceled = simulate(() => {
       _ = Net.write(service.connection, line)
       wait(1s)
-      code = run_command("cancel 2 -d run").exit_code
+      code = try_cancel(2).exit_code
       _ = Net.write(service.connection, line.repeat(40))
       wait(1s)
       code == 0
@@ -429,18 +429,18 @@ test "whatever fails, a cancel that was confirmed stays, and every file is finis
 
 test "whatever fails, an order that was confirmed is restored" {
   with_daemon(_ => {
-    placed = simulate(() => try_place("--for 1h --max-size 4K"))
+    placed = simulate(() => try_place(size: "4K"))
     scenarios.power_loss()
     _ = start_daemon()
     if placed.exit_code == 0 { expect is_listed("acme") }
-    place("bolt")
+    place(customer: "bolt")
   })
 }
 
 test "a full disk switches the detail off, and the file says so once there's room" {
   with_daemon(_ => {
-    place("acme", "--max-size 4K")
-    place("bolt")
+    place(size: "4K")
+    place(customer: "bolt")
     var service = connect_service("labels")
     expect service.apply() == ["acme", "bolt"]
     wait(2s)
@@ -448,7 +448,7 @@ test "a full disk switches the detail off, and the file says so once there's roo
     scenarios.set_disk_fault(each(:full, :error))
     service.send(record("lost"))
     expect service.apply() == ["bolt"]
-    expect try_place("--for 1h --max-size 4K").stderr.contains("the case file can't be made")
+    expect try_place(size: "4K").stderr.contains("the case file can't be made")
 
     scenarios.set_disk_fault(:ok)
     wait(62s)
@@ -459,7 +459,7 @@ test "a full disk switches the detail off, and the file says so once there's roo
 
 test "an order whose file is locked at a restart doesn't come back at the next one" {
   with_daemon(first => {
-    place("acme", "--max-size 4K")
+    place(size: "4K")
     first.signal(:kill)
     wait(1s)
 
@@ -472,10 +472,9 @@ test "an order whose file is locked at a restart doesn't come back at the next o
     wait(2s)
     _ = take lock
     wait(62s)
-    expect run_command("cancel 1 -d run").stderr == "debug-orders: order 1 isn't open\n"
+    expect try_cancel().stderr == "debug-orders: order 1 isn't open\n"
 
-    second.signal(:kill)
-    _ = start_daemon()
+    _ = restart(second)
     expect not is_listed("acme")
     expect_finished(case_file(1))
   })
@@ -485,13 +484,11 @@ fn move_file(from: Path, to: Path) {
   main_host().run_function(() => io.rename(from, to) catch e { panic("{e}") })
 }
 
-fn cancel_warns() -> Bool {
-  run_command("cancel 1 -d run").stderr.contains("a restart may undo")
-}
+fn cancel_warns() -> Bool { try_cancel().stderr.contains("a restart may undo") }
 
 test "an order whose file was away for a write is closed once the file is back" {
   with_daemon(daemon => {
-    place("acme")
+    place()
     service = listening_service("labels")
     move_file("run/cases/1.jsonl", "away")
     service.send(record("lost", request: "7"))
@@ -506,8 +503,7 @@ test "an order whose file was away for a write is closed once the file is back" 
     move_file("away", "run/cases/1.jsonl")
     if each(true, false) { stop(daemon) } else { wait(1m) }
     expect closing_members() == `"why":"write_failed"`
-    daemon.signal(:kill)
-    _ = start_daemon()
+    _ = restart(daemon)
     expect listing() == "no orders are open\n"
   })
 }
@@ -532,7 +528,7 @@ test "wherever a file goes, its order is open, or closed, or cancel warns, and n
   shuffles: Shuffles,
 ) {
   with_daemon(_ => {
-    place("acme")
+    place()
     own = case_file(1)
     move_file("run/cases/1.jsonl", "away")
     var is_away = true, stand_in: Text? = none
@@ -552,8 +548,8 @@ test "wherever a file goes, its order is open, or closed, or cancel warns, and n
         :remove => {}
         :replace(kind) => scenarios.write_file("run/cases/1.jsonl", kind.contents(own))
         :put_back => move_file("away", "run/cases/1.jsonl")
-        :record => _ = run_command("attach labels -d run", input: "{record()}\n")
-        :cancel => _ = run_command("cancel 1 -d run")
+        :record => _ = run_attach("{record()}\n")
+        :cancel => _ = try_cancel()
         :minute => wait(1m)
       }
 
@@ -582,8 +578,8 @@ fn damage_case() -> Text {
 
 test "the lines that a restart cuts off are kept in a new file, which the log and show name" {
   with_daemon(first => {
-    place("acme", "--max-size 10M")
-    _ = run_command("attach labels -d run", input: "{record()}\n".repeat(1000))
+    place(size: "10M")
+    _ = run_attach("{record()}\n".repeat(1000))
     wait(1s)
     stop(first)
     expect case_file(1).lines().size == 1003
@@ -601,16 +597,16 @@ test "the lines that a restart cuts off are kept in a new file, which the log an
 
     _ = start_daemon()
     if each(true, false) { cancel() }
-    shown = run_command("show run/cases/1.jsonl").stdout.lines().map(line => copy line)
+    shown = summary()
     for name in other_files() {
-      expect shown.any(line => line.starts_with("warning") and line.ends_with(name))
+      expect shown.lines().any(line => line.starts_with("warning") and line.ends_with(name))
     }
   })
 }
 
 test "whatever fails in a restart, no line is lost and no copy is partial" {
   with_daemon(first => {
-    place("acme")
+    place()
     listening_service("labels").send(`{"customer":"acme","level":"info"}`)
     stop(first)
     cut = damage_case()
@@ -629,7 +625,7 @@ test "whatever fails in a restart, no line is lost and no copy is partial" {
 
 test "show warns only of its own case's copies, or that it couldn't look for them" {
   with_daemon(_ => {
-    place("acme")
+    place()
     scenarios.write_file("run/cases/11.jsonl.cut-1", "x\n")
     expect shown_fact("warning") is none
 
@@ -640,7 +636,7 @@ test "show warns only of its own case's copies, or that it couldn't look for the
 
 test "half a last line gets no copy and no warning" {
   with_daemon(first => {
-    place("acme")
+    place()
     stop(first)
     scenarios.write_file("run/cases/1.jsonl", case_file(1) + `{"type":"liste`)
     _ = start_daemon()
@@ -659,7 +655,7 @@ fn mend_disk() {
 
 test "an order that cancel calls over never comes back" (mishaps: Mishaps) {
   with_daemon(first => {
-    place("acme", "--max-size 4K")
+    place(size: "4K")
     var daemon = first
     for mishap in mishaps {
       match mishap {
@@ -670,7 +666,7 @@ test "an order that cancel calls over never comes back" (mishaps: Mishaps) {
           daemon.signal(:kill)
           daemon = start_command("serve -d run")
         }
-        :record => _ = run_command("attach labels -d run", input: "{record()}\n")
+        :record => _ = run_attach("{record()}\n")
         :mend => mend_disk()
         :minute => wait(1m)
       }
@@ -678,7 +674,7 @@ test "an order that cancel calls over never comes back" (mishaps: Mishaps) {
       wait(2s)
     }
 
-    canceled = run_command("cancel 1 -d run")
+    canceled = try_cancel()
     daemon.signal(:kill)
     mend_disk()
     _ = start_daemon()
@@ -690,7 +686,7 @@ test "an order that cancel calls over never comes back" (mishaps: Mishaps) {
 
 test "a daemon that stalled doesn't count that time as listening" {
   with_daemon(_ => {
-    place("acme")
+    place()
     var service = listening_service("labels")
     wait(1s)
     main_host().pause(5m)
@@ -702,7 +698,7 @@ test "a daemon that stalled doesn't count that time as listening" {
 
 test "lines that waited out a stall don't show that their service did" {
   with_daemon(_ => {
-    place("acme")
+    place()
     var service = listening_service("labels")
     service.answer_pings(2)
     expect service.hear() == `{"type":"ping"}`
@@ -718,7 +714,7 @@ test "lines that waited out a stall don't show that their service did" {
 
 test "nor do they if the daemon is killed before it has ended the span" {
   with_daemon(first => {
-    place("acme")
+    place()
     var service = listening_service("labels")
     service.answer_pings(3)
     main_host().pause(4s)
@@ -726,8 +722,7 @@ test "nor do they if the daemon is killed before it has ended the span" {
     wait(5s)
     expect shown_span()[2..] == ["09:00:00Z", "09:00:03Z", "1", "unknown", "-"]
 
-    first.signal(:kill)
-    _ = start_daemon()
+    _ = restart(first)
     wait(1s)
     expect shown_span()[2..] == ["09:00:00Z", "09:00:03Z", "1", "unknown", "not_recorded"]
   })
@@ -735,7 +730,7 @@ test "nor do they if the daemon is killed before it has ended the span" {
 
 test "a confirmation that waited out a stall begins no time of listening" {
   with_daemon(_ => {
-    place("acme")
+    place()
     var service = connect_service("labels")
     expect service.hear() is some(line) and line.contains(`"revision":1`)
     main_host().pause(4s)
@@ -750,20 +745,20 @@ test "a service that listens briefly after the date goes back isn't shown for an
   with_daemon(_ => {
     var service = listening_service("labels", [])
     service.answer_pings(1)
-    place("acme")
+    place()
     expect service.hear() is some(line) and line.contains(`"revision":1`)
     scenarios.move_clock(-1h)
     service.say(`{"type":"applied","revision":1}`)
     wait(100ms)
     Net.close(service.connection)
     wait(1s)
-    expect run_command("show run/cases/1.jsonl").stdout.ends_with("No service has listened.\n")
+    expect summary().ends_with("No service has listened.\n")
   })
 }
 
 test "a jump of the date ends a span at its last ping, and the service begins another" {
   with_daemon(_ => {
-    expect try_place("--for 2h --max-size 1M").exit_code == 0
+    place(lifetime: "2h")
     var service = listening_service("labels")
     service.answer_pings(5)
     wait(500ms)
@@ -781,8 +776,8 @@ test "a jump of the date ends a span at its last ping, and the service begins an
 
 test "a jump past an order's expiry is still why its spans end" {
   with_daemon(_ => {
-    place("acme")
-    _ = start_command("attach labels -d run")
+    place()
+    _ = start_attach()
     wait(2500ms)
     main_host().pause(each(0s, 20s))
     scenarios.move_clock(2h)
@@ -794,8 +789,8 @@ test "a jump past an order's expiry is still why its spans end" {
 
 test "a daemon that's stopped for a while, or a small jump, ends no span" {
   with_daemon(daemon => {
-    place("acme")
-    _ = start_command("attach labels -d run")
+    place()
+    _ = start_attach()
     wait(2s)
     daemon.signal(:stop)
     wait(4s)
@@ -828,9 +823,9 @@ test "each span lies in a time when its service was running and the date wasn't 
   happenings: Happenings,
 ) {
   with_daemon(first => {
-    place("acme")
+    place()
     var periods = List<(Moment, Moment)>(), since = date(), orders = 1
-    var daemon = first, service = start_command("attach labels -d run")
+    var daemon = first, service = start_attach()
     wait(2s)
     for (happening, pause) in happenings {
       if happening is :jump(_) | :rejoin { periods.push((since, date())) }
@@ -845,26 +840,22 @@ test "each span lies in a time when its service was running and the date wasn't 
         }
         :record => type_lines(service, record())
         :order => {
-          place("acme")
+          place()
           orders += 1
         }
         :rejoin => {
           service.signal(:kill)
           since = date()
-          service = start_command("attach labels -d run")
+          service = start_attach()
         }
-        :crash => {
-          daemon.signal(:kill)
-          daemon = start_daemon()
-        }
+        :crash => { daemon = restart(daemon) }
       }
 
       wait(10ms * Int(pause))
     }
 
     wait(3s)
-    daemon.signal(:term)
-    expect daemon.wait_for_exit(1s) == 0
+    stop(daemon)
     periods.push((since, date()))
     for id in 1..=orders {
       for span in spans_of(id) {
@@ -878,7 +869,7 @@ test "each span lies in a time when its service was running and the date wasn't 
 
 test "attach passes on what's ordered, from the first line to the last" {
   with_daemon(_ => {
-    place("acme")
+    place()
     phone = `"phone":"555-0100"`
     input = [
       record("first", more: phone),
@@ -886,7 +877,7 @@ test "attach passes on what's ordered, from the first line to the last" {
       record("other", customer: "bolt", more: phone),
       record("last", more: phone),
     ].join("\n")
-    attached = run_command("attach labels -d run --private phone", input: input)
+    attached = run_attach(input, "--private phone")
     expect attached.exit_code == 0 and attached.stderr.contains("aren't records, such as 2")
     wait(1s)
     expect case_file(1).count(`"type":"record"`) == 2
@@ -976,18 +967,18 @@ test "attach gives up on a daemon that takes nothing, but not on one that's slow
 
 test "attach says so if it has to start without instructions" {
   with_daemon(daemon => {
-    place("acme")
+    place()
     daemon.signal(each(:term, :stop))
     wait(1s)
-    attached = run_command("attach labels -d run", input: record("dropped") + "\n")
+    attached = run_attach(record("dropped") + "\n")
     expect attached.stderr.contains("the daemon can't be reached yet")
   })
 }
 
 test "attach says within a minute that it has skipped a line, and no more often" {
   with_daemon(_ => {
-    place("acme")
-    service = start_command("attach labels -d run")
+    place()
+    service = start_attach()
     type_lines(service, "starting up")
     wait(5s)
     type_lines(service, `{"customer":"acme","level":"error","id":1,"id":2}`, times: 100)
@@ -1000,8 +991,8 @@ test "attach says within a minute that it has skipped a line, and no more often"
 
 test "a file says how many lines attach has skipped" {
   with_daemon(_ => {
-    place("acme")
-    service = start_command("attach labels -d run")
+    place()
+    service = start_attach()
     for line in [
       `{"customer":"acme","level":50}`,
       "starting up",
@@ -1014,10 +1005,10 @@ test "a file says how many lines attach has skipped" {
     }
 
     wait(2s)
-    expect run_command("list -d run").stdout.ends_with("  labels (3 skipped)\n")
+    expect listing().ends_with("  labels (3 skipped)\n")
     expect shown_span()[4..] == ["1", "unknown", "-"]
 
-    expect run_command("cancel 1 -d run").exit_code == 0
+    cancel()
     expect case_file(1).contains(`"why":"order_ended","skipped":3}`)
     expect shown_span()[4..] == ["1", "3", "order_ended"]
     expect scenarios.count_writes_containing("starting up") == 0
@@ -1072,11 +1063,11 @@ fn nested_record(depth: Size) -> Text {
 
 test "attach counts a line that's too long or too deep, even as it exits" {
   with_daemon(_ => {
-    place("acme")
+    place()
     longest = (1 << 20) - record("").size - "\n".size
     lost = each(record("x".repeat(longest)), record("x".repeat(longest + 2)), nested_record(101))
     input = "\n{lost}\n{nested_record(100)}\n{lost}"
-    expect run_command("attach labels -d run", input: input).exit_code == 0
+    expect run_attach(input).exit_code == 0
     wait(1s)
     expect shown_span()[4..] == ["1", "2", "disconnected"]
   })
@@ -1094,8 +1085,8 @@ test "attach counts nothing while it has no rules" {
 
 test "attach stays connected while it's idle, and follows a daemon that's restarted" {
   with_daemon(first => {
-    place("acme")
-    service = start_command("attach labels -d run")
+    place()
+    service = start_attach()
     wait(40s)
     expect not case_file(1).contains("not_listening")
 
@@ -1104,7 +1095,7 @@ test "attach stays connected while it's idle, and follows a daemon that's restar
     wait(3s)
     type_lines(service, record("in the gap"))
     _ = start_daemon()
-    place("bolt")
+    place(customer: "bolt")
     wait(2s)
     for customer in ["acme", "bolt"] {
       type_lines(service, record("afterward", customer: customer))
@@ -1135,18 +1126,18 @@ test "show gives an order's field for failed requests, and its window in seconds
     (option, seconds) = each(("", 30), ("--window 1s", 1), ("--window 10m", 600))
     place_for_failures(option)
     expect shown_fact("failed requests") == "by request, window {seconds}s"
-    place("acme")
+    place()
     expect case_file(2).ends_with("\"stop_after_error\":false}\n")
   })
 }
 
 test "the field for failed requests counts as tested" {
   with_daemon(_ => {
-    refused = try_place("--for 1h --max-size 1M --failed-requests card.id")
+    refused = try_place("--failed-requests card.id")
     expect refused.exit_code == 1
     expect refused.stderr == "debug-orders: card.id is private, so an order can't test it\n"
 
-    place("acme", "--max-size 1M --failed-requests phone.id")
+    place("--failed-requests phone.id")
     var service = connect_service("labels")
     expect service.apply() == []
   })
@@ -1155,7 +1146,7 @@ test "the field for failed requests counts as tested" {
 test "an error files its request from every service, and a plain order still gets all" {
   with_daemon(_ => {
     place_for_failures()
-    place("acme")
+    place()
     (labels, rates) = (listening_service("labels"), listening_service("rates"))
     expect not listing().contains("held")
     labels.send(record("A1", request: "7"))
@@ -1187,7 +1178,7 @@ test "a held record is dropped after a window, with no further input" {
 
 test "an error that fills the file is filed with the newest of its records" {
   with_daemon(_ => {
-    place("acme", "--max-size 8K --failed-requests request")
+    place_for_failures(size: "8K")
     service = listening_service("labels")
     for number in 1..=10 { service.send(sized_record(2000, "{number}", "7")) }
     expect listing().contains("(10 held)")
@@ -1211,7 +1202,7 @@ test "a held record outlasts its service, masked, and a restart keeps it in the 
     wait(1s)
     span = shown_fact("rates") else panic("it listened")
 
-    _ = run_command("attach labels -d run", input: error_in(`"a"`))
+    _ = run_attach(error_in(`"a"`))
     wait(1s)
     expect case_file(1).cut_text("not_listening").1 is some(rest)
       and rest.contains(`"message":"calling [masked]","request":"a","phone":"[masked]"`)
@@ -1219,8 +1210,7 @@ test "a held record outlasts its service, masked, and a restart keeps it in the 
     expect shown_fact("warning") is none
     expect span.contains("Z  0") and shown_fact("rates") == span.replace("Z  0", "Z  1")
 
-    first.signal(:kill)
-    _ = start_daemon()
+    _ = restart(first)
     listening_service("labels").send(record("later", request: `"a"`))
     expect filed() == ["calling [masked]", "error"] and listing().contains("(1 held)")
   })
@@ -1229,7 +1219,7 @@ test "a held record outlasts its service, masked, and a restart keeps it in the 
 test "show counts the errors whose records may have been pushed out" {
   with_daemon(_ => {
     place_for_failures()
-    place("acme", "--max-size 10M")
+    place(size: "10M")
     service = listening_service("labels")
     for number, request in ["a", "a", "b", "a", "a"] {
       service.send(sized_record(1_000_000, "{number + 1}", json.quote(request)))
@@ -1247,7 +1237,7 @@ test "show counts the errors whose records may have been pushed out" {
 
 test "a request is found by a path, and before it's masked" {
   with_daemon(_ => {
-    place("acme", "--max-size 10M --failed-requests trace.id")
+    place("--failed-requests trace.id", size: "10M")
     service = listening_service("labels")
     for (message, level, fields) in [
       ("nested", "debug", `"trace":{"id":"t1"}`),
@@ -1273,8 +1263,7 @@ test "an order that stops after an error gets the whole of that request, and no 
   with_daemon(first => {
     cutoff = each(Cutoff.all)
     lifetime = if cutoff is :expiry { "3s" } else { "1h" }
-    options = "--failed-requests request --stop-after-error --window 2s"
-    expect try_place("--for {lifetime} --max-size 10M {options}").exit_code == 0
+    place_for_failures("--stop-after-error --window 2s", lifetime)
     var labels = listening_service("labels"), gateway = listening_service("gateway")
     for number in 0..140 { labels.send(record("good", request: "{number / 10}")) }
 
@@ -1327,8 +1316,7 @@ test "a restart or a jump of the date forgets the requests, and ends a wait to s
     if each(none, some(3s), -3s) is some(jump) {
       scenarios.move_clock(jump)
     } else {
-      first.signal(:kill)
-      _ = start_daemon()
+      _ = restart(first)
     }
 
     wait(1100ms)
@@ -1343,8 +1331,7 @@ test "a restart or a jump of the date forgets the requests, and ends a wait to s
 test "an order that expires before its wait is over has expired, even if the daemon was down" {
   with_daemon(first => {
     (window, why) = each(("5s", entries.Outcome.error_seen), ("20s", :expired))
-    options = "--failed-requests request --stop-after-error --window {window}"
-    expect try_place("--for 10s --max-size 10M {options}").exit_code == 0
+    place_for_failures("--stop-after-error --window {window}", lifetime: "10s")
     listening_service("labels").send(error_in("7"))
     first.signal(:kill)
     wait(1m)
@@ -1380,7 +1367,7 @@ test "a closing line names the last error that has a request, as a string" {
 
 test "a closing line has no request if no error has one" {
   with_daemon(_ => {
-    expect try_place("--for 2s --max-size 10M --failed-requests request").exit_code == 0
+    place_for_failures(lifetime: "2s")
     service = listening_service("labels")
     service.send(record("debug", request: `"a"`))
     service.send(error_in("null"))
@@ -1392,7 +1379,7 @@ test "a closing line has no request if no error has one" {
 
 test "an error that didn't fit isn't named" {
   with_daemon(_ => {
-    place("acme", "--max-size 8K --failed-requests request")
+    place_for_failures(size: "8K")
     service = listening_service("labels")
     service.send(sized_record(60, "", `"a"`, "error"))
     service.send(sized_record(9000, "", `"b"`, "error"))
@@ -1411,8 +1398,7 @@ test "an error from before a restart or a jump is named, and its order stays clo
       scenarios.move_clock(jump)
       wait(1100ms)
     } else {
-      first.signal(:kill)
-      daemon = start_daemon()
+      daemon = restart(first)
     }
 
     expect closing_members(2) == `"why":"error_seen","request":"a"`
@@ -1420,8 +1406,7 @@ test "an error from before a restart or a jump is named, and its order stays clo
     expect closing_members(1) == `"why":"canceled","request":"b"`
 
     files = [1, 2].map(id => case_file(id))
-    daemon.signal(:kill)
-    _ = start_daemon()
+    _ = restart(daemon)
     wait(2s)
     expect listing() == "no orders are open\n" and [1, 2].map(id => case_file(id)) == files
   })
@@ -1430,8 +1415,8 @@ test "an error from before a restart or a jump is named, and its order stays clo
 test "each order names the request at its own field, and a plain one names none" {
   with_daemon(_ => {
     place_for_failures()
-    place("acme", "--max-size 10M --failed-requests trace.id")
-    place("acme")
+    place("--failed-requests trace.id", size: "10M")
+    place()
     listening_service("labels").send(
       `{"customer":"acme","level":"error","request":"a\"b",`
         + `"trace":[{"id":""},{"id":"t1"},{"id":"t2"}]}`
@@ -1454,10 +1439,7 @@ test "a request is named as it's masked, with or without a restart" {
     service = listening_service("labels")
     service.send(error_in(`"a"`))
     service.send(record("error", level: "error", request: request, more: field))
-    if each(true, false) {
-      first.signal(:kill)
-      _ = start_daemon()
-    }
+    if each(true, false) { _ = restart(first) }
 
     cancel()
     expect closing_members() == `"why":"canceled","request":` + named
@@ -1467,13 +1449,12 @@ test "a request is named as it's masked, with or without a restart" {
 
 test "a full file still names a long request, and has no error that it couldn't name" {
   with_daemon(first => {
-    place("acme", "--max-size 8K --failed-requests request")
+    place_for_failures(size: "8K")
     var service = listening_service("labels")
     long = json.quote("\"é\n".repeat(400))
     service.send(error_in(long))
     if each(true, false) {
-      first.signal(:kill)
-      _ = start_daemon()
+      _ = restart(first)
       service = listening_service("labels")
     }
 
@@ -1506,7 +1487,7 @@ test "an error that couldn't be written isn't named" {
 
 test "whatever fails, a closing line names the last error that its file has" {
   with_daemon(_ => {
-    place("acme", "--max-size 4K --failed-requests request")
+    place_for_failures(size: "4K")
     service = listening_service("labels")
     canceled = simulate(() => {
       for letter in ["a", "b", "c"] {
@@ -1516,7 +1497,7 @@ test "whatever fails, a closing line names the last error that its file has" {
         wait(600ms)
       }
 
-      run_command("cancel 1 -d run").exit_code == 0
+      try_cancel().exit_code == 0
     })
 
     scenarios.power_loss()

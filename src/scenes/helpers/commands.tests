@@ -1,37 +1,55 @@
 // Runs the program's commands, and reads what they print.
-import server/scenarios { HostProcess, run_command }
+import server/scenarios { HostProcess, run_command, start_command }
 
-pub fn try_place(options: Str) -> scenarios.CommandResult {
-  run_command("place -d run --customer acme {options}")
+pub fn try_place(
+  options: Str = "",
+  customer: Str = "acme",
+  lifetime: Str = "1h",
+  size: Str = "1M",
+) -> scenarios.CommandResult {
+  run_command("place -d run --customer {customer} --for {lifetime} --max-size {size} {options}")
 }
 
-pub fn place(customer: Str, options: Str = "--max-size 1M") {
-  expect run_command("place -d run --customer {customer} --for 1h {options}").exit_code == 0
+pub fn place(options: Str = "", customer: Str = "acme", lifetime: Str = "1h", size: Str = "1M") {
+  expect try_place(options, customer, lifetime, size).exit_code == 0
 }
 
-pub fn place_for_failures(options: Str = "") {
-  place("acme", "--max-size 10M --failed-requests request {options}")
+pub fn place_for_failures(options: Str = "", lifetime: Str = "1h", size: Str = "10M") {
+  place("--failed-requests request {options}", lifetime: lifetime, size: size)
 }
 
-pub fn cancel(id: Int = 1) { expect run_command("cancel {id} -d run").exit_code == 0 }
+pub fn try_cancel(id: Int = 1) -> scenarios.CommandResult { run_command("cancel {id} -d run") }
+
+pub fn cancel(id: Int = 1) { expect try_cancel(id).exit_code == 0 }
 
 pub fn listing() -> Text { run_command("list -d run").stdout }
 
+// Returns what `show` prints for the first case.
+pub fn summary() -> Text { run_command("show run/cases/1.jsonl").stdout }
+
 // Returns the rest of the row of `show` that begins with `label`.
 pub fn shown_fact(label: Str) -> Text? {
-  shown = run_command("show run/cases/1.jsonl").stdout
+  shown = summary()
   row = try shown.lines().first_where(line => line.starts_with(label))
   row.trim_prefix(label).trim()
 }
 
+// Returns the cells of the last span that `show` gives, with times such as "09:00:05Z".
 pub fn shown_span() -> List<Text> {
-  row = run_command("show run/cases/1.jsonl").stdout.trim_end().lines().last() else ""
+  row = summary().trim_end().lines().last() else ""
   without_milliseconds(row).words().map(word => word.trim_prefix("2027-03-01T"))
 }
 
 pub fn without_milliseconds(text: Str) -> Text {
   parts = text.split('.').list()
   parts[0] + parts[1..].map(part => part[3..]).join("")
+}
+
+pub fn start_attach() -> HostProcess { start_command("attach labels -d run") }
+
+// Runs `attach` to the end of that input.
+pub fn run_attach(input: Str, options: Str = "") -> scenarios.CommandResult {
+  run_command("attach labels -d run {options}", input: input)
 }
 
 // Gives a running command that line on its standard input, all the times in one write.

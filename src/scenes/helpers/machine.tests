@@ -17,4 +17,10 @@ pub fn stop(daemon: HostProcess) {
   expect daemon.wait_for_exit(1s) == 0
 }
 
+// Kills the daemon, and starts another.
+pub fn restart(daemon: HostProcess) -> HostProcess {
+  daemon.signal(:kill)
+  start_daemon()
+}
+
 pub fn date() -> Moment { main_host().run_function(() => Clock.now()) }
