@@ -92,7 +92,7 @@ test "closing a large file that has failed reads only a little at a time" {
   expect saved().closed?.why == :write_failed and saved().spans[0].records == 51
 }
 
-test "so does keeping its damaged end" {
+test "saving a large offcut reads only a little at a time" {
   var files = Archive.open("cases", none)
   _ = fail_large_file(edit files, 51)
   damaged = io.read_text("cases/1.jsonl").replace(`"listening"`, "damage")
@@ -107,7 +107,7 @@ test "so does keeping its damaged end" {
   expect io.read_text("cases/1.jsonl.cut-1") == damaged.cut('\n').1
 }
 
-test "if the copy can't be saved, nothing is cut and the order doesn't resume" {
+test "if the offcut can't be saved, nothing is cut and the order doesn't resume" {
   first_run(samples.order())
   damaged = io.read_text("cases/1.jsonl").replace(`"listening"`, "damage")
   io.save("cases/1.jsonl", damaged)
@@ -195,6 +195,6 @@ test "however a case is damaged, each whole line stays in it or is kept beside i
       expect kept.has('\n') and sound.ends_with("\n") and case.starts_with(sound)
       expect not saved().is_damaged
     }
-    else => panic("one cut has one copy")
+    else => panic("one cut has one offcut")
   }
 }

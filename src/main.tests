@@ -584,15 +584,15 @@ test "the lines that a restart cuts off are kept in a new file, which the log an
     stop(first)
     expect case_file(1).lines().size == 1003
 
-    var cuts = List<Text>()
+    var kept = List<Text>()
     for _ in 0..2 {
-      cuts.push(damage_case())
+      kept.push(damage_case())
       daemon = start_daemon()
-      expect is_listed("acme") and other_files().size == cuts.size
-      expect daemon.stderr().contains(other_files().last() else panic("there's a copy"))
+      expect is_listed("acme") and other_files().size == kept.size
+      expect daemon.stderr().contains(other_files().last() else panic("there's an offcut"))
       stop(daemon)
       stop(start_daemon())
-      expect other_files().map(name => read_file("run/cases/{name}") else "") == cuts
+      expect other_files().map(name => read_file("run/cases/{name}") else "") == kept
     }
 
     _ = start_daemon()
@@ -604,7 +604,7 @@ test "the lines that a restart cuts off are kept in a new file, which the log an
   })
 }
 
-test "whatever fails in a restart, no line is lost and no copy is partial" {
+test "whatever fails in a restart, no line is lost and no offcut is partial" {
   with_daemon(first => {
     place()
     listening_service("labels").send(`{"customer":"acme","level":"info"}`)
@@ -623,7 +623,7 @@ test "whatever fails in a restart, no line is lost and no copy is partial" {
   })
 }
 
-test "show warns only of its own case's copies, or that it couldn't look for them" {
+test "show warns only of its own case's offcuts, or that it couldn't look for them" {
   with_daemon(_ => {
     place()
     scenarios.write_file("run/cases/11.jsonl.cut-1", "x\n")
@@ -634,7 +634,7 @@ test "show warns only of its own case's copies, or that it couldn't look for the
   })
 }
 
-test "half a last line gets no copy and no warning" {
+test "a restart cuts off half a last line with no offcut and no warning" {
   with_daemon(first => {
     place()
     stop(first)
@@ -653,7 +653,7 @@ fn mend_disk() {
   main_host().edit_disk(disk => { disk.denied = [] })
 }
 
-test "an order that cancel calls over never comes back" (mishaps: Mishaps) {
+test "an order never comes back once cancel has said that it's over" (mishaps: Mishaps) {
   with_daemon(first => {
     place(size: "4K")
     var daemon = first
@@ -696,7 +696,7 @@ test "a daemon that stalled doesn't count that time as listening" {
   })
 }
 
-test "lines that waited out a stall don't show that their service did" {
+test "lines that waited out a stall don't stretch their service's span" {
   with_daemon(_ => {
     place()
     var service = listening_service("labels")
@@ -712,7 +712,7 @@ test "lines that waited out a stall don't show that their service did" {
   })
 }
 
-test "nor do they if the daemon is killed before it has ended the span" {
+test "a record that waited out a stall doesn't stretch a span that a crash left open" {
   with_daemon(first => {
     place()
     var service = listening_service("labels")
@@ -774,7 +774,7 @@ test "a jump of the date ends a span at its last ping, and the service begins an
   })
 }
 
-test "a jump past an order's expiry is still why its spans end" {
+test "a jump past an order's expiry ends its spans as date_changed" {
   with_daemon(_ => {
     place()
     _ = start_attach()
@@ -913,7 +913,7 @@ test "attach answers a ping only after the input that was waiting" {
 }
 
 // A socket holds this much, and so does a pipe that has been enlarged.
-test "that's so even if more was waiting than it reads at once" {
+test "attach answers a ping only after a backlog that takes several reads" {
   with_attach((service, edit link) => {
     main_host().pause(1s)
     type_lines(service, record("x".repeat(4000)), times: 50)
@@ -1131,7 +1131,7 @@ test "show gives an order's field for failed requests, and its window in seconds
   })
 }
 
-test "the field for failed requests counts as tested" {
+test "an order can't tell requests apart by a private field" {
   with_daemon(_ => {
     refused = try_place("--failed-requests card.id")
     expect refused.exit_code == 1
@@ -1377,7 +1377,7 @@ test "a closing line has no request if no error has one" {
   })
 }
 
-test "an error that didn't fit isn't named" {
+test "a closing line doesn't name an error that didn't fit" {
   with_daemon(_ => {
     place_for_failures(size: "8K")
     service = listening_service("labels")
@@ -1470,7 +1470,7 @@ test "a full file still names a long request, and has no error that it couldn't 
   })
 }
 
-test "an error that couldn't be written isn't named" {
+test "a closing line doesn't name an error that couldn't be written" {
   with_daemon(_ => {
     place_for_failures()
     var service = listening_service("labels")

@@ -23,7 +23,7 @@ test "a private field is found however it's spelled" {
   expect masked(`"\u0070hone":5550100`) == `"phone":"[masked]"`
 }
 
-test "other fields are left alone" {
+test "fields that aren't private are left alone" {
   fields = `"phones":2,"kind":"phone","tags":["address"]`
   expect masked(fields) == fields
 }
@@ -71,7 +71,7 @@ test "a body isn't looked for in the record's own customer, or in a field's name
   expect mask.apply(records.parse(fields)).json().text() == fields
 }
 
-test "only the record's own customer and level keep a secret, and field names do" {
+test "a secret stays only in field names, and in the record's own customer and level" {
   own = `{"customer":"error","level":"error",`
   record = records.parse(own + `"phone":"error","error":{"customer":"error","level":"error"}}`)
   mask = Mask { order: PrivateFields([]), service: PrivateFields(["phone"]) }
