@@ -1,9 +1,10 @@
-// These run the real main on a simulated machine, and talk to it over its sockets.
+// The commands themselves. Like the scenes in scenes/, which have a file for each topic, these run
+// the real main on a simulated machine.
 import server/scenarios { read_file, run_command }
 import ./scenes/helpers/callers { Caller, ask }
 import ./scenes/helpers/case_files { case_file }
-import ./scenes/helpers/commands { listing, try_cancel, try_place }
-import ./scenes/helpers/machine { start_daemon, with_daemon }
+import ./scenes/helpers/commands { listing, place, summary, try_cancel, try_place }
+import ./scenes/helpers/machine { start_daemon, stop, with_daemon }
 
 with scenarios
 
@@ -14,6 +15,16 @@ test "a folder has one daemon at a time" {
     first.signal(each(:term, :int))
     expect first.wait_for_exit(1s) == 0
     _ = start_daemon()
+  })
+}
+
+test "the daemon doesn't start if its count of orders isn't a number" {
+  with_daemon(daemon => {
+    stop(daemon)
+    scenarios.write_file("run/cases/.last-order", "x")
+    refused = run_command("serve -d run")
+    expect refused.exit_code == 1
+    expect refused.stderr == "debug-orders: cases/.last-order isn't a number\n"
   })
 }
 
@@ -38,6 +49,20 @@ test "the commands place, list and cancel an order" {
     expect try_cancel()
       == scenarios.CommandResult { exit_code: 1, stderr: "debug-orders: order 1 isn't open\n" }
     expect listing() == "no orders are open\n"
+  })
+}
+
+test "show gives an order's level, each of its conditions and its reason" {
+  with_daemon(_ => {
+    place(`--level info --where route=/labels --where to.zip=0 --reason "ticket 4711"`, size: "10M")
+    expect summary().contains("""
+      customer  acme
+      level     info
+      where     route=/labels
+      where     to.zip=0
+      reason    ticket 4711
+      placed
+      """)
   })
 }
 

@@ -5,7 +5,7 @@ import ./helpers/callers { Caller, ask, listening_service, order_line }
 import ./helpers/case_files { case_file, filed }
 import ./helpers/commands { listing, place, place_for_failures, shown_fact }
 import ./helpers/logs { error_in, record }
-import ./helpers/machine { start_daemon, with_daemon }
+import ./helpers/machine { start_daemon, stop, with_daemon }
 
 with scenarios
 
@@ -128,6 +128,16 @@ test "a name in a body is found even if it's one of the record's secrets" {
         + `"message":"{\"name\":\"Ann Lee\",\"phone\":\"555-0100\"}"}`
     )
     expect filed() == [`{"name":"[masked]","[masked]":"[masked]"}`]
+  })
+}
+
+test "a name that a body writes with an escape is another spelling" {
+  with_daemon(daemon => {
+    stop(daemon)
+    _ = start_daemon(private: "tél")
+    place(size: "10M")
+    listening_service("labels").send(record(`{"t\u00e9l":"555-0100","tél":"555-0199"}`))
+    expect filed() == [`{"t\u00e9l":"555-0100","tél":"[masked]"}`]
   })
 }
 

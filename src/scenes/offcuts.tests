@@ -4,7 +4,7 @@ import io
 import server/scenarios { main_host, read_file, start_command, wait }
 import ./helpers/callers { is_listed, listening_service }
 import ./helpers/case_files { case_file }
-import ./helpers/commands { cancel, place, run_attach, shown_fact, summary }
+import ./helpers/commands { cancel, listing, place, run_attach, shown_fact, shown_span, summary }
 import ./helpers/logs { record }
 import ./helpers/machine { start_daemon, stop, with_daemon }
 
@@ -16,10 +16,10 @@ fn other_files() -> List<Text> {
   names.filter(name => name is not "1.jsonl" | ".last-order")
 }
 
-// Changes the first byte of the third line, and returns the file from there on.
-fn damage_case() -> Text {
+// Changes the first byte of that line, counting from 1, and returns the file from there on.
+fn damage_line(number: Int) -> Text {
   file = case_file(1)
-  at = file.lines()[..2].sum(line => line.size + 1)
+  at = file.lines()[..number - 1].sum(line => line.size + 1)
   damaged = "x{file[at + 1..]}"
   scenarios.write_file("run/cases/1.jsonl", "{file[..at]}{damaged}")
   damaged
@@ -35,7 +35,7 @@ test "the lines that a restart cuts off are kept in a new file, which the log an
 
     var kept = List<Text>()
     for _ in 0..2 {
-      kept.push(damage_case())
+      kept.push(damage_line(3))
       daemon = start_daemon()
       expect is_listed("acme") and other_files().size == kept.size
       expect daemon.stderr().contains(other_files().last() else panic("there's an offcut"))
@@ -53,12 +53,51 @@ test "the lines that a restart cuts off are kept in a new file, which the log an
   })
 }
 
+test "an offcut takes the lowest number that's free, and show names them all in order" {
+  with_daemon(first => {
+    place(size: "10M")
+    scenarios.write_file("run/cases/1.jsonl.cut-2", "hello")
+    var daemon = first
+    for number in [1, 3] {
+      listening_service("labels").send(record())
+      stop(daemon)
+      cut = damage_line(2)
+      daemon = start_daemon()
+      expect read_file("run/cases/1.jsonl.cut-{number}") == cut
+    }
+
+    expect read_file("run/cases/1.jsonl.cut-2") == "hello"
+    shown = summary()
+    expect shown.lines().filter_map(line => copy (try line.strip_prefix("warning")).trim())
+      == [1, 2, 3].map(number => "damaged lines were cut off, and kept in 1.jsonl.cut-{number}")
+  })
+}
+
+test "a damaged file that's closed stays as it is, and show reads it up to the damage" {
+  with_daemon(daemon => {
+    place(size: "10M")
+    _ = run_attach("{record()}\n".repeat(2))
+    wait(1s)
+    cancel()
+    stop(daemon)
+    _ = damage_line(4)
+    damaged = case_file(1)
+
+    _ = start_daemon()
+    expect listing() == "no orders are open\n" and case_file(1) == damaged and other_files() == []
+    expect shown_fact("closed") is some(row) and row.ends_with("Z, canceled")
+    expect shown_span()[4] == "1"
+    sound_bytes = damaged.lines()[..3].sum(line => line.size + 1)
+    expect shown_fact("warning") == "what follows byte {sound_bytes} can't be read"
+  })
+}
+
 test "whatever fails in a restart, no line is lost and no offcut is partial" {
   with_daemon(first => {
     place()
     listening_service("labels").send(`{"customer":"acme","level":"info"}`)
     stop(first)
-    cut = damage_case()
+    cut = damage_line(3)
     main_host().run_function(() => io.sync_tree("run") catch e { panic("{e}") })
     simulate(() => {
       _ = start_command("serve -d run")

@@ -168,6 +168,21 @@ test "an order whose file was away for a write is closed once the file is back" 
   })
 }
 
+test "an order whose file is put back only after the daemon has stopped is resumed" {
+  with_daemon(daemon => {
+    place(size: "10M")
+    service = listening_service("labels")
+    move_file("run/cases/1.jsonl", "away")
+    service.send(record())
+    expect listing() == "no orders are open\n"
+
+    stop(daemon)
+    move_file("away", "run/cases/1.jsonl")
+    _ = start_daemon()
+    expect is_listed("acme")
+  })
+}
+
 // A namesake is order 1 of another daemon.
 type StandIn = text | empty | other_order(is_closed: Bool) | namesake(is_closed: Bool)
 

@@ -5,7 +5,7 @@ import server/scenarios { becomes_true, wait }
 import ./helpers/callers {
   Caller, ask, connect_service, is_listed, listening_service, record_message,
 }
-import ./helpers/case_files { case_file }
+import ./helpers/case_files { case_file, closing_members }
 import ./helpers/commands { cancel, listing, place }
 import ./helpers/logs { record }
 import ./helpers/machine { with_daemon }
@@ -45,6 +45,16 @@ test "a service is told of each change, and of those that it missed while it was
     expect case_file(3).ends_with("\"error_seen\"}\n")
     cancel(2)
     expect service.apply() == []
+  })
+}
+
+test "a critical record is filed as fatal, keeps its own spelling, and stops an order" {
+  with_daemon(_ => {
+    place("--stop-after-error", size: "10M")
+    critical = record(level: "CRITICAL")
+    listening_service("labels").send(critical)
+    expect case_file(1).contains(`"level":"fatal","record":` + critical)
+    expect closing_members() == `"why":"error_seen"`
   })
 }
 

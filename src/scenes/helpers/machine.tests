@@ -6,8 +6,8 @@ pub fn with_daemon(scene: fn(HostProcess)) {
   scenarios.run(main.main, autostart: false, () => scene(start_daemon()))
 }
 
-pub fn start_daemon() -> HostProcess {
-  process = start_command("serve -d run --private card")
+pub fn start_daemon(private: Str = "card") -> HostProcess {
+  process = start_command("serve -d run --private {private}")
   expect becomes_true(5s, () => process.stderr().contains("ready"))
   process
 }
