@@ -9,7 +9,7 @@ const session = SessionId(1)
 // Leaves the file of an order that a service is listening to, with one error in it.
 fn first_run(order: Order) {
   var files = Archive.open("cases", none), state = Desk.new()
-  var case = cases.Case.open(order) else panic("the order is small")
+  var case = samples.opened(order)
   files.create(order, case.next_batch() else panic("a new case has its order"))
   state.add(case)
   state.connect(service(), second(1))

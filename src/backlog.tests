@@ -1,12 +1,9 @@
-import ./privacy { Mask, PrivateFields }
-import ./samples { second }
+import ./samples { masked, record, second, service }
 
 // An entry whose masked record has that many bytes.
 fn entry(at: u16, bytes: Int = 100) -> Captured {
-  mask = Mask { order: PrivateFields([]), service: samples.service().private }
-  empty = mask.apply(samples.record(message: "")).json().text().size
-  masked = mask.apply(samples.record(message: "x".repeat(bytes - empty)))
-  Captured(second(at), samples.service(), none, :debug, masked)
+  empty = masked(record(message: "")).json().text().size
+  Captured(second(at), service(), none, :debug, masked(record(message: "x".repeat(bytes - empty))))
 }
 
 fn Backlog.times(edit self, request: Str, cutoff: u16 = 0) -> List<Moment> {

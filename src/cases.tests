@@ -1,21 +1,8 @@
 import json
-import ./samples { record, second, service }
-
-fn opened(order: Order) -> Case { Case.open(order) else panic("the order is small") }
+import ./samples { ending, opened, order_for_failures, record, second, service }
 
 fn Case.offer_at(edit self, at: Moment, from: Service, offered: Record) -> Offer {
   @offer(Arrival { at, service: from, last_heard: second(0), record: offered })
-}
-
-fn ending(session: Int) -> NotListening {
-  at = second(9)
-  NotListening {
-    at,
-    session: SessionId(session),
-    service: "labels",
-    last_heard: at,
-    why: :order_ended,
-  }
 }
 
 test "only a listening service's matching records are taken" {
@@ -41,7 +28,7 @@ test "a full file still has room to end" (message_size: u8, services: u8) {
   for session in 0..=Int(services) { _ = case.start_listening(service(session), second(1)) }
   filler = record(message: "x".repeat(message_size))
   while case.offer_at(second(2), service(0), filler) is :added {}
-  for session in 0..=Int(services) { case.stop_listening(ending(session)) }
+  for session in 0..=Int(services) { case.stop_listening(ending(second(9), session)) }
 
   batch = case.close(:size_limit, second(9))
   expect batch.closing is some(line) and batch.lines.size + line.size <= 4096
@@ -71,7 +58,7 @@ test "a full file has room for the largest total" {
   while case.offer_at(second(2), service(), record()) is :added {}
   case.count_skipped(SessionId(1), 1 << 56)
   expect case.count_skipped(SessionId(1), 1) fails CountOverflow {}
-  case.stop_listening(ending(1))
+  case.stop_listening(ending(second(9)))
 
   batch = case.close(:size_limit, second(9))
   expect batch.lines.contains(`"skipped":72057594037927936}`)
@@ -79,14 +66,7 @@ test "a full file has room for the largest total" {
 }
 
 fn for_failures(window_seconds: Int) -> Case {
-  order = Order {
-    ..samples.order(),
-    max_bytes: 10 << 20,
-    failed_requests: "request",
-    window_seconds,
-  }
-
-  var case = opened(order)
+  var case = opened(Order { ..order_for_failures(window_seconds), max_bytes: 10 << 20 })
   expect case.start_listening(service(), second(0))
   case
 }

@@ -3,7 +3,7 @@ import ./samples { record, second, service }
 
 const first = SessionId(1)
 
-fn Desk.place(edit self, order: Order) { @add(Case.open(order) else panic("the order is small")) }
+fn Desk.place(edit self, order: Order) { @add(samples.opened(order)) }
 
 fn Desk.instruct(edit self, id: SessionId) -> Instructions {
   @next_instructions(id) else panic("the instructions have changed")

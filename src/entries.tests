@@ -1,5 +1,4 @@
-import ./privacy { Mask, PrivateFields }
-import ./samples { second }
+import ./samples { masked, record, second, service }
 
 test "an ending fits the room that's set aside for it" (at: Moment, last_heard: Moment) {
   why = each(Interruption.all)
@@ -54,9 +53,7 @@ test "an order reads back from one line" (order: Order) {
 }
 
 test "a record's line says when it came, and from where" {
-  mask = Mask { order: PrivateFields([]), service: samples.service().private }
-  masked = mask.apply(samples.record())
-  expect Entry.record(Captured(second(5), samples.service(), none, :debug, masked)).line()
+  expect Entry.record(Captured(second(5), service(), none, :debug, masked(record()))).line()
     == `{"type":"record","at":"2027-01-15T08:00:05.000Z","session":1,"service":"labels",`
       + `"level":"debug","record":`
       + `{"customer":"acme","level":"debug","message":"hello","phone":"[masked]"}}`

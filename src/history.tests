@@ -1,11 +1,10 @@
 import ./cases { Arrival }
-import ./privacy { Mask }
 import ./records { Level }
-import ./samples { record, second, service }
+import ./samples { ending, masked, opened, order_for_failures, record, second, service }
 
 // An order, a service that listens from second 1 until 3, and two records that were read late.
 fn open_file() -> Text {
-  var case = Case.open(Order { ..samples.order(), stop_after_error: true }) else panic("it fits")
+  var case = opened(Order { ..samples.order(), stop_after_error: true })
   expect case.start_listening(service(), second(1))
   for logged in [record(), record(level: :error)] {
     arrival = Arrival { at: second(8), service: service(), last_heard: second(3), record: logged }
@@ -70,25 +69,11 @@ test "a file from before lines were counted resumes, however full it is" {
 test "only a record that may have been held can follow the end of its span" {
   (holds, session, level) = (each(true, false), each(1, 2), each(Level.debug, :error))
   last_heard = each(none, some(second(2)))
-  plain = samples.order()
-  order = if holds {
-    Order { ..plain, failed_requests: "request", window_seconds: 30 }
-  } else {
-    plain
-  }
-
+  order = if holds { order_for_failures() } else { samples.order() }
   at = second(3)
-  ending = NotListening {
-    at,
-    session: SessionId(1),
-    service: "labels",
-    last_heard: at,
-    why: :disconnected,
-  }
-
-  span = cases.listening_line(service(), second(1)) + Entry.not_listening(ending).line()
-  masked = Mask { order: service().private, service: service().private }.apply(record())
-  late = Entry.record(Captured(second(2), service(session), last_heard, level, masked)).line()
+  span = cases.listening_line(service(), second(1)) + Entry.not_listening(ending(at)).line()
+  late =
+    Entry.record(Captured(second(2), service(session), last_heard, level, masked(record()))).line()
 
   history = read_text(Entry.order(order).line() + span + span + late) else panic("it's a case file")
   is_sound = holds and session == 1 and level is :debug and last_heard is none
@@ -97,20 +82,15 @@ test "only a record that may have been held can follow the end of its span" {
   expect history.spans.all(found => found.until == at)
 }
 
-fn for_failures() -> Order {
-  Order { ..samples.order(), failed_requests: "request", window_seconds: 30 }
-}
-
 // `request` is JSON.
 fn line_with(request: Str, level: Level = :error) -> Text {
   logged =
     records.parse(`{"customer":"acme","level":"` + level.name + `","request":` + request + "}")
-  masked = Mask { order: service().private, service: service().private }.apply(logged)
-  Entry.record(Captured(second(2), service(), none, level, masked)).line()
+  Entry.record(Captured(second(2), service(), none, level, masked(logged))).line()
 }
 
 fn begun() -> Text {
-  Entry.order(for_failures()).line() + cases.listening_line(service(), second(1))
+  Entry.order(order_for_failures()).line() + cases.listening_line(service(), second(1))
 }
 
 test "the last request is found wherever a chunk ends, and not after damage" {
@@ -131,16 +111,8 @@ test "the last request is found wherever a chunk ends, and not after damage" {
 test "a file that kept only 256 bytes for its closing line names its request if that fits" {
   (name_bytes, free, is_named) = each((172, 256, true), (173, 256, false), (173, 257, true))
   name = "x".repeat(name_bytes)
-  at = second(3)
-  ending = NotListening {
-    at,
-    session: SessionId(1),
-    service: "labels",
-    last_heard: at,
-    why: :disconnected,
-  }
-
-  start = begun() + line_with("1") + line_with("\"{name}\"") + Entry.not_listening(ending).line()
+  ended = Entry.not_listening(ending(second(3))).line()
+  start = begun() + line_with("1") + line_with("\"{name}\"") + ended
   file = start.trim_end().pad_end(4096 - free - 1) + "\n"
 
   case = read_text(file)?.resume(second(9)) else panic("it resumes")

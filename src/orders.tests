@@ -1,9 +1,6 @@
-import ./cases { Case }
 import ./samples
 
-fn Order.reaches(self, service: Service) -> Bool {
-  Case.open(self)?.reaches(service) else panic("the order is small")
-}
+fn Order.reaches(self, service: Service) -> Bool { samples.opened(self).reaches(service) }
 
 test "an order reaches the services that it names, or all if it names none" {
   expect samples.order().reaches(samples.service())

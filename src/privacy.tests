@@ -1,4 +1,5 @@
 import ./records
+import ./samples
 
 const start = `{"customer":"acme","level":"info",`
 
@@ -67,15 +68,13 @@ test "a body's value is masked however deeply it nests" {
 
 test "a body isn't looked for in the record's own customer, or in a field's name" {
   fields = `{"customer":"\"phone\":1","level":"info","\"phone\":2":3}`
-  mask = Mask { order: PrivateFields([]), service: PrivateFields(["phone"]) }
-  expect mask.apply(records.parse(fields)).json().text() == fields
+  expect samples.masked(records.parse(fields)).json().text() == fields
 }
 
 test "a secret stays only in field names, and in the record's own customer and level" {
   own = `{"customer":"error","level":"error",`
   record = records.parse(own + `"phone":"error","error":{"customer":"error","level":"error"}}`)
-  mask = Mask { order: PrivateFields([]), service: PrivateFields(["phone"]) }
-  expect mask.apply(record).json().text()
+  expect samples.masked(record).json().text()
     == own + `"phone":"[masked]","error":{"customer":"[masked]","level":"[masked]"}}`
 }
 

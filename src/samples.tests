@@ -1,7 +1,9 @@
 // Values that several modules' tests start from.
 import json
+import ./cases { Case }
+import ./entries { NotListening }
 import ./orders { Order, OrderId, Service, SessionId }
-import ./privacy { PrivateFields }
+import ./privacy { Mask, Masked, PrivateFields }
 import ./records { Level, Record }
 import ./rules { Rule }
 
@@ -22,6 +24,12 @@ pub fn order() -> Order {
   }
 }
 
+pub fn order_for_failures(window_seconds: Int = 30) -> Order {
+  Order { ..order(), failed_requests: "request", window_seconds }
+}
+
+pub fn opened(small: Order) -> Case { Case.open(small) else panic("the order is small") }
+
 pub fn service(session: Int = 1) -> Service {
   Service {
     session: SessionId(session),
@@ -35,4 +43,20 @@ pub fn service(session: Int = 1) -> Service {
 pub fn record(customer: Str = "acme", level: Level = :debug, message: Str = "hello") -> Record {
   fields = json.object().put("customer", customer).put("level", level).put("message", message)
   records.parse(fields.put("phone", "555-0100").finish())
+}
+
+// Masks what the sample service declares private.
+pub fn masked(logged: Record) -> Masked {
+  Mask { order: PrivateFields([]), service: service().private }.apply(logged)
+}
+
+// The end of a span whose service was heard until that moment.
+pub fn ending(at: Moment, session: Int = 1) -> NotListening {
+  NotListening {
+    at,
+    session: SessionId(session),
+    service: "labels",
+    last_heard: at,
+    why: :disconnected,
+  }
 }
