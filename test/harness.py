@@ -7,6 +7,7 @@ import subprocess
 import time
 
 PROGRAM = os.environ["PROGRAM"]
+PING = b'{"type":"ping"}\n'
 
 
 def eventually(condition, seconds=60):
@@ -32,6 +33,24 @@ def daemon(*arguments, **options):
         eventually(lambda: "ready," in open("daemon.log").read() or process.poll() is not None)
         assert process.poll() is None, open("daemon.log").read()
         yield process
+
+
+@contextlib.contextmanager
+def stand_in_daemon(stdin, pings_first=False):
+    """Starts `attach` on that input, and plays a daemon that has ordered acme's records.
+
+    Gives the process, the connection, and the types of the messages that follow `applied`.
+    """
+    os.mkdir("run")
+    listener = socket.create_server("run/services.sock", family=socket.AF_UNIX)
+    with running("attach", "labels", stdin=stdin) as process:
+        link, _ = listener.accept()
+        link.settimeout(30)
+        instructions = b'{"type":"instructions","revision":1,"rules":[{"customer":"acme"}]}\n'
+        link.sendall(PING + instructions if pings_first else instructions)
+        said = (json.loads(line)["type"] for line in link.makefile("rb"))
+        assert [next(said), next(said)] == ["hello", "applied"]
+        yield process, link, said
 
 
 class Caller:
@@ -60,6 +79,11 @@ class Service(Caller):
         self.say(type="applied", revision=message["revision"])
         return message["rules"]
 
+    def finish(self):
+        """Stops sending, and waits until the daemon has handled it all and hung up."""
+        self.socket.shutdown(socket.SHUT_WR)
+        self.lines.read()
+
 
 def ask(**request):
     caller = Caller("run/orders.sock")
@@ -76,6 +100,19 @@ def case_path(order):
     return f"run/cases/{order}.jsonl"
 
 
+def show(order):
+    return subprocess.check_output([PROGRAM, "show", case_path(order)], text=True)
+
+
 def entries(order, kind):
     found = [json.loads(line) for line in open(case_path(order)) if line.endswith("\n")]
     return [entry for entry in found if entry["type"] == kind]
+
+
+@contextlib.contextmanager
+def in_new_folder(path):
+    start = os.getcwd()
+    os.makedirs(path)
+    os.chdir(path)
+    yield
+    os.chdir(start)

@@ -12,7 +12,7 @@ import time
 import tty
 from datetime import datetime
 
-from harness import daemon, entries, eventually, place, running
+from harness import PING, daemon, entries, eventually, in_new_folder, place, running, stand_in_daemon
 
 
 def socket_pair(kind):
@@ -39,16 +39,15 @@ KINDS = {
 
 
 @contextlib.contextmanager
-def attached(kind):
-    """Gives the process, and a function that logs a record with one write."""
+def input_of(kind):
+    """Gives the end to read, and a function that logs a record with one write."""
     write, read = KINDS[kind][0]()
 
     def log(**fields):
         line = json.dumps({"customer": "acme", "level": "debug", **fields}).encode() + b"\n"
         assert os.write(write, line) == len(line)
 
-    with running("attach", "labels", stdin=read) as process:
-        yield process, log
+    yield read, log
     os.close(write)
     os.close(read)
 
@@ -61,7 +60,7 @@ def hold_up(process):
 def a_span_ends_before_lines_that_were_not_filed(kind):
     with daemon():
         order = place("acme", max_bytes=4096)
-        with attached(kind) as (process, log):
+        with input_of(kind) as (stdin, log), running("attach", "labels", stdin=stdin) as process:
             eventually(lambda: entries(order, "listening"))
             hold_up(process)
             first_logged = time.time()
@@ -75,40 +74,26 @@ def a_span_ends_before_lines_that_were_not_filed(kind):
     assert datetime.fromisoformat(ending["last_heard"]).timestamp() < first_logged, (kind, ending)
 
 
-@contextlib.contextmanager
-def attached_to_stand_in(kind):
-    """Also gives the connection of a stand-in for the daemon, and the types of what it's sent."""
-    os.mkdir("run")
-    listener = socket.create_server("run/services.sock", family=socket.AF_UNIX)
-    with attached(kind) as (process, log):
-        link, _ = listener.accept()
-        link.settimeout(30)
-        link.sendall(b'{"type":"instructions","revision":1,"rules":[{"customer":"acme"}]}\n')
-        said = (json.loads(line)["type"] for line in link.makefile("rb"))
-        assert [next(said), next(said)] == ["hello", "applied"]
-        yield process, log, link, said
-
-
 def a_pong_follows_all_that_was_waiting(kind):
     _, most_lines, longest = KINDS[kind]
     draw = random.Random(kind)
-    with attached_to_stand_in(kind) as (process, log, link, said):
+    with input_of(kind) as (stdin, log), stand_in_daemon(stdin) as (process, link, said):
         for _ in range(30):
             sizes = [draw.randrange(20) for _ in range(draw.randrange(most_lines))]
             sizes.insert(draw.randint(0, len(sizes)), draw.randrange(longest))
             hold_up(process)
             for size in sizes:
                 log(message="x" * size)
-            link.sendall(b'{"type":"ping"}\n')
+            link.sendall(PING)
             process.send_signal(signal.SIGCONT)
             before_pong = list(iter(lambda: next(said), "pong"))
             assert before_pong == ["record"] * len(sizes), (kind, len(before_pong), len(sizes))
 
 
 def input_that_never_pauses_holds_up_no_pong(kind):
-    with attached_to_stand_in(kind) as (_, log, link, said):
+    with input_of(kind) as (stdin, log), stand_in_daemon(stdin) as (_, link, said):
         for _ in range(5):
-            link.sendall(b'{"type":"ping"}\n')
+            link.sendall(PING)
             deadline = time.monotonic() + 2
             while not select.select([link], [], [], 0.0001)[0]:
                 assert time.monotonic() < deadline, kind
@@ -122,7 +107,5 @@ for test, kinds in [
     (input_that_never_pauses_holds_up_no_pong, KINDS),
 ]:
     for kind in kinds:
-        os.makedirs(f"{test.__name__}/{kind}")
-        os.chdir(f"{test.__name__}/{kind}")
-        test(kind)
-        os.chdir("../..")
+        with in_new_folder(f"{test.__name__}/{kind}"):
+            test(kind)

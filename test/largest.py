@@ -8,15 +8,21 @@ import json
 import os
 import resource
 import shutil
-import socket
 import subprocess
 import sys
 import time
 from datetime import datetime
 
-from harness import PROGRAM, Caller, Service, ask, case_path, daemon, entries, eventually, place, running
+from harness import (
+    Caller, Service, ask, case_path, daemon, entries, eventually, in_new_folder, place, running, show, stand_in_daemon,
+)
 
 CASE_BYTES = int(sys.argv[1] if len(sys.argv) > 1 else 32) << 20
+
+
+def request_line(request, level="debug", **fields):
+    record = {"customer": "acme", "level": level, "request": request, **fields}
+    return json.dumps({"type": "record", "record": record}).encode() + b"\n"
 
 
 def the_most_orders_and_services():
@@ -55,8 +61,7 @@ def the_most_private_names():
                 assert len(service.apply()) == 255
             record = {"customer": "customer-255", "level": "debug"}
             services[0].socket.sendall((json.dumps({"type": "record", "record": record}) + "\n").encode() * 50_000)
-            services[0].socket.shutdown(socket.SHUT_WR)
-            services[0].lines.read()
+            services[0].finish()
             assert len(entries(order, "record")) == 50_000
             seconds = (ticks() - start) / os.sysconf("SC_CLK_TCK")
         shutil.rmtree("run")
@@ -131,7 +136,7 @@ def a_flood_that_fills_a_case():
             service.stdin.write((record + "\n").encode() * 10_000)
             service.stdin.flush()
     assert CASE_BYTES - 1024 < os.path.getsize(case_path(order)) <= CASE_BYTES
-    shown = subprocess.check_output([PROGRAM, "show", case_path(order)], text=True)
+    shown = show(order)
     assert "size_limit" in shown, shown
 
 
@@ -146,11 +151,6 @@ def the_most_damage():
         assert len(ask(type="list")["orders"]) == 1
     assert sum(line == damaged for line in open(f"{case_path(order)}.cut-1", "rb")) == lines
     assert os.path.getsize(f"{case_path(order)}.cut-1") == lines << 10
-
-
-def request_line(request, level="debug", **fields):
-    record = {"customer": "acme", "level": level, "request": request, **fields}
-    return json.dumps({"type": "record", "record": record}).encode() + b"\n"
 
 
 def a_failure_after_a_flood_of_good_requests():
@@ -180,11 +180,10 @@ def the_most_held_records_and_errors():
         service.socket.sendall(b"".join(request_line(number) for number in numbers))
         assert ask(type="list")["orders"][0]["held"] == fit
         service.socket.sendall(b"".join(request_line(number, "error") for number in numbers))
-        service.socket.shutdown(socket.SHUT_WR)
-        service.lines.read()
+        service.finish()
     held = [entry["record"]["request"] for entry in entries(order, "record") if entry["level"] == "debug"]
     assert held == list(numbers[-fit:])
-    shown = subprocess.check_output([PROGRAM, "show", case_path(order)], text=True)
+    shown = show(order)
     assert f"errors cut short  {len(numbers)}\n" in shown, shown
 
 
@@ -198,8 +197,7 @@ def the_longest_request():
         service = Service("labels")
         service.apply()
         service.socket.sendall(error * 2)
-        service.socket.shutdown(socket.SHUT_WR)
-        service.lines.read()
+        service.finish()
     with daemon():
         assert ask(type="cancel", id=resumed) == {"type": "canceled"}
     with daemon():
@@ -208,7 +206,7 @@ def the_longest_request():
     for order, why in [(full, "size_limit"), (resumed, "canceled")]:
         [closed] = entries(order, "closed")
         assert (closed["why"], closed["request"]) == (why, named)
-        shown = subprocess.check_output([PROGRAM, "show", case_path(order)], text=True)
+        shown = show(order)
         assert f", {why}, request {named.rstrip()}" in shown
 
 
@@ -221,8 +219,7 @@ def the_most_skipped_lines():
         service = Service("a" * 64)
         service.apply()
         service.socket.sendall(b'{"type":"skipped","lines":1000000}\n' * 1_000_000)
-        service.socket.shutdown(socket.SHUT_WR)
-        service.lines.read()
+        service.finish()
         assert ask(type="cancel", id=order) == {"type": "canceled"}
     assert [entry["skipped"] for entry in entries(order, "not_listening")] == [2_000_001, 10**12]
 
@@ -232,13 +229,8 @@ def the_most_input_before_a_pong():
     record = json.dumps({"customer": "acme", "level": "debug"}).ljust(1023) + "\n"
     with open("flood", "w") as flood:
         flood.write(record * (20 << 10))
-    os.mkdir("run")
-    listener = socket.create_server("run/services.sock", family=socket.AF_UNIX)
-    with running("attach", "labels", stdin=open("flood")):
-        link, _ = listener.accept()
-        link.sendall(b'{"type":"ping"}\n{"type":"instructions","revision":1,"rules":[{"customer":"acme"}]}\n')
-        said = [json.loads(line)["type"] for line in link.makefile("rb")]
-    assert said == ["hello", "applied"] + ["record"] * (16 << 10) + ["pong"] + ["record"] * (4 << 10)
+    with stand_in_daemon(open("flood"), pings_first=True) as (_, _, said):
+        assert list(said) == ["record"] * (16 << 10) + ["pong"] + ["record"] * (4 << 10)
 
 
 _, most_files = resource.getrlimit(resource.RLIMIT_NOFILE)
@@ -257,10 +249,8 @@ for test in [
     the_most_skipped_lines,
     the_most_input_before_a_pong,
 ]:
-    os.mkdir(test.__name__)
-    os.chdir(test.__name__)
     start = time.monotonic()
-    test()
+    with in_new_folder(test.__name__):
+        test()
     peak = resource.getrusage(resource.RUSAGE_CHILDREN).ru_maxrss >> 10
     print(f"{test.__name__}: {time.monotonic() - start:.1f} s, and at most {peak} MiB so far")
-    os.chdir("..")

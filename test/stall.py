@@ -6,13 +6,12 @@ import signal
 import subprocess
 import time
 
-from harness import PROGRAM, case_path, daemon, entries, eventually, place, running
+from harness import daemon, entries, eventually, place, running, show
 
 
 def spans(order):
     """Returns the times between which `show` says that a service was listening."""
-    shown = subprocess.check_output([PROGRAM, "show", case_path(order)], text=True)
-    rows = [line.split() for line in shown.splitlines() if line.startswith("labels ")]
+    rows = [line.split() for line in show(order).splitlines() if line.startswith("labels ")]
     seconds = lambda text: datetime.datetime.fromisoformat(text.replace("Z", "+00:00")).timestamp()
     return [(seconds(row[2]), seconds(row[3])) for row in rows if row[3] != "unknown"]
 

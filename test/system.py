@@ -5,7 +5,7 @@ import resource
 import signal
 import subprocess
 
-from harness import PROGRAM, Service, ask, case_path, daemon, entries, eventually, place, running
+from harness import PROGRAM, Service, ask, case_path, daemon, entries, eventually, in_new_folder, place, running
 
 RECORD = {"customer": "acme", "level": "debug", "phone": "555-0100"}
 PATHS = ["run/orders.sock", "run/services.sock", "run/cases", case_path(1)]
@@ -138,7 +138,5 @@ for test in [
     a_write_that_the_kernel_refuses_ends_the_order,
     damaged_lines_are_cut_only_once_they_are_kept_with_the_same_access,
 ]:
-    os.mkdir(test.__name__)
-    os.chdir(test.__name__)
-    test()
-    os.chdir("..")
+    with in_new_folder(test.__name__):
+        test()
