@@ -8,6 +8,7 @@ import ./entries { Outcome, max_ending_bytes }
 import ./history
 import ./offcuts { Offcut }
 import ./orders { Order, OrderId }
+import ./steps { Progress }
 
 // Holds the latest id, so that none is used again once its file has been moved away.
 const counter_name = ".last-order"
@@ -146,7 +147,7 @@ pub fn Archive.repair_all(edit self, now: Moment) {
 }
 
 fn Archive.repair_step(edit self, id: OrderId, now: Moment) {
-  is_closed = @close_more(id, now) catch e {
+  progress = @close_step(id, now) catch e {
     // A file that's missing may have been removed for good, which isn't news at each try.
     if e is not io.Error { reason: :missing, .. } {
       Log.line("the file of order {Int(id)} can't be closed yet: {e}")
@@ -156,12 +157,12 @@ fn Archive.repair_step(edit self, id: OrderId, now: Moment) {
     return
   }
 
-  if is_closed { _ = @broken.swap_remove(id) }
+  if progress is :finished { _ = @broken.swap_remove(id) }
 }
 
-// Returns true once the order's own file is closed. Fails if that isn't there, since it could be
+// It's finished once the order's own file is closed. Fails if that isn't there, since it could be
 // put back, and a restart would then resume it.
-fn Archive.close_more(edit self, id: OrderId, now: Moment) -> Bool {
+fn Archive.close_step(edit self, id: OrderId, now: Moment) -> Progress {
   if @repairing is none {
     file = @folder.open(file_name(id))
     is_its_own = history.first_order(file) is some(found)
@@ -171,19 +172,19 @@ fn Archive.close_more(edit self, id: OrderId, now: Moment) -> Bool {
       fail error.other("another file has its name, and is left alone")
     }
 
-    if ends_closed(file) { return true }
+    if ends_closed(file) { return :finished }
   }
 
   var reading = @repairing.take() else @start_reading(id)
-  if reading.step(@folder, now) {
+  if reading.step(@folder, now) is :unfinished {
     @repairing = reading
-    return false
+    return :unfinished
   }
 
-  if reading.reader.history?.closed is not none { return true }
+  if reading.reader.history?.closed is not none { return :finished }
   found = reading.reopen(now) else fail error.other("someone else has changed it")
   found.close(:write_failed, now)
-  true
+  :finished
 }
 
 // Adds the orders that an earlier run left open. One whose file fails is ended, since a later start
@@ -201,7 +202,7 @@ fn Archive.restore_order(edit self, edit state: Desk, id: OrderId, now: Moment) 
   file = @folder.open(file_name(id)) catch io.Error { reason: :missing, .. } { return }
   if ends_closed(file) { return }
   var reading = @start_reading(id)
-  while reading.step(@folder, now) {}
+  while reading.step(@folder, now) is :unfinished {}
   found = reading.reopen(now) else return
   if found.has_met_its_error { return found.close(:error_seen, now) }
   Reopened { log, case, .. } = take found
@@ -229,17 +230,17 @@ fn Archive.start_reading(self, id: OrderId) -> Reading {
   Reading { id, log: @folder.open_appender(file_name(id), wait: 0s), reader: history.Reader() }
 }
 
-// Returns false once the file is ready for `reopen`.
-fn Reading.step(edit self, folder: io.Folder, now: Moment) -> Bool {
-  if edit @offcut is some(offcut) { return offcut.copy_more(folder, @log.file) }
-  if @reader.read_more(@log.file) { return true }
+// It's finished once the file is ready for `reopen`.
+fn Reading.step(edit self, folder: io.Folder, now: Moment) -> Progress {
+  if edit @offcut is some(offcut) { return offcut.step(folder, @log.file) }
+  if @reader.step(@log.file) is :unfinished { return :unfinished }
   @case = @resume(now)
   if @case is not none and @reader.history is some(past) and past.size < @reader.lines_end {
     if @reader.lines_end > @log.size { fail @log.file.error(:changed) }
     @offcut = Offcut.begin(folder, file_name(@id), past.size, @log.size)
   }
 
-  @offcut is not none
+  if @offcut is none { :finished } else { :unfinished }
 }
 
 // Returns none if the file is closed, or isn't one that the daemon could have written.

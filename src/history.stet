@@ -6,6 +6,7 @@ import system
 import ./cases { Case, Listener }
 import ./entries { Captured, Closed, Entry, Interruption, Listening, NotListening }
 import ./orders { Order, SessionId }
+import ./steps { Progress, step_bytes }
 
 // A time during which a service is known to have been listening. It's empty unless `until` is after
 // its start. `skipped` is only known once an ending has recorded it.
@@ -41,12 +42,9 @@ pub type History {
 // Returns none if the file doesn't begin with an order.
 pub fn read(file: io.File) -> History? {
   var reader = Reader()
-  while reader.read_more(file) {}
+  while reader.step(file) is :unfinished {}
   take reader.history
 }
-
-// This takes a few milliseconds to read.
-const step_bytes = 1 << 20
 
 // Returns the order that a file begins with, if it does. No order's line is as long as a step.
 pub fn first_order(file: io.File) -> Order? {
@@ -66,18 +64,17 @@ pub type Reader {
 
 pub fn Reader.new() -> Reader { Reader { lines: streams.LineReader.new(system.no_limit) } }
 
-// Returns false once the history is complete.
-pub fn Reader.read_more(edit self, file: io.File) -> Bool {
+pub fn Reader.step(edit self, file: io.File) -> Progress {
   start = @at
   while @at - start < step_bytes {
-    if not @take_in(file.next_at(edit @at)) { return false }
+    if @take_in(file.next_at(edit @at)) is :finished { return :finished }
   }
 
-  true
+  :unfinished
 }
 
-// `chunk` is none at the end of the file. Returns false once the history is complete.
-fn Reader.take_in(edit self, take chunk: List<u8>?) -> Bool {
+// `chunk` is none at the end of the file.
+fn Reader.take_in(edit self, take chunk: List<u8>?) -> Progress {
   is_last = chunk is none
   var bytes: List<u8> = chunk else []
   while @lines.next_from_buffer(edit bytes, is_last) catch _ { panic("the lines have no limit") } {
@@ -86,15 +83,15 @@ fn Reader.take_in(edit self, take chunk: List<u8>?) -> Bool {
     entry = if is_whole { entries.parse(@lines.line()) } else { none }
     if edit @history is some(history) {
       history.add_line(entry, @lines.at)
-      if history.closed is not none { return false }
+      if history.closed is not none { return :finished }
     } else {
-      some(:order(order)) = entry else return false
+      some(:order(order)) = entry else return :finished
       @history = History { order, size: @lines.at }
     }
   }
 
   if edit @history is some(history) { history.find_last_request() }
-  not is_last
+  if is_last { :finished } else { :unfinished }
 }
 
 // Finding a request means parsing its record, so each chunk's errors are tried from the last.

@@ -16,7 +16,7 @@ fn open_file() -> Text {
 
 fn read_text(text: Str) -> History? {
   var reader = Reader()
-  if reader.take_in(copy text.bytes) { expect not reader.take_in(none) }
+  if reader.take_in(copy text.bytes) is :unfinished { expect reader.take_in(none) is :finished }
   reader.history
 }
 
@@ -102,8 +102,11 @@ test "the last request is found wherever a chunk ends, and not after damage" {
     + each("", "damage\n" + line_with("4"), line_with("4").trim_end())
   for at in 0..=whole.size {
     var reader = Reader()
-    for chunk in [whole[..at], whole[at..]] { expect reader.take_in(copy chunk.bytes) }
-    expect not reader.take_in(none)
+    for chunk in [whole[..at], whole[at..]] {
+      expect reader.take_in(copy chunk.bytes) is :unfinished
+    }
+
+    expect reader.take_in(none) is :finished
     expect reader.history?.resume(second(9))?.last_request == "2"
   }
 }

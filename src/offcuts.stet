@@ -1,9 +1,7 @@
 // Keeps the damaged end of a case file in a new file beside it, so that it can be cut off.
 import file_details
 import io
-
-// This takes a few milliseconds to write.
-const step_bytes = 1 << 20
+import ./steps { Progress, step_bytes }
 
 // A copy of a case's bytes up to `end`, which has got as far as `at`. It's a hidden draft until
 // it's whole, so a crash can't leave a part that looks like all of it.
@@ -29,8 +27,8 @@ pub fn Offcut.begin(folder: io.Folder, case_name: Str, start: Size, end: Size) -
   Offcut { case_name, draft, at: start, end }
 }
 
-// Returns false once the copy is whole and has its name, and would outlast a power failure.
-pub fn Offcut.copy_more(edit self, folder: io.Folder, case: io.File) -> Bool {
+// It's finished once the copy is whole and has its name, and would outlast a power failure.
+pub fn Offcut.step(edit self, folder: io.Folder, case: io.File) -> Progress {
   {
     size = min(@end - @at, step_bytes)
     @draft.add(case.read_exact(@at, size) else fail case.error(:changed))
@@ -47,7 +45,7 @@ pub fn Offcut.copy_more(edit self, folder: io.Folder, case: io.File) -> Bool {
     fail e
   }
 
-  @at < @end
+  if @at < @end { :unfinished } else { :finished }
 }
 
 fn Offcut.publish(self, folder: io.Folder) {
