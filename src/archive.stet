@@ -2,12 +2,12 @@
 import error
 import file_details
 import io
+import ./case_files { append, ends_closed, file_name, ids_in }
 import ./cases { Batch }
 import ./desk { Desk }
-import ./entries { Outcome, max_ending_bytes }
 import ./history
-import ./offcuts { Offcut }
 import ./orders { Order, OrderId }
+import ./reopening { Reopened, Reopening }
 import ./steps { Progress }
 
 // Holds the latest id, so that none is used again once its file has been moved away.
@@ -29,18 +29,7 @@ pub type Archive {
   last_id: Int,
   files: Map<OrderId, OpenFile> = Map(),
   broken: Map<OrderId, Broken> = Map(),
-  repairing: Reading? = none,
-}
-
-pub fn file_name(id: OrderId) -> Text { "{Int(id)}.jsonl" }
-
-fn ids_in(folder: io.Folder) -> List<Int> {
-  folder.list_names("")
-    .filter_map(name => {
-      id = try (try name.strip_suffix(".jsonl")).to_int()
-      if name == file_name(OrderId(id)) { id } else { none }
-    })
-    .sorted()
+  repairing: Reopening? = none,
 }
 
 // Only this user may read the files, and the group `readers` if there is one.
@@ -79,19 +68,6 @@ pub fn Archive.create(edit self, order: Order, first: Batch) {
   }
 }
 
-fn append(edit log: io.Appender, batch: Batch) {
-  require log.size == batch.offset
-  claim log.size <= batch.offset + batch.lines.size + (batch.closing?.size else 0)
-
-  log.add(batch.lines)
-  if batch.closing is some(line) {
-    // A restart takes a closing line to mean that all before it is sound.
-    log.sync()
-    log.add(line)
-    log.sync()
-  }
-}
-
 // Writes what the desk has gathered. That outlasts a kill, but not a power failure until `sync`.
 pub fn Archive.write(edit self, edit state: Desk) {
   for batch in state.next_batches() {
@@ -123,7 +99,7 @@ pub fn Archive.is_broken(self, id: OrderId) -> Bool { @broken.has(id) }
 
 // Returns the order whose file `repair` would work on now.
 pub fn Archive.due_repair(self) -> OrderId? {
-  if @repairing is some(reading) { return reading.id }
+  if @repairing is some(file) { return file.id }
   now = Clock.monotonic()
   for id, broken in @broken {
     if broken.due <= now { return id }
@@ -175,15 +151,17 @@ fn Archive.close_step(edit self, id: OrderId, now: Moment) -> Progress {
     if ends_closed(file) { return :finished }
   }
 
-  var reading = @repairing.take() else @start_reading(id)
-  if reading.step(@folder, now) is :unfinished {
-    @repairing = reading
-    return :unfinished
+  file = @repairing.take() else Reopening.begin(@folder, id)
+  match file.step(@folder, now) {
+    :unfinished(rest) => {
+      @repairing = rest
+      return :unfinished
+    }
+    :reopened(found) => found.close(:write_failed, now)
+    :closed => {}
+    :foreign => fail error.other("someone else has changed it")
   }
 
-  if reading.reader.history?.closed is not none { return :finished }
-  found = reading.reopen(now) else fail error.other("someone else has changed it")
-  found.close(:write_failed, now)
   :finished
 }
 
@@ -201,93 +179,11 @@ pub fn Archive.restore(edit self, edit state: Desk, now: Moment) {
 fn Archive.restore_order(edit self, edit state: Desk, id: OrderId, now: Moment) {
   file = @folder.open(file_name(id)) catch io.Error { reason: :missing, .. } { return }
   if ends_closed(file) { return }
-  var reading = @start_reading(id)
-  while reading.step(@folder, now) is :unfinished {}
-  found = reading.reopen(now) else return
+  found = Reopening.begin(@folder, id).finish(@folder, now) else return
   if found.has_met_its_error { return found.close(:error_seen, now) }
   Reopened { log, case, .. } = take found
   @files[id] = OpenFile { order: case.order, log }
 
   // allow(slow-guard): it compares the id with those of at most 256 orders.
   state.add(case)
-}
-
-type Reopened { log: io.Appender, case: cases.Case, has_met_its_error: Bool }
-
-fn Reopened.close(take self, why: Outcome, now: Moment) { append(edit @log, @case.close(why, now)) }
-
-// A file that's being read back, so that more can be added to it. Once it has been read, `case`
-// carries on from its sound lines, and `offcut` copies the rest if that has a whole line in it.
-type Reading {
-  id: OrderId,
-  log: io.Appender,
-  reader: history.Reader,
-  case: cases.Case? = none,
-  offcut: Offcut? = none,
-}
-
-fn Archive.start_reading(self, id: OrderId) -> Reading {
-  Reading { id, log: @folder.open_appender(file_name(id), wait: 0s), reader: history.Reader() }
-}
-
-// It's finished once the file is ready for `reopen`.
-fn Reading.step(edit self, folder: io.Folder, now: Moment) -> Progress {
-  if edit @offcut is some(offcut) { return offcut.step(folder, @log.file) }
-  if @reader.step(@log.file) is :unfinished { return :unfinished }
-  @case = @resume(now)
-  if @case is not none and @reader.history is some(past) and past.size < @reader.lines_end {
-    if @reader.lines_end > @log.size { fail @log.file.error(:changed) }
-    @offcut = Offcut.begin(folder, file_name(@id), past.size, @log.size)
-  }
-
-  if @offcut is none { :finished } else { :unfinished }
-}
-
-// Returns none if the file is closed, or isn't one that the daemon could have written.
-fn Reading.resume(self, now: Moment) -> cases.Case? {
-  name = file_name(@id)
-  past = @reader.history else return leave_alone(name)
-  if past.closed is not none { return none }
-  if past.order.id != @id { return leave_alone(name) }
-  past.resume(now) else leave_alone(name)
-}
-
-// Cuts off what follows the sound lines. Returns none if there's no case to carry on with.
-fn Reading.reopen(take self, now: Moment) -> Reopened? {
-  name = file_name(@id)
-  past = try @reader.history
-  case = try take @case
-
-  // The cut fails if someone else has changed the file's size while it was being read.
-  if past.size != @log.size {
-    Log.line("{name}: cutting off a damaged end of {@log.size - past.size} bytes")
-    @log.cut_to(past.size)
-
-    // Otherwise a power failure could mix the old end with the lines that replace it.
-    @log.sync()
-  }
-
-  Reopened { log: take @log, case, has_met_its_error: past.has_met_its_error(now) }
-}
-
-fn leave_alone(name: Str) -> cases.Case? {
-  Log.line("{name} isn't that order's case file, so it's left alone")
-  none
-}
-
-// This saves reading every finished file at each start. A closing line with a long request takes
-// more than one try.
-fn ends_closed(file: io.File) -> Bool {
-  size = file.size()
-  var wanted = max_ending_bytes
-  loop {
-    start = max(size - wanted, 0)
-    tail = file.read_exact(start, size - start) else fail file.error(:changed)
-    if tail.trim_end().cut_last('\n').1 is some(line) {
-      return entries.parse(line) is some(:closed(_))
-    }
-
-    if start == 0 { return false }
-    wanted *= 2
-  }
 }

@@ -1,6 +1,7 @@
 import system { FakeDisk, FakeLog }
 import ./orders { Order, SessionId }
 import ./samples { record, second, service }
+import ./entries
 
 with Fs, Disk, FileInfo, FileControl = FakeDisk.new(), Log = FakeLog.new()
 

@@ -6,14 +6,14 @@ import streams
 import system
 import tasks
 import unicode
-import ./archive
+import ./case_files
 import ./home { Home }
 import ./orders { OrderId }
 import ./requests { Cancel, Place, Reply, Request, Status }
 
 pub fn place(folder: Home, wish: Place) {
   :placed(order) = ask(folder, :place(wish)) else fail wrong_reply()
-  file = "{folder.cases().display()}/{archive.file_name(order.id)}"
+  file = "{folder.cases().display()}/{case_files.file_name(order.id)}"
   Console.print("order {Int(order.id)} is open until {order.expires}, in {file}")
 }
 

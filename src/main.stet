@@ -2,9 +2,9 @@
 import cli
 import error
 import io
-import ./archive
 import ./arguments { Command }
 import ./attach
+import ./case_files
 import ./client
 import ./daemon
 import ./history
@@ -20,7 +20,7 @@ fn show(file: cli.File) {
   path = file.path()
   past = history.read(io.open(path)) else fail error.other("{path.display()} isn't a case file")
   folder: Path = "{file.setting().parent_folder()}"
-  cuts = offcuts.names_in(folder, archive.file_name(past.order.id)) catch _ { none }
+  cuts = offcuts.names_in(folder, case_files.file_name(past.order.id)) catch _ { none }
   Console.print(report.describe(past, cuts).trim_end())
 }
 

@@ -2,9 +2,9 @@
 // the real main on a simulated machine.
 import server/scenarios { read_file, run_command }
 import ./scenes/helpers/callers { Caller, ask }
-import ./scenes/helpers/case_files { case_file }
 import ./scenes/helpers/commands { listing, place, summary, try_cancel, try_place }
 import ./scenes/helpers/machine { start_daemon, stop, with_daemon }
+import ./scenes/helpers/written { case_file }
 
 with scenarios
 

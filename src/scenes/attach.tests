@@ -6,12 +6,12 @@ import server/scenarios { HostProcess, main_host, start_command, wait }
 import /src/home
 import /src/main
 import ./helpers/callers { Caller }
-import ./helpers/case_files { case_file }
 import ./helpers/commands {
   cancel, listing, place, run_attach, shown_span, start_attach, type_lines,
 }
 import ./helpers/logs { record }
 import ./helpers/machine { start_daemon, with_daemon }
+import ./helpers/written { case_file }
 
 with scenarios
 

@@ -2,10 +2,10 @@
 import json
 import server/scenarios { wait }
 import ./helpers/callers { is_listed, listening_service, record_message }
-import ./helpers/case_files { case_file, closing, closing_members, expect_finished, filed }
 import ./helpers/commands { cancel, listing, place, place_for_failures, shown_fact, try_cancel }
 import ./helpers/logs { error_in, record, sized_record }
 import ./helpers/machine { restart, start_daemon, with_daemon }
+import ./helpers/written { case_file, closing, closing_members, expect_finished, filed }
 
 with scenarios
 

@@ -3,10 +3,10 @@ import json
 import server/scenarios { wait }
 import /src/entries
 import ./helpers/callers { connect_service, listening_service }
-import ./helpers/case_files { case_file, closing, filed }
 import ./helpers/commands { listing, place, place_for_failures, run_attach, shown_fact, try_place }
 import ./helpers/logs { error_in, record, sized_record }
 import ./helpers/machine { date, restart, start_daemon, with_daemon }
+import ./helpers/written { case_file, closing, filed }
 
 with scenarios
 

@@ -2,10 +2,10 @@
 import json
 import server/scenarios { read_file, run_command, start_command }
 import ./helpers/callers { Caller, ask, listening_service, order_line }
-import ./helpers/case_files { case_file, filed }
 import ./helpers/commands { listing, place, place_for_failures, shown_fact }
 import ./helpers/logs { error_in, record }
 import ./helpers/machine { start_daemon, stop, with_daemon }
+import ./helpers/written { case_file, filed }
 
 with scenarios
 

@@ -3,10 +3,10 @@ import file_details
 import io
 import server/scenarios { main_host, read_file, start_command, wait }
 import ./helpers/callers { is_listed, listening_service }
-import ./helpers/case_files { case_file }
 import ./helpers/commands { cancel, listing, place, run_attach, shown_fact, shown_span, summary }
 import ./helpers/logs { record }
 import ./helpers/machine { start_daemon, stop, with_daemon }
+import ./helpers/written { case_file }
 
 with scenarios
 

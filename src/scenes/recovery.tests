@@ -4,10 +4,10 @@ import server/scenarios { main_host, read_file, start_command, wait }
 import ./helpers/callers {
   ask, connect_service, is_listed, listening_service, order_line, record_message,
 }
-import ./helpers/case_files { case_file, closing_members, expect_finished }
 import ./helpers/commands { listing, place, run_attach, try_cancel, try_place }
 import ./helpers/logs { record }
 import ./helpers/machine { restart, start_daemon, stop, with_daemon }
+import ./helpers/written { case_file, closing_members, expect_finished }
 
 with scenarios
 

@@ -5,10 +5,10 @@ import server/scenarios { becomes_true, wait }
 import ./helpers/callers {
   Caller, ask, connect_service, is_listed, listening_service, record_message,
 }
-import ./helpers/case_files { case_file, closing_members }
 import ./helpers/commands { cancel, listing, place }
 import ./helpers/logs { record }
 import ./helpers/machine { with_daemon }
+import ./helpers/written { case_file, closing_members }
 
 with scenarios
 

@@ -3,12 +3,12 @@ import io
 import server/scenarios { main_host, run_command, wait }
 import /src/history
 import ./helpers/callers { connect_service, listening_service, record_message }
-import ./helpers/case_files { case_file }
 import ./helpers/commands {
   place, shown_span, start_attach, summary, type_lines, without_milliseconds,
 }
 import ./helpers/logs { record }
 import ./helpers/machine { date, restart, stop, with_daemon }
+import ./helpers/written { case_file }
 
 with scenarios
 
