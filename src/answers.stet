@@ -72,7 +72,7 @@ fn place(order: Order, edit state: Desk, edit files: Archive) {
 fn cancel(id: OrderId, now: Moment, edit state: Desk, edit files: Archive) {
   was_open = state.end(id, :canceled, now)
   files.write(edit state)
-  if files.is_broken(id) {
+  if files.repairs.has(id) {
     fail Refused {
       reason: "the order is off, but that couldn't be saved, so a restart may undo it",
     }

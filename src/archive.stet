@@ -5,31 +5,22 @@ import io
 import ./case_files { append, ends_closed, file_name, ids_in }
 import ./cases { Batch }
 import ./desk { Desk }
-import ./history
 import ./orders { Order, OrderId }
 import ./reopening { Reopened, Reopening }
-import ./steps { Progress }
+import ./repairs { Repairs }
 
 // Holds the latest id, so that none is used again once its file has been moved away.
 const counter_name = ".last-order"
 
-// A file that's put back has to be closed within a minute, which includes reading it.
-const repair_interval = 30s
-
 type OpenFile { order: Order, log: io.Appender }
 
-// `order` is none if a restart couldn't read it. `due` is when to try closing its file.
-data Broken { order: Order?, due: MonotonicTime }
-
-// `broken` has the orders that were ended because their files failed, until their own files say so.
-// `repairing` is the one that's being read for that.
+// `repairs` has the orders that were ended because their files failed, until their files say so.
 pub type Archive {
   folder: io.Folder,
   readers: Int?,
   last_id: Int,
   files: Map<OrderId, OpenFile> = Map(),
-  broken: Map<OrderId, Broken> = Map(),
-  repairing: Reopening? = none,
+  pub readonly repairs: Repairs = Repairs(),
 }
 
 // Only this user may read the files, and the group `readers` if there is one.
@@ -63,7 +54,7 @@ pub fn Archive.create(edit self, order: Order, first: Batch) {
     log.sync()
     @files[first.id] = OpenFile { order, log }
   } catch e {
-    @folder.remove(name) catch _ { @broken[first.id] = Broken { order, due: Clock.monotonic() } }
+    @folder.remove(name) catch _ { @repairs.add(first.id, order) }
     fail e
   }
 }
@@ -92,78 +83,12 @@ pub fn Archive.sync(edit self, edit state: Desk) {
 fn Archive.abandon(edit self, edit state: Desk, id: OrderId, cause: io.Error) {
   Log.line("order {Int(id)} is ended, since its file can't be written: {cause}")
   _ = state.remove(id)
-  @broken[id] = Broken { order: @files.swap_remove(id)?.order, due: Clock.monotonic() }
+  @repairs.add(id, @files.swap_remove(id)?.order)
 }
 
-pub fn Archive.is_broken(self, id: OrderId) -> Bool { @broken.has(id) }
+pub fn Archive.repair(edit self, now: Moment) { @repairs.step(@folder, now) }
 
-// Returns the order whose file `repair` would work on now.
-pub fn Archive.due_repair(self) -> OrderId? {
-  if @repairing is some(file) { return file.id }
-  now = Clock.monotonic()
-  for id, broken in @broken {
-    if broken.due <= now { return id }
-  }
-
-  none
-}
-
-// Takes one short step toward closing the files that have failed.
-pub fn Archive.repair(edit self, now: Moment) {
-  if @due_repair() is some(id) { @repair_step(id, now) }
-}
-
-// Tries to close all of them, however long that takes.
-pub fn Archive.repair_all(edit self, now: Moment) {
-  @repairing = none
-  for id in @broken.keys() {
-    @repair_step(id, now)
-    while @repairing is not none { @repair_step(id, now) }
-  }
-}
-
-fn Archive.repair_step(edit self, id: OrderId, now: Moment) {
-  progress = @close_step(id, now) catch e {
-    // A file that's missing may have been removed for good, which isn't news at each try.
-    if e is not io.Error { reason: :missing, .. } {
-      Log.line("the file of order {Int(id)} can't be closed yet: {e}")
-    }
-
-    @broken[id].due = Clock.monotonic() + repair_interval
-    return
-  }
-
-  if progress is :finished { _ = @broken.swap_remove(id) }
-}
-
-// It's finished once the order's own file is closed. Fails if that isn't there, since it could be
-// put back, and a restart would then resume it.
-fn Archive.close_step(edit self, id: OrderId, now: Moment) -> Progress {
-  if @repairing is none {
-    file = @folder.open(file_name(id))
-    is_its_own = history.first_order(file) is some(found)
-      and found.id == id
-      and (@broken[id].order is none or @broken[id].order == found)
-    if not is_its_own {
-      fail error.other("another file has its name, and is left alone")
-    }
-
-    if ends_closed(file) { return :finished }
-  }
-
-  file = @repairing.take() else Reopening.begin(@folder, id)
-  match file.step(@folder, now) {
-    :unfinished(rest) => {
-      @repairing = rest
-      return :unfinished
-    }
-    :reopened(found) => found.close(:write_failed, now)
-    :closed => {}
-    :foreign => fail error.other("someone else has changed it")
-  }
-
-  :finished
-}
+pub fn Archive.repair_all(edit self, now: Moment) { @repairs.try_all(@folder, now) }
 
 // Adds the orders that an earlier run left open. One whose file fails is ended, since a later start
 // would otherwise bring back an order that nobody could see or cancel.

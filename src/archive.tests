@@ -2,6 +2,7 @@ import system { FakeDisk, FakeLog }
 import ./orders { Order, SessionId }
 import ./samples { record, second, service }
 import ./entries
+import ./history
 
 with Fs, Disk, FileInfo, FileControl = FakeDisk.new(), Log = FakeLog.new()
 
@@ -84,7 +85,7 @@ fn fail_large_file(edit files: Archive, records: Int) -> Text {
 test "closing a large file that has failed reads only a little at a time" {
   var files = Archive.open("cases", none)
   _ = fail_large_file(edit files, 51)
-  while files.is_broken(OrderId(1)) {
+  while files.repairs.has(OrderId(1)) {
     before = bytes_read()
     files.repair(second(3))
     expect 0 < bytes_read() - before <= 2 << 20
@@ -98,7 +99,7 @@ test "saving a large offcut reads only a little at a time" {
   _ = fail_large_file(edit files, 51)
   damaged = io.read_text("cases/1.jsonl").replace(`"listening"`, "damage")
   io.save("cases/1.jsonl", damaged)
-  while files.is_broken(OrderId(1)) {
+  while files.repairs.has(OrderId(1)) {
     before = bytes_read()
     files.repair(second(3))
     expect 0 < bytes_read() - before <= 2 << 20
@@ -125,8 +126,8 @@ test "a file that changes while it's being read is closed at a later try" {
   file = io.open_to_write("cases/1.jsonl")
   grows = each(true, false)
   if grows { file.add(line) } else { file.resize(file.size() - line.size) }
-  while files.due_repair() is not none { files.repair(second(3)) }
-  expect files.is_broken(OrderId(1))
+  while files.repairs.due() is not none { files.repair(second(3)) }
+  expect files.repairs.has(OrderId(1))
 
   files.repair_all(second(4))
   expect saved().closed?.why == :write_failed
@@ -150,7 +151,7 @@ test "a restart knows a closed file by its last line, however long that is" {
   before = bytes_read()
   files = Archive.open("cases", none)
   files.restore(edit state, second(4))
-  expect state.open.is_empty() and not files.is_broken(OrderId(1))
+  expect state.open.is_empty() and not files.repairs.has(OrderId(1))
   expect bytes_read() - before < 500_000 and io.read_text("cases/1.jsonl") == whole
 }
 

@@ -120,7 +120,7 @@ fn Daemon.start(folder: Home, options: Options) -> Daemon {
 
 fn Daemon.wait(edit self) {
   listeners = [@orders_socket.id(), @services_socket.id()]
-  limit = if @files.due_repair() is none { @next_tick - Clock.monotonic() } else { 1ms }
+  limit = if @files.repairs.due() is none { @next_tick - Clock.monotonic() } else { 1ms }
   tasks.limit_waits(limit, () => @connections.wait_and_accept(listeners))
 }
 
