@@ -7,4 +7,4 @@ limits src/main.stet
   may connect to $--dir
   // `show` lists the folder that its file is in, and no narrower line can name that.
   may read anything
-  only src/main, src/archive, src/case_files, src/history, src/home, src/offcuts, src/reopening, src/repairs may use files
+  only src/main, src/archive, src/case_files, src/history, src/home, src/offcuts, src/reopening, src/repairs, src/restore may use files

@@ -1,12 +1,12 @@
-// Keeps the case files on the disk, and brings their orders back after a restart.
+// Makes and writes the open orders' case files. restore.stet takes them up after a restart, and
+// repairs.stet closes those that fail.
 import error
 import file_details
 import io
-import ./case_files { append, ends_closed, file_name, ids_in }
+import ./case_files { append, file_name, ids_in }
 import ./cases { Batch }
 import ./desk { Desk }
 import ./orders { Order, OrderId }
-import ./reopening { Reopened, Reopening }
 import ./repairs { Repairs }
 
 // Holds the latest id, so that none is used again once its file has been moved away.
@@ -16,7 +16,7 @@ type OpenFile { order: Order, log: io.Appender }
 
 // `repairs` has the orders that were ended because their files failed, until their files say so.
 pub type Archive {
-  folder: io.Folder,
+  pub readonly folder: io.Folder,
   readers: Int?,
   last_id: Int,
   files: Map<OrderId, OpenFile> = Map(),
@@ -59,6 +59,11 @@ pub fn Archive.create(edit self, order: Order, first: Batch) {
   }
 }
 
+// Takes over the file of an order that has been restored.
+pub fn Archive.keep_open(edit self, order: Order, take log: io.Appender) {
+  @files[order.id] = OpenFile { order, log }
+}
+
 // Writes what the desk has gathered. That outlasts a kill, but not a power failure until `sync`.
 pub fn Archive.write(edit self, edit state: Desk) {
   for batch in state.next_batches() {
@@ -80,7 +85,7 @@ pub fn Archive.sync(edit self, edit state: Desk) {
 }
 
 // Detail that can't be kept is switched off.
-fn Archive.abandon(edit self, edit state: Desk, id: OrderId, cause: io.Error) {
+pub fn Archive.abandon(edit self, edit state: Desk, id: OrderId, cause: io.Error) {
   Log.line("order {Int(id)} is ended, since its file can't be written: {cause}")
   _ = state.remove(id)
   @repairs.add(id, @files.swap_remove(id)?.order)
@@ -89,26 +94,3 @@ fn Archive.abandon(edit self, edit state: Desk, id: OrderId, cause: io.Error) {
 pub fn Archive.repair(edit self, now: Moment) { @repairs.step(@folder, now) }
 
 pub fn Archive.repair_all(edit self, now: Moment) { @repairs.try_all(@folder, now) }
-
-// Adds the orders that an earlier run left open. One whose file fails is ended, since a later start
-// would otherwise bring back an order that nobody could see or cancel.
-pub fn Archive.restore(edit self, edit state: Desk, now: Moment) {
-  for number in ids_in(@folder) {
-    id = OrderId(number)
-    @restore_order(edit state, id, now) catch e { @abandon(edit state, id, e) }
-  }
-
-  state.expire(now)
-}
-
-fn Archive.restore_order(edit self, edit state: Desk, id: OrderId, now: Moment) {
-  file = @folder.open(file_name(id)) catch io.Error { reason: :missing, .. } { return }
-  if ends_closed(file) { return }
-  found = Reopening.begin(@folder, id).finish(@folder, now) else return
-  if found.has_met_its_error { return found.close(:error_seen, now) }
-  Reopened { log, case, .. } = take found
-  @files[id] = OpenFile { order: case.order, log }
-
-  // allow(slow-guard): it compares the id with those of at most 256 orders.
-  state.add(case)
-}

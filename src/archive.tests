@@ -1,8 +1,10 @@
+// Writes, restores and repairs case files on a fake disk.
 import system { FakeDisk, FakeLog }
-import ./orders { Order, SessionId }
-import ./samples { record, second, service }
 import ./entries
 import ./history
+import ./orders { Order, SessionId }
+import ./restore
+import ./samples { record, second, service }
 
 with Fs, Disk, FileInfo, FileControl = FakeDisk.new(), Log = FakeLog.new()
 
@@ -23,7 +25,7 @@ fn first_run(order: Order) {
 // Returns how many orders are open.
 fn restart(now: Moment) -> Int {
   var files = Archive.open("cases", none), state = Desk.new()
-  files.restore(edit state, now)
+  restore.all_orders(edit files, edit state, now)
   files.write(edit state)
   state.open.size
 }
@@ -150,7 +152,7 @@ test "a restart knows a closed file by its last line, however long that is" {
   _lock = io.lock("cases/1.jsonl", shared: true)
   before = bytes_read()
   files = Archive.open("cases", none)
-  files.restore(edit state, second(4))
+  restore.all_orders(edit files, edit state, second(4))
   expect state.open.is_empty() and not files.repairs.has(OrderId(1))
   expect bytes_read() - before < 500_000 and io.read_text("cases/1.jsonl") == whole
 }

@@ -21,6 +21,7 @@ import ./presence
 import ./privacy { FieldName, PrivateFields }
 import ./records
 import ./requests { Refused, Reply }
+import ./restore
 
 const tick_interval = 1s
 const max_services = 512
@@ -99,7 +100,7 @@ pub fn run(folder: Home, options: Options) {
 fn Daemon.start(folder: Home, options: Options) -> Daemon {
   var state = Desk.new(), files = Archive.open(folder.cases(), options.support_group)
   reading = clocks.read()
-  files.restore(edit state, reading.now())
+  restore.all_orders(edit files, edit state, reading.now())
   Daemon {
     private: options.private,
     state,

@@ -12,6 +12,7 @@ import ./orders { Service, SessionId }
 import ./privacy
 import ./records
 import ./requests
+import ./restore
 import ./samples
 
 with Fs, Disk, FileInfo, FileControl = FakeDisk.new(), Log = FakeLog.new()
@@ -335,7 +336,7 @@ fn World.restart(edit self) {
   @now += 20s
   @real = Desk.new()
   @files = Archive.open("cases", none)
-  @files.restore(edit @real, @now)
+  restore.all_orders(edit @files, edit @real, @now)
   for edit order in @model {
     for name in order.listening.keys() { order.lose(@links[Int(name)], "not_recorded", @now) }
   }
