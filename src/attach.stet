@@ -8,6 +8,7 @@ import system
 import tasks
 import ./home { Home }
 import ./messages { Applied, FromService, Hello, Logged, Skipped, ToService }
+import ./pings { Pings }
 import ./records
 import ./rules { Rule }
 
@@ -22,17 +23,13 @@ const pong_delay = 10ms
 
 const chunk_bytes = 64 << 10
 
-// This is more than a pipe or a socket holds, unless root has raised the system's limits.
-const max_waiting_bytes = 16 << 20
-
 // The instructions go with the connection, so none outlasts the daemon that gave them.
-// `unanswered_pings` gives how much input has been read since each of them came.
 type Link {
   connection: net.Conn,
   lines: streams.LineReader,
   last_line: MonotonicTime,
   wanted: List<Rule>? = none,
-  unanswered_pings: List<Int> = [],
+  pings: Pings = Pings(),
 }
 
 fn Link.open(folder: Home, hello: Hello) -> Link {
@@ -62,7 +59,7 @@ fn Link.catch_up(edit self) {
   while @lines.next_from_buffer(edit bytes, false) {
     @last_line = Clock.monotonic()
     match json.decode<ToService>(@lines.line()) {
-      :ping => @unanswered_pings.push(0)
+      :ping => @pings.add()
       :instructions(current) => {
         @wanted = current.rules
         @send(line_of(:applied(Applied { revision: current.revision })))
@@ -96,23 +93,14 @@ pub fn run(folder: Home, hello: Hello) {
   // A read drops the part of a packet that doesn't fit, so there's room for the longest line.
   var buffer = List.filled(messages.max_line_bytes, u8(0))
   loop {
-    // A read says nothing about a ping that came after it began.
-    earlier_pings = relay.link?.unanswered_pings.size else 0
     var bytes = List<u8>()
-    var found = read_input(edit buffer, edit bytes, () => relay.wait())
-
-    // A short read doesn't show that nothing is left, since a terminal gives one line at a time,
-    // and some sockets one packet. These reads don't wait, as a busy service's log may never pause.
-    while earlier_pings > 0 and found is :input and bytes.size < chunk_bytes {
-      found = read_input(edit buffer, edit bytes, () => { _ = tasks.sleep(0s) })
-    }
-
+    found = relay.read(edit buffer, edit bytes)
     relay.keep_in_touch()
 
     // The daemon works on one chunk while this prepares the next.
     for chunk in bytes.chunks(chunk_bytes) { relay.forward(chunk, is_last: false) }
     match found {
-      :input | :nothing => relay.answer_pings(earlier_pings, bytes.size, found is :nothing)
+      :input | :nothing => relay.answer_pings(bytes.size, is_emptied: found is :nothing)
       :end => break
       :failure => fail error.other("standard input can't be read")
     }
@@ -126,6 +114,21 @@ pub fn run(folder: Home, hello: Hello) {
 
 // What a read of standard input found.
 type Found = input | nothing | end | failure
+
+// Waits for input, and adds it to `bytes`. While a ping is unanswered, this reads on to find out
+// whether any is left, since a terminal gives one line at a time, and some sockets one packet.
+fn Relay.read(edit self, edit buffer: [u8], edit bytes: List<u8>) -> Found {
+  if edit @link is some(link) { link.pings.begin_read() }
+  owes_pongs = @link is some(link) and not link.pings.is_empty()
+  var found = read_input(edit buffer, edit bytes, () => @wait())
+
+  // These reads don't wait, as a busy service's log may never pause.
+  while owes_pongs and found is :input and bytes.size < chunk_bytes {
+    found = read_input(edit buffer, edit bytes, () => { _ = tasks.sleep(0s) })
+  }
+
+  found
+}
 
 // Adds to `bytes` whatever comes before `wait` is over.
 fn read_input(edit buffer: [u8], edit bytes: List<u8>, wait: concurrent fn()) -> Found {
@@ -163,7 +166,7 @@ fn Relay.await_instructions(edit self) {
 
 fn Relay.wait(self) {
   if @link is some(link) {
-    limit = if link.unanswered_pings.is_empty() { retry_interval } else { pong_delay }
+    limit = if link.pings.is_empty() { retry_interval } else { pong_delay }
     _ = tasks.limit_waits(limit, () => Net.wait_for_any([link.connection.id()], []))
   } else {
     _ = tasks.sleep(retry_interval)
@@ -180,19 +183,16 @@ fn Relay.keep_in_touch(edit self) {
   }
 }
 
-// A pong tells the daemon that it has all that was logged before the ping. That's so once a read
-// has found nothing left, or in a flood, once more has been read than could have been waiting.
-fn Relay.answer_pings(edit self, earlier_pings: Size, bytes_read: Size, is_emptied: Bool) {
+fn Relay.answer_pings(edit self, bytes_read: Size, is_emptied: Bool) {
   edit link = @link else return
-  for edit since in link.unanswered_pings[..earlier_pings] { since += bytes_read }
-  count = if is_emptied {
-    earlier_pings
-  } else {
-    link.unanswered_pings.count(since => since >= max_waiting_bytes)
-  }
+  pongs = link.pings.end_read(bytes_read, is_emptied)
+  @send(line_of(:pong).repeat(pongs))
+}
 
-  link.unanswered_pings.remove_range(0, count)
-  link.send(line_of(:pong).repeat(count)) catch e { @lose_link("{e}") }
+// Does nothing if there's no daemon.
+fn Relay.send(edit self, lines: Str) {
+  link = @link else return
+  link.send(lines) catch e { @lose_link("{e}") }
 }
 
 fn Relay.lose_link(edit self, cause: LogLine) {
@@ -219,9 +219,7 @@ fn Relay.forward(edit self, take bytes: List<u8>, is_last: Bool) {
   }
 
   outgoing.add(count_message(lost))
-  if @link is some(link) {
-    link.send(outgoing) catch e { @lose_link("{e}") }
-  }
+  @send(outgoing)
 }
 
 // Whether the line is blank, or is a sound JSON object with no customer.
