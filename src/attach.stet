@@ -7,13 +7,12 @@ import streams
 import system
 import tasks
 import ./home { Home }
-import ./messages { Applied, FromService, Hello, Logged, Skipped, ToService }
+import ./log_filter { LogFilter }
+import ./messages { Applied, Hello, ToService, line_of }
 import ./pings { Pings }
-import ./records
 import ./rules { Rule }
 
 const retry_interval = 1s
-const report_interval = 1m
 
 // The service's own output backs up while this waits for the daemon, so it soon gives up.
 const patience = 2s
@@ -39,8 +38,6 @@ fn Link.open(folder: Home, hello: Hello) -> Link {
   link.send(line_of(:hello(hello)))
   link
 }
-
-fn line_of(message: FromService) -> Text { json.encode(message) + "\n" }
 
 // Each chunk has its own time limit, so that a long line can reach a daemon that's only slow.
 fn Link.send(self, lines: [u8]) {
@@ -71,23 +68,18 @@ fn Link.catch_up(edit self) {
   if Clock.monotonic() - @last_line > messages.max_silence { fail error.other("it's silent") }
 }
 
-// `unreported` describes the first line that's been skipped since the last report.
+// `next_attempt` is when to try connecting again, if there's no link.
 type Relay {
   folder: Home,
   hello: Hello,
-  input: streams.LineReader,
+  filter: LogFilter,
   link: Link? = none,
   next_attempt: MonotonicTime,
-  skipped: Int = 0,
-  unreported: LogLine? = none,
-  next_report: MonotonicTime,
 }
 
 // Returns when the input ends.
 pub fn run(folder: Home, hello: Hello) {
-  input = streams.LineReader.new(messages.max_line_bytes)
-  now = Clock.monotonic()
-  var relay = Relay { folder, hello, input, next_attempt: now, next_report: now }
+  var relay = Relay { folder, hello, filter: LogFilter(), next_attempt: Clock.monotonic() }
   relay.await_instructions()
 
   // A read drops the part of a packet that doesn't fit, so there's room for the longest line.
@@ -105,11 +97,11 @@ pub fn run(folder: Home, hello: Hello) {
       :failure => fail error.other("standard input can't be read")
     }
 
-    if Clock.monotonic() >= relay.next_report { relay.report_skipped() }
+    relay.filter.report_if_due()
   }
 
   relay.forward([], is_last: true)
-  relay.report_skipped()
+  relay.filter.report()
 }
 
 // What a read of standard input found.
@@ -142,12 +134,6 @@ fn read_input(edit buffer: [u8], edit bytes: List<u8>, wait: concurrent fn()) ->
     :closed => :end
     :failed(_) | :malformed => :failure
   }
-}
-
-fn Relay.report_skipped(edit self) {
-  example = @unreported.take() else return
-  Log.line("skipping lines that aren't records, such as {example} ({@skipped} so far)")
-  @next_report = Clock.monotonic() + report_interval
 }
 
 // Without this, a service's first records would always be missed.
@@ -200,45 +186,8 @@ fn Relay.lose_link(edit self, cause: LogLine) {
   @link = none
 }
 
-// No count is held over to the next call, so none can come after a later pong.
-fn Relay.forward(edit self, take bytes: List<u8>, is_last: Bool) {
-  has_rules = @link?.wanted is some(rules) and not rules.is_empty()
-  var outgoing = "", lost = 0
-  loop {
-    {
-      if not @input.next_from_buffer(edit bytes, is_last) { break }
-      if @link?.wanted is some(wanted) and message_for(@input.line(), wanted) is some(message) {
-        outgoing.add(count_message(replace(edit lost, 0)))
-        outgoing.add(message)
-      }
-    } catch e {
-      if @unreported is none { @unreported = "{@input.number}: {e}" }
-      @skipped += 1
-      if has_rules and (e is streams.LineTooLong(_) or not is_nobodys(@input.line())) { lost += 1 }
-    }
-  }
-
-  outgoing.add(count_message(lost))
+fn Relay.forward(edit self, take chunk: List<u8>, is_last: Bool) {
+  wanted: [Rule] = if @link?.wanted is some(rules) { rules } else { [] }
+  outgoing = @filter.messages_for(chunk, is_last, wanted)
   @send(outgoing)
-}
-
-// Whether the line is blank, or is a sound JSON object with no customer.
-fn is_nobodys(line: [u8]) -> Bool {
-  doc = json.parse(line) catch _ { return line.trim().is_empty() }
-  doc.root().as_object() is not none and doc.root().get("customer") is none
-}
-
-// A chunk has fewer lines than one message may count.
-fn count_message(lines: Int) -> Text {
-  if lines == 0 { "" } else { line_of(:skipped(Skipped { lines })) }
-}
-
-// Returns none if nobody wants the line. Fails if the daemon would refuse it.
-fn message_for(line: [u8], wanted: [Rule]) -> Text? {
-  if wanted.is_empty() { return none }
-  record = records.parse(line)
-  if not wanted.any(rule => rule.matches(record)) { return none }
-  message = line_of(:record(Logged { record: record.body.json() }))
-  if message.size > messages.max_line_bytes { fail error.other("the line is too long") }
-  message
 }

@@ -14,6 +14,8 @@ pub type FromService = hello(Hello) | applied(Applied) | record(Logged) | skippe
 
 pub FromService is Json { tag = :member("type") }
 
+pub fn line_of(message: FromService) -> Text { json.encode(message) + "\n" }
+
 pub data Hello { service: ServiceName, private: FieldNames = [] }
 pub data Applied { revision: Int }
 pub data Logged { record: json.RawJson }
