@@ -1,19 +1,19 @@
 // The records that one order holds in memory, in case their requests fail.
 import ./entries { Captured }
-import ./orders { RequestId }
+import ./orders { RequestHash }
 
 const max_bytes = 4 << 20
 
 type Limit = Int where 0 <= it <= max_bytes
 
-pub data Held { request: RequestId, entry: Captured }
+pub data Held { request: RequestHash, entry: Captured }
 
 // Records are numbered in the order read. `numbers` finds those of one request, so that an error's
 // cost doesn't grow with all that's held. `pushed_out` is when the newest record that was dropped
 // for want of room had been read.
 pub type Backlog {
   pub readonly records: Map<Int, Held> = Map(),
-  numbers: Map<RequestId, Deque<Int>> = Map(),
+  numbers: Map<RequestHash, Deque<Int>> = Map(),
   first: Int = 0,
   next: Int = 0,
   pub readonly bytes: Int = 0,
@@ -36,7 +36,12 @@ pub type Backlog {
 pub fn Backlog.new() -> Backlog { Backlog {} }
 
 // Only tests pass a `limit`.
-pub fn Backlog.hold(edit self, request: RequestId, take entry: Captured, limit: Limit = max_bytes) {
+pub fn Backlog.hold(
+  edit self,
+  request: RequestHash,
+  take entry: Captured,
+  limit: Limit = max_bytes,
+) {
   claim @bytes <= 4 << 20
 
   // Nothing is pushed out while there's room.
@@ -85,7 +90,7 @@ fn Backlog.drop_first(edit self) -> Moment? {
 }
 
 // Removes a request's records. Returns those that were read after `cutoff`, in the order read.
-pub fn Backlog.release(edit self, request: RequestId, cutoff: Moment) -> List<Captured> {
+pub fn Backlog.release(edit self, request: RequestHash, cutoff: Moment) -> List<Captured> {
   claim @bytes <= old @bytes and @pushed_out == old @pushed_out
   claim every entry in result {
     entry.at > cutoff and any _, held in old @records { identical(held, Held { request, entry }) }

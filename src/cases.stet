@@ -11,7 +11,7 @@ import ./records { Record }
 pub data Listener { noted: Moment, skipped: Size = 0 }
 
 // `handed_over` counts the bytes of earlier batches, and `lines` are those of the next one. Only an
-// order for failed requests has anything in `backlog` or `failures`, or a `last_request` for its
+// order for failed requests has anything in `backlog` or `failures`, or a `request_name` for its
 // closing line to name. `closing_bytes` is the room that's set aside for that line.
 pub type Case {
   pub readonly order: Order,
@@ -21,14 +21,14 @@ pub type Case {
   pub readonly lines: Text,
   pub readonly backlog: Backlog = Backlog(),
   pub readonly failures: Failures,
-  pub readonly last_request: Text? = none,
+  pub readonly request_name: Text? = none,
   closing_bytes: Size = max_ending_bytes,
 }
   claim @private.names == @order.private
   claim @backlog.bytes <= 4 << 20
   claim @failures.window == @order.window()
   claim @failures.stop is none or (@order.stop_after_error and @order.failed_requests is not none)
-  claim @closing_bytes == entries.closing_bytes(@last_request)
+  claim @closing_bytes == entries.closing_bytes(@request_name)
   claim @handed_over + @lines.size + @listeners.size * max_ending_bytes + @closing_bytes
     <= @order.max_bytes
 
@@ -75,17 +75,13 @@ pub fn Case.resume(
 
 // Takes up the request of a resumed file's last error. It's left out if the file has no room for
 // it, as one may that was written before that room was set aside.
-pub fn Case.recall(edit self, request: Text) {
-  claim @last_request
-    == if (old self).has_room_for((old self).cost("", request)) {
-      request
-    } else {
-      old @last_request
-    }
+pub fn Case.recall(edit self, name: Text) {
+  claim @request_name
+    == if (old self).has_room_for((old self).cost("", name)) { name } else { old @request_name }
 
-  bytes = entries.closing_bytes(request)
+  bytes = entries.closing_bytes(name)
   if bytes - @closing_bytes > @room() { return }
-  @last_request = request
+  @request_name = name
   @closing_bytes = bytes
 }
 
@@ -174,10 +170,10 @@ pub data Arrival { at: Moment, service: read Service, last_heard: Moment, record
 // Whether a record that's wanted is to be filed now, and not held or dropped.
 pub spec fn Case.is_due(self, arrival: Arrival) -> Bool {
   if @order.failed_requests is none { return true }
-  if not (@order.request_of(arrival.record) returns _) { return false }
-  request = @order.request_of(arrival.record)
-  has_failed = request is some(id)
-    and @failures.latest_errors.get(id) is some(at)
+  if not (@order.request_hash(arrival.record) returns _) { return false }
+  request = @order.request_hash(arrival.record)
+  has_failed = request is some(hash)
+    and @failures.latest_errors.get(hash) is some(at)
     and arrival.at - at < @order.window()
   (has_failed or arrival.record.level is :error | :fatal)
     and if @failures.stop is some(stop) { request == stop.request }
@@ -189,9 +185,9 @@ pub spec fn Case.releases(self, arrival: Arrival) -> Bool {
 }
 
 // The room that a record takes: its line, and any change in what's set aside for the closing line.
-pub spec fn Case.cost(self, line: Text, request: Text?) -> Int {
-  if request is none or not (entries.closing_bytes(request) returns _) { return line.size }
-  line.size + entries.closing_bytes(request) - @closing_bytes
+pub spec fn Case.cost(self, line: Text, name: Text?) -> Int {
+  if name is none or not (entries.closing_bytes(name) returns _) { return line.size }
+  line.size + entries.closing_bytes(name) - @closing_bytes
 }
 
 // What this case becomes when it's offered that record, whatever other orders are open.
@@ -212,7 +208,9 @@ pub fn Case.offer(edit self, arrival: Arrival) -> Offer {
       entry = (old self).entry_for(arrival)
       line = Entry.record(entry).line()
       (old self).is_due(arrival)
-        and if not (old self).has_room_for((old self).cost(line, entry.failed_request(@order))) {
+        and if not (old self).has_room_for(
+          (old self).cost(line, entry.masked_request_name(@order))
+        ) {
           result is :no_room
             and @lines == old @lines
             and (@releases(arrival) or identical(self, old self))
@@ -225,11 +223,11 @@ pub fn Case.offer(edit self, arrival: Arrival) -> Offer {
   }
 
   // A filed error's request is the one to name, and a record that isn't filed changes nothing.
-  claim @last_request
+  claim @request_name
     == if @lines.size > old @lines.size {
-      (old self).entry_for(arrival).failed_request(@order) else old @last_request
+      (old self).entry_for(arrival).masked_request_name(@order) else old @request_name
     } else {
-      old @last_request
+      old @request_name
     }
 
   // One customer's records never go in another's file.
@@ -242,18 +240,18 @@ pub fn Case.offer(edit self, arrival: Arrival) -> Offer {
 
 fn Case.sift(edit self, arrival: Arrival) -> Offer {
   // Only an error makes a request fail, and it releases just that request's last window.
-  claim before Failures.note_error(_, id, at, _) {
+  claim before Failures.note_error(_, hash, at, _) {
     arrival.record.level is :error | :fatal
-      and (old @order).request_of(arrival.record) == id
+      and (old @order).request_hash(arrival.record) == hash
       and at == arrival.at
   }
 
-  claim before Backlog.release(_, id, cutoff) {
-    Failures.note_error(request: id) called and cutoff == arrival.at - (old @order).window()
+  claim before Backlog.release(_, hash, cutoff) {
+    Failures.note_error(request: hash) called and cutoff == arrival.at - (old @order).window()
   }
 
   claim before Case.file(_, _, lines) {
-    if arrival.record.level.is_error() and (old @order).request_of(arrival.record) is not none {
+    if arrival.record.level.is_error() and (old @order).request_hash(arrival.record) is not none {
       any Backlog.release(_, _, _) returned held {
         lines.size == held.size
           and every at, line in lines { line == Entry.record(held[at]).line() }
@@ -264,23 +262,23 @@ fn Case.sift(edit self, arrival: Arrival) -> Offer {
   }
 
   // What's held keeps its own time and request, and can't change a span's times.
-  claim before Backlog.hold(_, id, entry, _) {
-    (old @order).request_of(arrival.record) == id
+  claim before Backlog.hold(_, hash, entry, _) {
+    (old @order).request_hash(arrival.record) == hash
       and entry.at == arrival.at
       and entry.last_heard is none
   }
 
   Arrival { at, record, .. } = arrival
-  request = @order.request_of(record)
+  request = @order.request_hash(record)
   match @failures.fate(request, record.level, at) {
     :drop => :set_aside
-    :hold(id) => {
-      @backlog.hold(id, @capture(arrival, last_heard: none))
+    :hold(hash) => {
+      @backlog.hold(hash, @capture(arrival, last_heard: none))
       :set_aside
     }
-    :file => if record.level.is_error() and request is some(id) {
-      @failures.note_error(id, at, stops: @order.stop_after_error)
-      held = @backlog.release(id, at - @order.window())
+    :file => if record.level.is_error() and request is some(hash) {
+      @failures.note_error(hash, at, stops: @order.stop_after_error)
+      held = @backlog.release(hash, at - @order.window())
       @file(arrival, held.map(entry => Entry.record(entry).line()))
     } else {
       @file(arrival, [])
@@ -295,15 +293,15 @@ fn Case.file(edit self, arrival: Arrival, held: [Text]) -> Offer {
       entry = (old self).entry_for(arrival)
       line = Entry.record(entry).line()
       lines == held
-        and room == (old self).room() - (old self).cost(line, entry.failed_request(@order))
+        and room == (old self).room() - (old self).cost(line, entry.masked_request_name(@order))
         and @lines == old @lines + kept.join("") + line
         and (result is :added) == (kept.size == held.size)
     }
 
   entry = @entry_for(arrival)
   line = Entry.record(entry).line()
-  request = entry.failed_request(@order)
-  closing_bytes = if request is none { @closing_bytes } else { entries.closing_bytes(request) }
+  name = entry.masked_request_name(@order)
+  closing_bytes = if name is none { @closing_bytes } else { entries.closing_bytes(name) }
   left = @room() - line.size - (closing_bytes - @closing_bytes)
   if left < 0 { return :no_room }
   kept = newest_that_fit(held, left)
@@ -316,7 +314,7 @@ fn Case.file(edit self, arrival: Arrival, held: [Text]) -> Offer {
 
   @lines.add(line)
   @closing_bytes = closing_bytes
-  if request is not none { @last_request = request }
+  if name is not none { @request_name = name }
   edit listener = @listeners[arrival.service.session]
   listener.noted = max(listener.noted, arrival.last_heard)
   if kept.size == held.size { :added } else { :no_room }
@@ -410,11 +408,11 @@ pub fn Case.next_batch(edit self) -> Batch? {
 
 pub fn Case.close(take self, why: Outcome, now: Moment) -> Batch {
   require @listeners.is_empty()
-  claim result.closing == Entry.closed(Closed { at: now, why, request: old @last_request }).line()
+  claim result.closing == Entry.closed(Closed { at: now, why, request: old @request_name }).line()
   claim result.closing is some(line)
     and result.offset == old @handed_over
     and result.offset + result.lines.size + line.size <= old @order.max_bytes
 
-  closing = Entry.closed(Closed { at: now, why, request: @last_request }).line()
+  closing = Entry.closed(Closed { at: now, why, request: @request_name }).line()
   Batch { id: @order.id, offset: @handed_over, lines: @lines, closing }
 }

@@ -394,8 +394,8 @@ spec fn ends(order: Order, record: Record, answer: Offer) -> Bool {
     or (answer is :added
       and order.stop_after_error
       and record.level is :error | :fatal
-      and (order.request_of(record) returns _)
-      and order.request_of(record) is none)
+      and (order.request_hash(record) returns _)
+      and order.request_hash(record) is none)
 }
 
 // Nobody can tell whose lines they were, so they count for each span that the service has open.

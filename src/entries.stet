@@ -50,9 +50,9 @@ pub fn Captured.new(
 
 pub fn Captured.record_bytes(self) -> Size { @record.text().size }
 
-// Returns an error's request as its file spells it. That's read from the masked record, since the
-// name that the service sent may have a secret in it.
-pub fn Captured.failed_request(self, order: Order) -> Text? {
+// Returns the name of an error's request, as its file spells it. That's read from the masked
+// record, since the name that the service sent may have a secret in it.
+pub fn Captured.masked_request_name(self, order: Order) -> Text? {
   claim if result is not none {
     order.failed_requests is not none and @level is :error | :fatal
   }
@@ -88,7 +88,7 @@ pub type Interruption =
   | date_changed
   | not_recorded  // The daemon or its disk failed, so later records may have been lost.
 
-// `request` is that of the file's last error that has one, in an order for failed requests.
+// `request` is the masked name of the last failed request in the file, if the order collects those.
 pub data Closed { at: Moment, why: Outcome, request: Text? = none }
 
 pub type Outcome = expired | size_limit | error_seen | canceled | write_failed

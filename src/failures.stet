@@ -1,23 +1,23 @@
 // Which of one order's requests have failed, and so which of its records are to be filed.
-import ./orders { RequestId }
+import ./orders { RequestHash }
 import ./records { Level }
 
 // `swept` is when the errors that are over a window old were last removed.
 pub type Failures {
   pub readonly window: Duration,
-  pub readonly latest_errors: Map<RequestId, Moment> = Map(),
+  pub readonly latest_errors: Map<RequestHash, Moment> = Map(),
   pub readonly stop: Stop? = none,
   swept: Moment? = none,
 }
 
 // An order that stops after an error files only that error's request, and ends at this time.
-pub data Stop { request: RequestId, at: Moment }
+pub data Stop { request: RequestHash, at: Moment }
 
 pub fn Failures.new(window: Duration) -> Failures { Failures { window } }
 
-pub type Fate = file | hold(RequestId) | drop
+pub type Fate = file | hold(RequestHash) | drop
 
-pub fn Failures.fate(self, request: RequestId?, level: Level, now: Moment) -> Fate {
+pub fn Failures.fate(self, request: RequestHash?, level: Level, now: Moment) -> Fate {
   claim if result is :file and not level.is_error() {
     any failed, at in @latest_errors { request == failed and now - at < @window }
   }
@@ -29,12 +29,12 @@ pub fn Failures.fate(self, request: RequestId?, level: Level, now: Moment) -> Fa
     return if is_eligible { :file } else { :drop }
   }
 
-  id = request else return :drop
-  has_failed = @latest_errors.get(id) is some(at) and now - at < @window
-  if is_eligible and has_failed { :file } else { :hold(id) }
+  hash = request else return :drop
+  has_failed = @latest_errors.get(hash) is some(at) and now - at < @window
+  if is_eligible and has_failed { :file } else { :hold(hash) }
 }
 
-pub fn Failures.note_error(edit self, request: RequestId, now: Moment, stops: Bool) {
+pub fn Failures.note_error(edit self, request: RequestHash, now: Moment, stops: Bool) {
   @latest_errors[request] = now
   if stops and @stop is none { @stop = Stop { request, at: now + @window } }
 }
@@ -47,7 +47,7 @@ pub fn Failures.forget(edit self, now: Moment) {
 
 // This only saves memory. It visits every request, so it does so once in a window.
 pub fn Failures.sweep(edit self, now: Moment) {
-  claim every request: RequestId? {
+  claim every request: RequestHash? {
     every level: Level {
       @fate(request, level, now) == (old self).fate(request, level, now)
     }

@@ -29,7 +29,7 @@ pub type History {
   unended: Map<SessionId, Int> = Map(),  // positions in `spans`
   latest: Map<SessionId, Int> = Map(),   // the same, with those that have ended
   first_error: Moment? = none,
-  last_request: Text? = none,  // that of the last error that has one, apart from `new_errors`
+  request_name: Text? = none,  // from the last error that has one, apart from `new_errors`
   new_errors: List<Captured> = [],
 }
   claim every session, at in @unended {
@@ -90,14 +90,14 @@ fn Reader.take_in(edit self, take chunk: List<u8>?) -> Progress {
     }
   }
 
-  if edit @history is some(history) { history.find_last_request() }
+  if edit @history is some(history) { history.find_request_name() }
   if is_last { :finished } else { :unfinished }
 }
 
 // Finding a request means parsing its record, so each chunk's errors are tried from the last.
-fn History.find_last_request(edit self) {
+fn History.find_request_name(edit self) {
   while @new_errors.pop() is some(error) {
-    @last_request = error.failed_request(@order) else continue
+    @request_name = error.masked_request_name(@order) else continue
     @new_errors.clear()
   }
 }
@@ -195,6 +195,6 @@ pub fn History.resume(self, now: Moment) -> Case? {
     })
   }
 
-  if @last_request is some(request) { case.recall(request) }
+  if @request_name is some(name) { case.recall(name) }
   case
 }

@@ -15,9 +15,9 @@ pub SessionId is Json
 
 // A request's name is read before masking, so it may be a secret, or far longer than the masked
 // record that's held for it. Only its hash is kept.
-pub data RequestId { hash: [u8; 32] }
+pub data RequestHash { hash: [u8; 32] }
 
-pub fn RequestId.new(name: Str) -> RequestId { RequestId { hash: sha256.sha256(name) } }
+pub fn RequestHash.new(name: Str) -> RequestHash { RequestHash { hash: sha256.sha256(name) } }
 
 // A name is short and needs no escapes, so a case file can set aside room for a line that has one.
 pub type ServiceName = Text
@@ -70,15 +70,16 @@ pub fn Order.has_stopped(self, stop: Moment?, now: Moment) -> Bool {
 // How far from an error its request's records are collected. A plain order has no window.
 pub fn Order.window(self) -> Duration { Duration.from_seconds(@window_seconds else return 0s) }
 
-pub fn Order.request_of(self, record: Record) -> RequestId? {
+// Tells requests apart, by their names before masking.
+pub fn Order.request_hash(self, record: Record) -> RequestHash? {
   claim if @failed_requests is none { result is none }
 
-  RequestId(try record.body.first_id_at(try @failed_requests))
+  RequestHash(try record.body.first_id_at(try @failed_requests))
 }
 
 // Whether filing that record ends the order, with no request to wait for.
 pub fn Order.stops_at_once(self, record: Record) -> Bool {
-  @stop_after_error and record.level.is_error() and @request_of(record) is none
+  @stop_after_error and record.level.is_error() and @request_hash(record) is none
 }
 
 pub fn Order.names(self, service: Service) -> Bool {
