@@ -1,11 +1,11 @@
-// Answers the engineers' requests.
+// Answers the engineers' commands.
 import json
 import ./archive { Archive }
 import ./cases { Case }
+import ./control { OpenOrders, Refused, Reply, FromEngineer, Status }
 import ./desk { Desk }
 import ./orders { Order, OrderId, ServiceName }
 import ./privacy { FieldName, Mask, PrivateFields }
-import ./requests { OpenOrders, Refused, Reply, Request, Status }
 
 pub const max_open_orders = 256
 
@@ -13,19 +13,24 @@ pub const max_open_orders = 256
 pub data Context { user: Int, now: Moment, private: [FieldName] }
 
 pub fn answer(line: [u8], context: Context, edit state: Desk, edit files: Archive) -> Reply {
-  request = json.decode_strict<Request>(line) catch e {
+  command = json.decode_strict<FromEngineer>(line) catch e {
     return :refused(Refused { reason: e.public_message() })
   }
 
-  carry_out(request, context, edit state, edit files) catch refusal { :refused(refusal) }
+  carry_out(command, context, edit state, edit files) catch refusal { :refused(refusal) }
 }
 
-fn carry_out(request: Request, context: Context, edit state: Desk, edit files: Archive) -> Reply {
-  // A cancel that's confirmed has ended its order, and no request ends any other.
-  claim if succeeds and request is :cancel(which) { Desk.end(id: which.id) returned true }
-  claim before Desk.end(_, id, _, _) { request is :cancel(which) and id == which.id }
+fn carry_out(
+  command: FromEngineer,
+  context: Context,
+  edit state: Desk,
+  edit files: Archive,
+) -> Reply {
+  // A cancel that's confirmed has ended its order, and no command ends any other.
+  claim if succeeds and command is :cancel(which) { Desk.end(id: which.id) returned true }
+  claim before Desk.end(_, id, _, _) { command is :cancel(which) and id == which.id }
 
-  match request {
+  match command {
     :place(wish) => {
       order = wish.order(files.next_id(), context.user, context.now)
       check_privacy(order, context.private, state)

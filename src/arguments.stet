@@ -1,10 +1,10 @@
 // The command line. The comments beside the fields are printed by --help.
 import cli
 import settings
+import ./control
 import ./orders { FieldPath, ServiceName, SizeLimit, WindowSeconds }
 import ./privacy { FieldNames }
 import ./records { Level }
-import ./requests
 import ./rules { Rule }
 
 // Switches on detailed logging for one customer, and collects it in a case file.
@@ -89,7 +89,7 @@ pub type Window = Duration
 pub type Condition = Text where it.find('=') is some(at) and at > 0, "must be FIELD=VALUE"
 
 pub type Conditions = List<Condition>
-  where it.size <= requests.max_conditions, "can be given at most 32 times"
+  where it.size <= control.max_conditions, "can be given at most 32 times"
 
 fn condition_map(conditions: [Condition]) -> Map<Text, Text> {
   Map.of(conditions, condition => {
@@ -116,8 +116,8 @@ pub ByteCount is FromText {
   }
 }
 
-pub fn Place.request(self) -> requests.Place {
-  requests.Place {
+pub fn Place.wish(self) -> control.Place {
+  control.Place {
     rule: Rule { customer: @customer, level: @level, conditions: condition_map(@conditions) },
     seconds: @duration.seconds(),
     max_bytes: @max_size.bytes,

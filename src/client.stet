@@ -1,4 +1,4 @@
-// The engineer's commands, each of which sends the daemon one request.
+// The engineer's commands, each of which sends the daemon one line.
 import error
 import json
 import net
@@ -7,9 +7,9 @@ import system
 import tasks
 import unicode
 import ./case_files
+import ./control { Cancel, Place, Reply, FromEngineer, Status }
 import ./home { Home }
 import ./orders { OrderId }
-import ./requests { Cancel, Place, Reply, Request, Status }
 
 pub fn place(folder: Home, wish: Place) {
   :placed(order) = ask(folder, :place(wish)) else fail wrong_reply()
@@ -56,9 +56,9 @@ fn describe_listeners(status: Status) -> Text {
   words.join(" ")
 }
 
-fn ask(folder: Home, request: Request) -> Reply {
+fn ask(folder: Home, command: FromEngineer) -> Reply {
   connection = net.connect_at(folder.orders_socket())
-  connection.add(json.encode(request) + "\n")
+  connection.add(json.encode(command) + "\n")
 
   var lines = streams.LineReader.new(system.no_limit)
   has_reply = tasks.limit_waits(30s, () => connection.next_line(edit lines)) catch e {

@@ -10,6 +10,7 @@ import ./archive { Archive }
 import ./backlog
 import ./cases
 import ./clocks
+import ./control { Refused, Reply }
 import ./desk { Desk }
 import ./entries { Interruption }
 import ./failures
@@ -20,7 +21,6 @@ import ./orders { Service, SessionId }
 import ./presence
 import ./privacy { FieldName, PrivateFields }
 import ./records
-import ./requests { Refused, Reply }
 import ./restore
 
 const tick_interval = 1s
@@ -30,13 +30,13 @@ const max_services = 512
 const max_connections = max_services + 64
 
 // This is room for a few rounds of the largest instructions.
-const max_unsent_bytes = 4 * answers.max_open_orders * requests.max_line_bytes
+const max_unsent_bytes = 4 * answers.max_open_orders * control.max_line_bytes
 
 pub data Options { private: List<FieldName>, support_group: Int?, service_group: Int? }
 
 // A caller's role is set by the socket that it came to.
 table Role | max_line_bytes: Size {
-  engineer | requests.max_line_bytes
+  engineer | control.max_line_bytes
   service  | messages.max_line_bytes
 }
 

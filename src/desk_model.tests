@@ -6,12 +6,12 @@ import system { FakeDisk, FakeLog }
 import time
 import ./answers
 import ./archive { Archive }
+import ./control
 import ./desk { Desk, Instructions }
 import ./messages
 import ./orders { Service, SessionId }
 import ./privacy
 import ./records
-import ./requests
 import ./restore
 import ./samples
 
@@ -82,7 +82,7 @@ fn Wish.max_bytes(self) -> Int {
   if @is_small { 4096 } else { 1 << 30 }
 }
 
-fn Wish.request(self) -> Text {
+fn Wish.command(self) -> Text {
   var conditions = json.object()
   if @route is some(route) { conditions = conditions.put("route", "{route}") }
   rule = json.object().put("customer", customer(@is_acme)).put("level", @detail.name)
@@ -241,7 +241,7 @@ data World {
   last_session: Int = 0,
 }
 
-fn World.ask(edit self, line: Str) -> requests.Reply {
+fn World.ask(edit self, line: Str) -> control.Reply {
   context = answers.Context { user: 1000, now: @now, private: ["card"] }
   answers.answer(line, context, edit @real, edit @files)
 }
@@ -250,7 +250,7 @@ fn World.place(edit self, wish: Wish) {
   exposes =
     wish.tests(wish.hides) or @links.any(link => wish.names(link) and wish.tests(link.hides))
   is_refused = exposes or @model.count(order => order.is_open) >= 256
-  expect (@ask(wish.request()) is :refused(_)) == is_refused
+  expect (@ask(wish.command()) is :refused(_)) == is_refused
   if is_refused { return }
   file = io.read_text("cases/{@model.size + 1}.jsonl")
   @model.push(ModelOrder { wish, expires: @now + if wish.is_long { 1h } else { 1m }, file })
@@ -352,8 +352,8 @@ fn World.play(edit self, step: Step) {
     :cancel(number) => if edit @model.get(number % 4) is some(order) {
       was_open = order.is_open
       if was_open { order.close("canceled", @links, @now) }
-      request = json.object().put("type", "cancel").put("id", number % 4 + 1).finish()
-      expect (@ask(request) is :canceled) == was_open
+      command = json.object().put("type", "cancel").put("id", number % 4 + 1).finish()
+      expect (@ask(command) is :canceled) == was_open
     }
     :pass_time(answers_ping) => {
       if answers_ping is some(name) {

@@ -30,7 +30,7 @@ fn run(command: Command) {
       arguments.Serve { dir, private, support_group, service_group } = options
       daemon.run(home_at(dir), daemon.Options { private, support_group, service_group })
     }
-    :place(options) => client.place(home_at(options.dir), options.request())
+    :place(options) => client.place(home_at(options.dir), options.wish())
     :list(options) => client.list(home_at(options.dir))
     :cancel(order, options) => client.cancel(home_at(options.dir), OrderId(order))
     :show(file) => show(file)

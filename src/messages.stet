@@ -1,9 +1,9 @@
 // The protocol of services.sock, which has one message on each line, both ways.
 import json { Json }
+import ./control { Refused }
 import ./desk { Instructions }
 import ./orders { ServiceName }
 import ./privacy { FieldNames }
-import ./requests { Refused }
 
 pub const max_line_bytes = 1 << 20
 

@@ -85,9 +85,9 @@ class Service(Caller):
         self.lines.read()
 
 
-def ask(**request):
+def ask(**command):
     caller = Caller("run/orders.sock")
-    caller.say(**request)
+    caller.say(**command)
     return caller.hear()
 
 

@@ -1,4 +1,4 @@
-// The protocol of orders.sock. A client sends one request on a line, and gets one reply.
+// The protocol of orders.sock. A client sends one command on a line, and gets one reply.
 import json { Json }
 import ./orders { FieldPath, Order, OrderId, ServiceName, SizeLimit, WindowSeconds }
 import ./privacy { FieldNames }
@@ -8,9 +8,9 @@ pub const max_line_bytes = 16 << 10
 pub const max_conditions = 32
 const default_window_seconds = 30
 
-pub type Request = place(Place) | cancel(Cancel) | list
+pub type FromEngineer = place(Place) | cancel(Cancel) | list
 
-pub Request is Json { tag = :member("type") }
+pub FromEngineer is Json { tag = :member("type") }
 
 pub type Seconds = Int where 1 <= it <= 30 * 24 * 3600, "must be from 1 second to 30 days"
 
