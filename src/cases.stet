@@ -43,16 +43,7 @@ pub type Batch {
 // Returns none if the order's own description would fill its file.
 pub fn Case.open(take order: Order) -> Case? {
   lines = Entry.order(order).line()
-  if lines.size + max_ending_bytes > order.max_bytes { return none }
-  private = PrivateFields(order.private)
-  Case {
-    order,
-    private,
-    listeners: Map(),
-    handed_over: 0,
-    lines,
-    failures: Failures(order.window()),
-  }
+  make_case(order, 0, lines, Map())
 }
 
 // Carries on with a file of `size` bytes. Returns none if that leaves no room to end it.
@@ -61,16 +52,21 @@ pub fn Case.resume(
   size: Size,
   take listeners: Map<SessionId, Listener>,
 ) -> Case? {
-  if size + (listeners.size + 1) * max_ending_bytes > order.max_bytes { return none }
+  make_case(order, size, "", listeners)
+}
+
+// Returns none if there's no room left for the lines that end the file.
+fn make_case(
+  take order: Order,
+  handed_over: Size,
+  take lines: Text,
+  take listeners: Map<SessionId, Listener>,
+) -> Case? {
+  endings = (listeners.size + 1) * max_ending_bytes
+  if handed_over + lines.size + endings > order.max_bytes { return none }
   private = PrivateFields(order.private)
-  Case {
-    order,
-    private,
-    listeners,
-    handed_over: size,
-    lines: "",
-    failures: Failures(order.window()),
-  }
+  failures = Failures(order.window())
+  Case { order, private, listeners, handed_over, lines, failures }
 }
 
 // Takes up the request of a resumed file's last error. It's left out if the file has no room for
