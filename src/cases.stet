@@ -10,9 +10,18 @@ import ./records { Record }
 // An open span. `noted` is the time until which the file says that its service has listened.
 pub data Listener { noted: Moment, skipped: Size = 0 }
 
+// The masked name of the request that a closing line would give, and the room to set aside for that
+// line. Only an order for failed requests ever has a name.
+pub type Closing { pub readonly request_name: Text? = none, bytes: Size = max_ending_bytes }
+  claim @bytes == entries.closing_bytes(@request_name)
+
+fn Closing.naming(take name: Text) -> Closing {
+  bytes = entries.closing_bytes(name)
+  Closing { request_name: name, bytes }
+}
+
 // `handed_over` counts the bytes of earlier batches, and `lines` are those of the next one. Only an
-// order for failed requests has anything in `backlog` or `failures`, or a `request_name` for its
-// closing line to name. `closing_bytes` is the room that's set aside for that line.
+// order for failed requests has anything in `backlog` or `failures`.
 pub type Case {
   pub readonly order: Order,
   private: PrivateFields,
@@ -21,15 +30,13 @@ pub type Case {
   pub readonly lines: Text,
   pub readonly backlog: Backlog = Backlog(),
   pub readonly failures: Failures,
-  pub readonly request_name: Text? = none,
-  closing_bytes: Size = max_ending_bytes,
+  pub readonly closing: Closing = Closing {},
 }
   claim @private.names == @order.private
   claim @backlog.bytes <= 4 << 20
   claim @failures.window == @order.window()
   claim @failures.stop is none or (@order.stop_after_error and @order.failed_requests is not none)
-  claim @closing_bytes == entries.closing_bytes(@request_name)
-  claim @handed_over + @lines.size + @listeners.size * max_ending_bytes + @closing_bytes
+  claim @handed_over + @lines.size + @listeners.size * max_ending_bytes + @closing.bytes
     <= @order.max_bytes
 
 // Lines to be written at `offset`. The last batch of a case has its closing line too.
@@ -72,13 +79,14 @@ fn make_case(
 // Takes up the request of a resumed file's last error. It's left out if the file has no room for
 // it, as one may that was written before that room was set aside.
 pub fn Case.recall(edit self, name: Text) {
-  claim @request_name
-    == if (old self).has_room_for((old self).cost("", name)) { name } else { old @request_name }
+  claim @closing.request_name
+    == if (old self).has_room_for((old self).cost("", name)) {
+      name
+    } else {
+      old @closing.request_name
+    }
 
-  bytes = entries.closing_bytes(name)
-  if bytes - @closing_bytes > @room() { return }
-  @request_name = name
-  @closing_bytes = bytes
+  _ = @make_room(0, name)
 }
 
 fn Case.mask_for(self, service: Service) -> Mask {
@@ -95,11 +103,21 @@ pub fn Case.size(self) -> Int { @handed_over + @lines.size }
 
 // Whether that many more bytes leave room for each listener's ending, and for the closing line.
 pub spec fn Case.has_room_for(self, bytes: Int) -> Bool {
-  @handed_over + @lines.size + bytes + @listeners.size * 256 + @closing_bytes <= @order.max_bytes
+  @handed_over + @lines.size + bytes + @listeners.size * 256 + @closing.bytes <= @order.max_bytes
 }
 
 fn Case.room(self) -> Int {
-  @order.max_bytes - @size() - @listeners.size * max_ending_bytes - @closing_bytes
+  @order.max_bytes - @size() - @listeners.size * max_ending_bytes - @closing.bytes
+}
+
+// Has the closing line give `name`, if there is one. Returns false, and changes nothing, if the
+// file has no room for that and for `bytes` more.
+fn Case.make_room(edit self, bytes: Size, take name: Text?) -> Bool {
+  some(new_name) = take name else return bytes <= @room()
+  closing = Closing.naming(new_name)
+  if bytes + closing.bytes - @closing.bytes > @room() { return false }
+  @closing = closing
+  true
 }
 
 pub fn listening_line(service: Service, now: Moment) -> Text {
@@ -183,7 +201,7 @@ pub spec fn Case.releases(self, arrival: Arrival) -> Bool {
 // The room that a record takes: its line, and any change in what's set aside for the closing line.
 pub spec fn Case.cost(self, line: Text, name: Text?) -> Int {
   if name is none or not (entries.closing_bytes(name) returns _) { return line.size }
-  line.size + entries.closing_bytes(name) - @closing_bytes
+  line.size + entries.closing_bytes(name) - @closing.bytes
 }
 
 // What this case becomes when it's offered that record, whatever other orders are open.
@@ -219,11 +237,11 @@ pub fn Case.offer(edit self, arrival: Arrival) -> Offer {
   }
 
   // A filed error's request is the one to name, and a record that isn't filed changes nothing.
-  claim @request_name
+  claim @closing.request_name
     == if @lines.size > old @lines.size {
-      (old self).entry_for(arrival).masked_request_name(@order) else old @request_name
+      (old self).entry_for(arrival).masked_request_name(@order) else old @closing.request_name
     } else {
-      old @request_name
+      old @closing.request_name
     }
 
   // One customer's records never go in another's file.
@@ -296,11 +314,8 @@ fn Case.file(edit self, arrival: Arrival, held: [Text]) -> Offer {
 
   entry = @entry_for(arrival)
   line = Entry.record(entry).line()
-  name = entry.masked_request_name(@order)
-  closing_bytes = if name is none { @closing_bytes } else { entries.closing_bytes(name) }
-  left = @room() - line.size - (closing_bytes - @closing_bytes)
-  if left < 0 { return :no_room }
-  kept = newest_that_fit(held, left)
+  if not @make_room(line.size, entry.masked_request_name(@order)) { return :no_room }
+  kept = newest_that_fit(held, @room() - line.size)
   for done, earlier in kept {
     invariant @lines.size == old @lines.size + kept[..done].sum(added => added.size)
     invariant @lines == old @lines + kept[..done].join("")
@@ -309,8 +324,6 @@ fn Case.file(edit self, arrival: Arrival, held: [Text]) -> Offer {
   }
 
   @lines.add(line)
-  @closing_bytes = closing_bytes
-  if name is not none { @request_name = name }
   edit listener = @listeners[arrival.service.session]
   listener.noted = max(listener.noted, arrival.last_heard)
   if kept.size == held.size { :added } else { :no_room }
@@ -404,11 +417,12 @@ pub fn Case.next_batch(edit self) -> Batch? {
 
 pub fn Case.close(take self, why: Outcome, now: Moment) -> Batch {
   require @listeners.is_empty()
-  claim result.closing == Entry.closed(Closed { at: now, why, request: old @request_name }).line()
+  claim result.closing
+    == Entry.closed(Closed { at: now, why, request: old @closing.request_name }).line()
   claim result.closing is some(line)
     and result.offset == old @handed_over
     and result.offset + result.lines.size + line.size <= old @order.max_bytes
 
-  closing = Entry.closed(Closed { at: now, why, request: @request_name }).line()
-  Batch { id: @order.id, offset: @handed_over, lines: @lines, closing }
+  line = Entry.closed(Closed { at: now, why, request: @closing.request_name }).line()
+  Batch { id: @order.id, offset: @handed_over, lines: @lines, closing: line }
 }

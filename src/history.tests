@@ -107,7 +107,7 @@ test "the last request is found wherever a chunk ends, and not after damage" {
     }
 
     expect reader.take_in(none) is :finished
-    expect reader.history?.resume(second(9))?.request_name == "2"
+    expect reader.history?.resume(second(9))?.closing.request_name == "2"
   }
 }
 
