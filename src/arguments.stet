@@ -3,7 +3,7 @@ import cli
 import settings
 import ./control
 import ./orders { FieldPath, ServiceName, SizeLimit, WindowSeconds }
-import ./privacy { FieldNames }
+import ./privacy { DeclaredNames }
 import ./records { Level }
 import ./rules { Rule }
 
@@ -25,10 +25,10 @@ pub data Daemon {
 pub Daemon is cli.Cli { dir as "-d --dir FOLDER" }
 
 pub data Serve {
-  dir: cli.File,             // the folder for the sockets and the case files
-  private: FieldNames = [],  // mask this field in every case file
-  support_group: GroupId?,   // let this group place orders and read case files
-  service_group: GroupId?,   // let this group connect as services
+  dir: cli.File,                // the folder for the sockets and the case files
+  private: DeclaredNames = [],  // mask this field in every case file
+  support_group: GroupId?,      // let this group place orders and read case files
+  service_group: GroupId?,      // let this group connect as services
 }
 
 pub Serve is cli.Cli {
@@ -39,8 +39,8 @@ pub Serve is cli.Cli {
 }
 
 pub data Attach {
-  dir: cli.File,             // the daemon's folder
-  private: FieldNames = [],  // mask this field of the service's records
+  dir: cli.File,                // the daemon's folder
+  private: DeclaredNames = [],  // mask this field of the service's records
 }
 
 pub Attach is cli.Cli {
@@ -58,7 +58,7 @@ pub data Place {
   level: Level = :debug,             // the most detailed level to collect
   conditions: Conditions = [],       // only records where this field has this value
   services: List<ServiceName> = [],  // only this service, and not all of them
-  private: FieldNames = [],          // mask this field too
+  private: DeclaredNames = [],       // mask this field too
   failed_requests: FieldPath?,       // only the requests that fail, told apart by this field
   window: Window?,                   // how far from its error a request is kept, by default 30s
   stop_after_error: Bool,            // end the order at the first error that matches it

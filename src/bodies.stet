@@ -1,7 +1,7 @@
 // Finds fields in JSON that has been logged inside a string, as request bodies often are. The JSON
 // may be cut off or have other text around it, so each field is found by its own colon.
 import json
-import ./copies { Run }
+import ./runs { Run }
 
 const white_space = ascii_set(" \t\r\n")
 

@@ -1,7 +1,7 @@
 // The protocol of orders.sock. A client sends one command on a line, and gets one reply.
 import json { Json }
 import ./orders { FieldPath, Order, OrderId, ServiceName, SizeLimit, WindowSeconds }
-import ./privacy { FieldNames }
+import ./privacy { DeclaredNames }
 import ./rules { Rule }
 
 pub const max_line_bytes = 16 << 10
@@ -20,7 +20,7 @@ pub data Place {
   max_bytes: SizeLimit,
   stop_after_error: Bool = false,
   services: List<ServiceName> = [],
-  private: FieldNames = [],
+  private: DeclaredNames = [],
   reason: Text = "",
   failed_requests: FieldPath? = none,
   window_seconds: WindowSeconds? = none,

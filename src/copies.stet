@@ -1,6 +1,7 @@
 // Finds all the copies of many strings in a text, by the method of Aho and Corasick. Both come from
 // a record, so the time and the memory have to be linear however the strings nest. Neither searcher
 // in extra/multi_search manages that for copies that overlap.
+import ./runs { Run }
 
 // A state stands for a prefix of one of the strings, and the first for the empty one. `fallback` is
 // the state for its longest proper suffix that has one. `longest` is the size of the longest whole
@@ -56,9 +57,6 @@ fn Finder.step(self, from: Int, byte: u8) -> Int {
     state = @states[state].fallback
   }
 }
-
-// Offsets in bytes.
-pub data Run { start: Int, end: Int }
 
 // Copies that overlap or touch make one run between them.
 pub fn Finder.runs(self, text: [u8]) -> List<Run> {

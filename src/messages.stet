@@ -3,7 +3,7 @@ import json { Json }
 import ./control { Refused }
 import ./desk { Instructions }
 import ./orders { ServiceName }
-import ./privacy { FieldNames }
+import ./privacy { DeclaredNames }
 
 pub const max_line_bytes = 1 << 20
 
@@ -16,7 +16,7 @@ pub FromService is Json { tag = :member("type") }
 
 pub fn line_of(message: FromService) -> Text { json.encode(message) + "\n" }
 
-pub data Hello { service: ServiceName, private: FieldNames = [] }
+pub data Hello { service: ServiceName, private: DeclaredNames = [] }
 pub data Applied { revision: Int }
 pub data Logged { record: json.RawJson }
 pub data Skipped { lines: LineCount }

@@ -10,16 +10,18 @@ const mask_text = "[masked]"
 const quoted_mask = `"[masked]"`
 const min_secret_chars = 5
 
-// A path would look as if it protected something, and match no field.
+// Any private name, even one in an older case file. A path would look as if it protected something,
+// and match no field.
 pub type FieldName = Text
   where not it.is_empty() and not it.contains("."), "must be one field's name, with no dot"
 
-// So would a list. This isn't FieldName's rule, since older case files have such names.
+// A name that may be declared today. A list would match no field either, but older case files have
+// such names, so FieldName allows them.
 pub type DeclaredName = FieldName
   where not it.contains(","), "can't have a comma, so give each name separately"
 
-// What one order or one service may declare.
-pub type FieldNames = List<DeclaredName> where it.size <= 256, "can have at most 256 names"
+// What one order, one service or the operator may declare.
+pub type DeclaredNames = List<DeclaredName> where it.size <= 256, "can have at most 256 names"
 
 // Whether one of the names is a part of the path, in any ASCII case. So declaring "phone" covers
 // "Phone", "recipient.phone" and "phone.mobile" too.
@@ -86,7 +88,7 @@ spec fn is_secret(secret: Str, value: Value, private: Mask, is_inside: Bool) -> 
 
 // Whether `masked` is `original` with the mask in each private field, every other string put
 // through `mask_string`, and no other change. A whole record keeps its customer and its level.
-spec fn is_masked_copy(
+spec fn is_masked_form(
   masked: Value,
   original: Value,
   private: Mask,
@@ -100,7 +102,7 @@ spec fn is_masked_copy(
     :literal(text) => masked is :literal(kept) and kept == text
     :list(items) => masked is :list(kept)
       and kept.size == items.size
-      and every at, item in items { is_masked_copy(kept[at], item, private, secrets, false) }
+      and every at, item in items { is_masked_form(kept[at], item, private, secrets, false) }
     :object(fields) => masked is :object(kept)
       and kept.size == fields.size
       and every at, field in fields {
@@ -110,7 +112,7 @@ spec fn is_masked_copy(
           } else if is_whole and field.name is "customer" | "level" and field.value is :text(own) {
             kept[at].value is :text(text) and text == own
           } else {
-            is_masked_copy(kept[at].value, field.value, private, secrets, false)
+            is_masked_form(kept[at].value, field.value, private, secrets, false)
           }
       }
   }
@@ -121,7 +123,7 @@ pub type Masked { body: Value }
 pub fn Mask.apply(self, record: Record) -> Masked {
   claim not reveals(result.body, self)
   claim any Finder.new(_) returned finder {
-    is_masked_copy(result.body, record.body, self, finder, true)
+    is_masked_form(result.body, record.body, self, finder, true)
   }
 
   claim before Finder.new(sought) {
@@ -155,7 +157,7 @@ fn Mask.add_secrets(self, value: Value, is_inside: Bool, edit secrets: List<Text
 
 fn Mask.mask_value(self, value: Value, secrets: Finder, is_whole: Bool = false) -> Value {
   claim not reveals(result, self)
-  claim is_masked_copy(result, value, self, secrets, is_whole)
+  claim is_masked_form(result, value, self, secrets, is_whole)
 
   match value {
     :text(text) => :text(@mask_string(text, secrets))
