@@ -7,7 +7,6 @@ import ./copies { Finder }
 import ./records { Field, Record, Value }
 
 const mask_text = "[masked]"
-const quoted_mask = `"[masked]"`
 const min_secret_chars = 5
 
 // Any private name, even one in an older case file. A path would look as if it protected something,
@@ -176,18 +175,25 @@ fn Mask.mask_value(self, value: Value, secrets: Finder, is_whole: Bool = false) 
   }
 }
 
+// What a string can have to hide. Of two that start together, the earlier in this table goes first,
+// so a value keeps its quotes even if it's also a secret.
+table Hidden | mask: Str {
+  body_value | `"[masked]"`
+  secret     | mask_text
+}
+
 // Both searches read the text as it came, since either's masks could hide what the other looks for.
 // What lies wholly inside one mask gets no other.
 fn Mask.mask_string(self, text: Str, secrets: Finder) -> Text {
-  var masks = bodies.find_values(text, name => @covers(name)).map(run => (run, quoted_mask))
-  for run in secrets.runs(text) { masks.push((run, mask_text)) }
-  masks.sort_by(((run, _)) => run.start)
+  var found = bodies.find_values(text, name => @covers(name)).map(run => (run, Hidden.body_value))
+  for run in secrets.runs(text) { found.push((run, :secret)) }
+  found.sort_by(((run, kind)) => (run.start, Int(kind)))
 
   var masked = "", done = 0
-  for (run, mask) in masks {
+  for (run, kind) in found {
     if run.start < done and run.end <= done { continue }
     if run.start > done { masked.add(text[done..run.start]) }
-    masked.add(mask)
+    masked.add(kind.mask)
     done = run.end
   }
 

@@ -58,6 +58,8 @@ test in_body {
   "", `"{\"phone\":\"555-0100\"}"`              => `"{\"phone\":\"555-0100\"}"`
   "5550100", `{"phone":5550100}`                => `{"phone":"[masked]"}`
   `{"phone":1,"a":2}`, `bad {"phone":1,"a":2}!` => "bad [masked]!"
+  `555,"a"`, `{"phone":555,"a":2}`              => `{"phone":"[masked]"[masked]:2}`
+  "55501", `{"phone":5550100}`                  => `{"phone":"[masked]"}`
   `55,"a"`, `{"phone":555,"a":2}`               => `{"phone":"[masked]"[masked]:2}`
 }
 
