@@ -20,8 +20,8 @@ fn show(file: cli.File) {
   path = file.path()
   past = history.read(io.open(path)) else fail error.other("{path.display()} isn't a case file")
   folder: Path = "{file.setting().parent_folder()}"
-  cuts = offcuts.names_in(folder, case_files.file_name(past.order.id)) catch _ { none }
-  Console.print(report.describe(past, cuts).trim_end())
+  offcut_names = offcuts.names_in(folder, case_files.file_name(past.order.id)) catch _ { none }
+  Console.print(report.describe(past, offcut_names).trim_end())
 }
 
 fn run(command: Command) {

@@ -1,9 +1,10 @@
-// Keeps the damaged end of a case file in a new file beside it, so that it can be cut off.
+// An offcut is the damaged end of a case file. It's saved in a new file beside the case, so that it
+// can be cut off without being lost.
 import file_details
 import io
 import ./steps { Progress, step_bytes }
 
-// A copy of a case's bytes up to `end`, which has got as far as `at`. It's a hidden draft until
+// It has the case's bytes up to `end`, and is saved as far as `at`. It's a hidden draft until
 // it's whole, so a crash can't leave a part that looks like all of it.
 pub type Offcut { case_name: Text, draft: io.File, at: Size, end: Size } where at <= end
 
@@ -11,7 +12,7 @@ fn prefix(case_name: Str) -> Text { "{case_name}.cut-" }
 
 fn draft_name(case_name: Str) -> Text { ".{case_name}.cut" }
 
-// Returns the names of that case's copies, in the order of their numbers.
+// Returns the names of that case's offcuts, in the order of their numbers.
 pub fn names_in(folder: Path, case_name: Str) -> List<Text> {
   io.list_names(folder)
     .filter(name => name.starts_with(prefix(case_name)))
@@ -27,7 +28,7 @@ pub fn Offcut.begin(folder: io.Folder, case_name: Str, start: Size, end: Size) -
   Offcut { case_name, draft, at: start, end }
 }
 
-// It's finished once the copy is whole and has its name, and would outlast a power failure.
+// It's finished once the offcut is whole and has its name, and would outlast a power failure.
 pub fn Offcut.step(edit self, folder: io.Folder, case: io.File) -> Progress {
   {
     size = min(@end - @at, step_bytes)

@@ -4,9 +4,8 @@ import ./entries { Closed }
 import ./history { History, Span }
 import ./orders { Order }
 
-// `cuts` names the files that keep what was cut off the case, or is none if they couldn't be
-// listed.
-pub fn describe(past: History, cuts: List<Text>?) -> Text {
+// `offcut_names` is none if the case's folder couldn't be listed.
+pub fn describe(past: History, offcut_names: List<Text>?) -> Text {
   var facts = order_facts(past.order)
   facts.push(["size", "{past.size} of {past.order.max_bytes} bytes"])
   facts.push(["closed", if past.closed is some(end) { closing(end) } else { "not yet" }])
@@ -15,7 +14,7 @@ pub fn describe(past: History, cuts: List<Text>?) -> Text {
     facts.push(["warning", "what follows byte {past.size} can't be read"])
   }
 
-  if cuts is some(names) {
+  if offcut_names is some(names) {
     for name in names {
       facts.push(["warning", "damaged lines were cut off, and kept in {name}"])
     }

@@ -109,21 +109,21 @@ def damaged_lines_are_cut_only_once_they_are_kept_with_the_same_access():
         service.apply()
         service.say(type="record", record={**RECORD, "body": "x" * 10_000})
         eventually(lambda: entries(order, "record"))
-    cut = damage(order)
+    offcut = damage(order)
     group = 1 if os.getuid() == 0 else max(os.getgroups(), default=os.getgid())
     os.chown(case_path(order), -1, group)
     os.chmod(case_path(order), 0o640)
 
     with daemon(preexec_fn=lambda: resource.setrlimit(resource.RLIMIT_FSIZE, (8192, 8192))):
         assert ask(type="list")["orders"] == []
-    assert open(case_path(order), "rb").read().endswith(cut)
+    assert open(case_path(order), "rb").read().endswith(offcut)
 
     with daemon(umask=0o077):
         assert len(ask(type="list")["orders"]) == 1
     assert sorted(os.listdir("run/cases")) == [".last-order", "1.jsonl", "1.jsonl.cut-1"]
     kept = os.stat("run/cases/1.jsonl.cut-1")
     assert (kept.st_mode & 0o777, kept.st_gid) == (0o640, group)
-    assert open("run/cases/1.jsonl.cut-1", "rb").read() == cut
+    assert open("run/cases/1.jsonl.cut-1", "rb").read() == offcut
     for folder, path in [("run/cases", "1.jsonl"), ("/", os.path.abspath(case_path(order)))]:
         assert b"kept in 1.jsonl.cut-1\n" in subprocess.check_output([PROGRAM, "show", path], cwd=folder)
 

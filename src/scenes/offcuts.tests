@@ -61,9 +61,9 @@ test "an offcut takes the lowest number that's free, and show names them all in 
     for number in [1, 3] {
       listening_service("labels").send(record())
       stop(daemon)
-      cut = damage_line(2)
+      offcut = damage_line(2)
       daemon = start_daemon()
-      expect read_file("run/cases/1.jsonl.cut-{number}") == cut
+      expect read_file("run/cases/1.jsonl.cut-{number}") == offcut
     }
 
     expect read_file("run/cases/1.jsonl.cut-2") == "hello"
@@ -97,7 +97,7 @@ test "whatever fails in a restart, no line is lost and no offcut is partial" {
     place()
     listening_service("labels").send(`{"customer":"acme","level":"info"}`)
     stop(first)
-    cut = damage_line(3)
+    offcut = damage_line(3)
     main_host().run_function(() => io.sync_tree("run") catch e { panic("{e}") })
     simulate(() => {
       _ = start_command("serve -d run")
@@ -107,7 +107,7 @@ test "whatever fails in a restart, no line is lost and no offcut is partial" {
     scenarios.power_loss()
     _ = start_daemon()
     expect not other_files().is_empty()
-    for name in other_files() { expect read_file("run/cases/{name}") == cut }
+    for name in other_files() { expect read_file("run/cases/{name}") == offcut }
   })
 }
 
