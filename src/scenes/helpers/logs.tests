@@ -1,6 +1,5 @@
 // Builds what a service logs.
 import json
-import server/scenarios
 
 // Returns a record as JSON. `request` is a JSON value, and `more` has any further members.
 pub fn record(
@@ -10,9 +9,8 @@ pub fn record(
   request: Str? = none,
   more: Str = "",
 ) -> Text {
-  var text =
-    json.object().put("customer", customer).put("level", level).put("message", message).finish()
-  _ = text.pop()
+  start = json.object().put("customer", customer).put("level", level).put("message", message)
+  var text = copy start.finish().trim_suffix("}")
   if request is some(value) { text.add(`,"request":` + value) }
   if not more.is_empty() { text.add(",{more}") }
   text + "}"
